@@ -1,0 +1,160 @@
+// A one-way channel that keeps its order. It works like a conveyor belt: all that it carries moves
+// by the same distance, so nothing can overtake, however the speed changes.
+import ./tokens { Token, copies }
+
+// Distances are in millionths of the way along, whatever a channel's length on the map.
+pub const length = 1_000_000
+
+// The islands at a channel's two ends.
+pub data Link { from: Size, to: Size }
+
+pub type Cargo = tokens(List<Token>) | marker
+
+// `sent_at` is what the channel's odometer read when the parcel was put on it.
+pub data Parcel { cargo: Cargo, sent_at: Int }
+
+pub type MarkerStage = unsent | under_way | arrived
+
+// The oldest parcel is first. `record` has the tokens that a census has found in this channel.
+pub type Channel {
+  pub readonly link: Link,
+  pub readonly parcels: List<Parcel> = [],
+  pub readonly odometer: Int = 0,
+  pub readonly marker: MarkerStage = :unsent,
+  pub readonly record: List<Token> = [],
+}
+  claim markers_in(@parcels) == if @marker == :under_way { 1 } else { 0 }
+
+pub spec fn Cargo.copies(self, token: Token) -> Int {
+  match self {
+    :tokens(tokens) => copies(tokens, token)
+    :marker => 0
+  }
+}
+
+spec fn markers_in(parcels: [Parcel]) -> Int { parcels.count(parcel => parcel.cargo is :marker) }
+
+spec fn copies_in(parcels: [Parcel], token: Token) -> Int {
+  parcels.sum(parcel => parcel.cargo.copies(token))
+}
+
+spec fn copies_ahead_of_marker(parcels: [Parcel], token: Token) -> Int {
+  claim if markers_in(parcels) == 0 { result == copies_in(parcels, token) }
+
+  first = parcels.first() else return 0
+  if first.cargo is :marker { return 0 }
+  first.cargo.copies(token) + copies_ahead_of_marker(parcels[1..], token)
+}
+
+// How many copies of a token are in the channel.
+pub spec fn Channel.carries(self, token: Token) -> Int { copies_in(@parcels, token) }
+
+// How many copies of a token the census has recorded here, or has yet to catch up with.
+pub spec fn Channel.answers_for(self, token: Token) -> Int {
+  ahead = if @marker == :arrived { 0 } else { copies_ahead_of_marker(@parcels, token) }
+  copies(@record, token) + ahead
+}
+
+pub fn Channel.new(link: Link) -> Channel { Channel { link } }
+
+pub fn Channel.distance_of(self, parcel: Parcel) -> Int { @odometer - parcel.sent_at }
+
+// Whether the oldest parcel has come the whole way.
+pub fn Channel.has_arrival(self) -> Bool {
+  @parcels.first() is some(first) and @distance_of(first) >= length
+}
+
+pub fn Channel.advance(edit self, distance: Size) {
+  claim identical(self, Channel { ..old self, odometer: @odometer })
+  claim @odometer == old @odometer + distance
+
+  @odometer += distance
+}
+
+pub fn Channel.send(edit self, take tokens: List<Token>) {
+  claim @parcels == old @parcels + [Parcel { cargo: :tokens(old tokens), sent_at: @odometer }]
+  claim @link == old @link and @marker == old @marker and @record == old @record
+  claim every token: Token {
+    @carries(token) == old @carries(token) + copies(old tokens, token)
+  }
+
+  claim every token: Token {
+    added = if @marker == :unsent { copies(old tokens, token) } else { 0 }
+    @answers_for(token) == old @answers_for(token) + added
+  }
+
+  parcel = Parcel { cargo: :tokens(tokens), sent_at: @odometer }
+  proof joins_the_back(@parcels, parcel)
+  @parcels.push(parcel)
+}
+
+pub fn Channel.send_marker(edit self) {
+  proved require @marker == :unsent
+  claim @parcels == old @parcels + [Parcel { cargo: :marker, sent_at: @odometer }]
+  claim @link == old @link and @marker == :under_way and @record == old @record
+  claim every token: Token { @carries(token) == old @carries(token) }
+  claim every token: Token { @answers_for(token) == old @answers_for(token) }
+
+  parcel = Parcel { cargo: :marker, sent_at: @odometer }
+  proof joins_the_back(@parcels, parcel)
+  @parcels.push(parcel)
+  @marker = :under_way
+}
+
+// Takes off the oldest parcel. If the island at the far end has recorded its holdings, any tokens
+// that come before the marker go in the channel's record.
+pub fn Channel.receive(edit self, island_has_recorded: Bool) -> Cargo {
+  proved require not @parcels.is_empty()
+  spec is_ahead = old @marker != :arrived
+  claim result == (old @parcels)[0].cargo and @parcels == (old @parcels)[1..]
+  claim @link == old @link
+  claim if result is :marker {
+    old @marker == :under_way and @marker == :arrived
+  } else {
+    @marker == old @marker
+  }
+
+  claim every token: Token {
+    @carries(token) == old @carries(token) - result.copies(token)
+  }
+
+  claim every token: Token {
+    passed_on = if is_ahead and not island_has_recorded { result.copies(token) } else { 0 }
+    @answers_for(token) == old @answers_for(token) - passed_on
+  }
+
+  cargo = @parcels.remove(0).cargo
+  match cargo {
+    :marker => @marker = :arrived
+    :tokens(tokens) => if island_has_recorded and @marker != :arrived { @record.extend(tokens) }
+  }
+
+  cargo
+}
+
+// Makes ready for the next census.
+pub fn Channel.forget(edit self) {
+  proved require @marker == :arrived
+  claim @link == old @link
+    and @parcels == old @parcels
+    and @marker == :unsent
+    and @record.is_empty()
+  claim every token: Token { @answers_for(token) == @carries(token) }
+
+  @marker = :unsent
+  @record = []
+}
+
+// A parcel that joins the back is ahead of the marker only if there isn't one.
+proof fn joins_the_back(parcels: [Parcel], last: Parcel) {
+  claim every token: Token {
+    added = if markers_in(parcels) == 0 { last.cargo.copies(token) } else { 0 }
+    copies_ahead_of_marker(parcels + [last], token)
+      == copies_ahead_of_marker(parcels, token) + added
+  }
+
+  if parcels.size > 0 {
+    joins_the_back(parcels[1..], last)
+    prove (parcels + [last])[1..] == parcels[1..] + [last]
+  }
+}
