@@ -1,0 +1,220 @@
+// Islands that pass tokens along channels, and take a census of them by Chandy and Lamport's
+// algorithm. Nothing here knows of time or speed. The caller chooses what moves next and how far,
+// so the claims hold for any speeds, and for any changes to them.
+import ./channel { Cargo, Channel, Link }
+import ./island { Island }
+import ./reach
+import ./tokens { Token, copies }
+
+pub type Network {
+  pub readonly token_count: Token,
+  pub readonly islands: List<Island>,
+  pub readonly channels: List<Channel>,
+}
+  claim every channel in @channels {
+    channel.link.from < @islands.size and channel.link.to < @islands.size
+  }
+  // Every token is in exactly one place.
+  claim every token: Token {
+    carried(@islands, @channels, token) == once_if_real(token, @token_count)
+  }
+  // Every token has been recorded once, or else is still ahead of the wave of markers.
+  claim every token: Token {
+    answered_for(@islands, @channels, token) == once_if_real(token, @token_count)
+  }
+  // An island sends its markers as it records, and has recorded if a marker has reached it.
+  claim every channel in @channels {
+    (channel.marker != :unsent) == @islands[channel.link.from].has_recorded()
+  }
+  claim every channel in @channels {
+    if channel.marker == :arrived { @islands[channel.link.to].has_recorded() }
+  }
+  // Only a touch or a delivery makes an island record, and only collecting makes it forget.
+  claim every method except [touch, record, deliver, collect] {
+    every index, island in old @islands { @islands[index].record == island.record }
+  }
+
+spec fn once_if_real(token: Token, token_count: Token) -> Int {
+  if token < token_count { 1 } else { 0 }
+}
+
+spec fn carried(islands: [Island], channels: [Channel], token: Token) -> Int {
+  islands.sum(island => island.carries(token)) + channels.sum(channel => channel.carries(token))
+}
+
+spec fn answered_for(islands: [Island], channels: [Channel], token: Token) -> Int {
+  islands.sum(island => island.answers_for(token))
+    + channels.sum(channel => channel.answers_for(token))
+}
+
+// ## Building
+
+pub fn Network.new() -> Network { Network { token_count: 0, islands: [], channels: [] } }
+
+// Adds an island, with this many new tokens on it.
+pub fn Network.add_island(edit self, count: Token) {
+  claim @token_count == old @token_count + count
+
+  @islands.push(Island(tokens.numbered(@token_count, @token_count + count)))
+  @token_count += count
+}
+
+// If the island that a new channel leaves has already recorded, a marker goes down it first.
+pub fn Network.add_channel(edit self, link: Link) {
+  require link.from < @islands.size and link.to < @islands.size
+
+  var added = Channel(link)
+  if @islands[link.from].has_recorded() { added.send_marker() }
+  @channels.push(added)
+}
+
+// ## Traffic
+
+// Moves up to `most` tokens into a channel, from the island where it begins.
+pub fn Network.dispatch(edit self, index: Size, most: Size) {
+  require index < @channels.size
+
+  leaving = @islands[@channels[index].link.from].release(most)
+  @channels[index].send(leaving)
+}
+
+pub fn Network.advance(edit self, index: Size, distance: Size) {
+  require index < @channels.size
+
+  @channels[index].advance(distance)
+}
+
+// Hands a channel's oldest parcel to the island at its end, if it has got there.
+pub fn Network.deliver(edit self, index: Size) -> Cargo? {
+  require index < @channels.size
+  spec channel = (old @channels)[index]
+  claim if channel.has_arrival() {
+    result == channel.parcels[0].cargo
+  } else {
+    result is none and identical(self, old self)
+  }
+
+  // An island records just when its first marker reaches it, and records what it then holds.
+  claim every number, island in old @islands {
+    is_reached = result is some(:marker) and number == channel.link.to
+    if is_reached and not island.has_recorded() {
+      @islands[number].record == island.held
+    } else {
+      @islands[number].record == island.record
+    }
+  }
+
+  if not @channels[index].has_arrival() { return none }
+  to = @channels[index].link.to
+  if @channels[index].parcels[0].cargo is :marker and not @islands[to].has_recorded() {
+    @record(to)
+  }
+
+  cargo = @channels[index].receive(@islands[to].has_recorded())
+  if cargo is :tokens(arriving) { @islands[to].admit(arriving) }
+  cargo
+}
+
+// ## The census
+
+fn Network.record(edit self, island: Size) {
+  proved require island < @islands.size and not @islands[island].has_recorded()
+
+  @islands[island].record_holdings()
+  for edit channel in @channels {
+    if channel.link.from == island { channel.send_marker() }
+  }
+}
+
+pub fn Network.links(self) -> List<Link> { @channels.map(channel => channel.link) }
+
+pub type Refusal = already_recorded | cannot_reach_all(reached: List<Bool>)
+
+// Has an island record its holdings and send markers. That begins a census, or joins the one
+// that's under way as a second source of the wave.
+pub fn Network.touch(edit self, island: Size) {
+  require island < @islands.size
+  spec can_reach_all = reach.reaches_all(island, old @islands.size, old @links())
+  claim succeeds == (can_reach_all and not (old @islands)[island].has_recorded())
+  claim if fails {
+    identical(self, old self)
+  } else {
+    @islands[island].record == @islands[island].held
+  }
+
+  // No token is taken from its island, and the other islands know nothing of it yet.
+  claim every number, other in old @islands {
+    @islands[number].held == other.held
+      and (number == island or @islands[number].record == other.record)
+  }
+
+  if @islands[island].has_recorded() { fail Refusal.already_recorded }
+  reached = reach.reached_from(island, @islands.size, @links())
+  if not reached.all(is_reached => is_reached) { fail Refusal.cannot_reach_all(reached) }
+  @record(island)
+}
+
+pub fn Network.is_finished(self) -> Bool {
+  @islands.all(island => island.has_recorded())
+    and @channels.all(channel => channel.marker == :arrived)
+}
+
+pub type Place = island(Size) | channel(Link)
+
+// The tokens that a count found in one place.
+pub data Entry { place: Place, tokens: List<Token> }
+
+pub spec fn times_counted(entries: [Entry], token: Token) -> Int {
+  entries.sum(entry => copies(entry.tokens, token))
+}
+
+// All that has been recorded so far.
+pub fn Network.census(self) -> List<Entry> {
+  // A finished census counts every token exactly once.
+  claim if @is_finished() {
+    every token: Token {
+      times_counted(result, token) == once_if_real(token, @token_count)
+    }
+  }
+
+  var entries = List<Entry>()
+  for index, island in @islands {
+    invariant if @is_finished() {
+      every token: Token {
+        times_counted(entries, token) == @islands[..index].sum(done => done.answers_for(token))
+      }
+    }
+
+    if island.record is some(record) {
+      entries.push(Entry { place: :island(index), tokens: record })
+    }
+  }
+
+  for index, channel in @channels {
+    invariant if @is_finished() {
+      every token: Token {
+        times_counted(entries, token) == answered_for(@islands, @channels[..index], token)
+      }
+    }
+
+    entries.push(Entry { place: :channel(channel.link), tokens: channel.record })
+  }
+
+  entries
+}
+
+// Hands over the census if it's finished, and makes ready for the next.
+pub fn Network.collect(edit self) -> List<Entry>? {
+  claim (result is not none) == (old self).is_finished()
+  claim if result is some(entries) {
+    every token: Token {
+      times_counted(entries, token) == once_if_real(token, @token_count)
+    }
+  }
+
+  if not @is_finished() { return none }
+  entries = @census()
+  for edit island in @islands { island.forget() }
+  for edit channel in @channels { channel.forget() }
+  entries
+}

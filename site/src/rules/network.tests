@@ -1,0 +1,75 @@
+import ./helpers { flush, ring_with_a_dead_end, sorted_tokens }
+
+fn recorded(network: Network) -> List<Bool> { network.islands.map(each => each.has_recorded()) }
+
+test "an island records when a marker reaches it, and not a step before" {
+  var network = ring_with_a_dead_end()
+  network.touch(0)
+  network.advance(0, channel.length - 1)
+  expect network.deliver(0) is none
+  expect recorded(network) == [true, false, false, false]
+  network.advance(0, 1)
+  expect network.deliver(0) is some(:marker)
+  expect recorded(network) == [true, true, false, false]
+}
+
+test "tokens in flight toward an island that has recorded are counted in their channel" {
+  var network = ring_with_a_dead_end()
+  network.dispatch(2, 2)
+  network.touch(0)
+  network.dispatch(0, 3)
+  for index in 0..5 {
+    expect network.collect() is none
+    flush(edit network, index)
+  }
+
+  entries = network.collect() else panic("every marker has arrived")
+  expect entries.filter(entry => not entry.tokens.is_empty()) == [
+    Entry { place: :island(0), tokens: [0, 1, 2, 3, 4] },
+    Entry { place: :island(1), tokens: [5, 6, 7, 8, 9] },
+    Entry { place: :island(2), tokens: [12, 13, 14] },
+    Entry { place: :island(3), tokens: [15, 16, 17, 18, 19] },
+    Entry { place: :channel(Link { from: 2, to: 0 }), tokens: [10, 11] },
+  ]
+  expect recorded(network) == [false, false, false, false]
+}
+
+test "a census can't begin from a dead end, and an island can't record twice" {
+  var network = ring_with_a_dead_end()
+  expect network.touch(3) fails Refusal.cannot_reach_all([false, false, false, true])
+  network.touch(0)
+  expect network.touch(0) fails Refusal.already_recorded
+}
+
+type ChannelIndex = Int where 0 <= it < 5
+type IslandIndex = Int where 0 <= it < 4
+type Few = Int where 0 <= it <= 3
+
+type Move =
+  | dispatch(ChannelIndex, Few)
+  | advance(ChannelIndex, Few)
+  | deliver(ChannelIndex)
+  | touch(IslandIndex)
+
+test "censuses are exact when the islands act in any order, and several are touched" (
+  rounds: List<List<Move>>,
+) {
+  var network = ring_with_a_dead_end()
+  for moves in rounds {
+    for move in moves {
+      match move {
+        :dispatch(index, most) => network.dispatch(index, most)
+        :advance(index, thirds) => network.advance(index, channel.length * thirds / 3)
+        :deliver(index) => _ = network.deliver(index)
+        :touch(index) => if index != 3 and not network.islands[index].has_recorded() {
+          network.touch(index)
+        }
+      }
+    }
+
+    if not recorded(network).has(true) { network.touch(1) }
+    for turn in 0..20 { flush(edit network, turn % 5) }
+    entries = network.collect() else panic("every marker has arrived")
+    expect sorted_tokens(entries) == tokens.numbered(0, 20)
+  }
+}
