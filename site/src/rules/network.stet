@@ -6,10 +6,12 @@ import ./island { Island }
 import ./reach
 import ./tokens { Token, copies }
 
+// `origin` is the island where the census that's under way began.
 pub type Network {
   pub readonly token_count: Token,
   pub readonly islands: List<Island>,
   pub readonly channels: List<Channel>,
+  pub readonly origin: Size? = none,
 }
   claim every channel in @channels {
     channel.link.from < @islands.size and channel.link.to < @islands.size
@@ -29,6 +31,14 @@ pub type Network {
   claim every channel in @channels {
     if channel.marker == :arrived { @islands[channel.link.to].has_recorded() }
   }
+  // For as long as a census lasts, the island where it began can reach all the others.
+  claim if @origin is some(origin) {
+    origin < @islands.size
+      and @islands[origin].has_recorded()
+      and reach.reaches_all(origin, @islands.size, links_of(@channels))
+  } else {
+    every island in @islands { not island.has_recorded() }
+  }
   // Only a touch or a delivery makes an island record, and only collecting makes it forget.
   claim every method except [touch, record, deliver, collect] {
     every index, island in old @islands { @islands[index].record == island.record }
@@ -47,12 +57,15 @@ spec fn answered_for(islands: [Island], channels: [Channel], token: Token) -> In
     + channels.sum(channel => channel.answers_for(token))
 }
 
+fn links_of(channels: [Channel]) -> List<Link> { channels.map(channel => channel.link) }
+
 // ## Building
 
 pub fn Network.new() -> Network { Network { token_count: 0, islands: [], channels: [] } }
 
 // Adds an island, with this many new tokens on it.
 pub fn Network.add_island(edit self, count: Token) {
+  require @origin is none
   claim @token_count == old @token_count + count
 
   @islands.push(Island(tokens.numbered(@token_count, @token_count + count)))
@@ -119,14 +132,16 @@ pub fn Network.deliver(edit self, index: Size) -> Cargo? {
 
 fn Network.record(edit self, island: Size) {
   proved require island < @islands.size and not @islands[island].has_recorded()
+  proved require @origin is not none or reach.reaches_all(island, @islands.size, @links())
 
+  @origin = @origin else island
   @islands[island].record_holdings()
   for edit channel in @channels {
     if channel.link.from == island { channel.send_marker() }
   }
 }
 
-pub fn Network.links(self) -> List<Link> { @channels.map(channel => channel.link) }
+pub fn Network.links(self) -> List<Link> { links_of(@channels) }
 
 pub type Refusal = already_recorded | cannot_reach_all(reached: List<Bool>)
 
@@ -155,8 +170,24 @@ pub fn Network.touch(edit self, island: Size) {
 }
 
 pub fn Network.is_finished(self) -> Bool {
-  @islands.all(island => island.has_recorded())
+  @origin is not none
+    and @islands.all(island => island.has_recorded())
     and @channels.all(channel => channel.marker == :arrived)
+}
+
+// A census can't get stuck. Until it's finished, there's a marker on its way somewhere.
+pub proof fn never_stalls(network: Network) {
+  claim if network.origin is not none and not network.is_finished() {
+    any channel in network.channels { channel.marker == :under_way }
+  }
+
+  // With no marker under way, the islands that have recorded are a group with no way out.
+  if every channel in network.channels { channel.marker != :under_way } {
+    prove reach.has_no_way_out(
+      network.islands.map(island => island.has_recorded()),
+      network.links(),
+    )
+  }
 }
 
 pub type Place = island(Size) | channel(Link)
@@ -214,6 +245,7 @@ pub fn Network.collect(edit self) -> List<Entry>? {
 
   if not @is_finished() { return none }
   entries = @census()
+  @origin = none
   for edit island in @islands { island.forget() }
   for edit channel in @channels { channel.forget() }
   entries

@@ -2,7 +2,7 @@
 import ./channel { Link }
 
 // A group of islands is a list with a Bool for each island, which says whether it's a member.
-spec fn has_no_way_out(group: [Bool], links: [Link]) -> Bool {
+pub spec fn has_no_way_out(group: [Bool], links: [Link]) -> Bool {
   every link in links {
     if group.get(link.from) == true { group.get(link.to) == true }
   }
