@@ -59,6 +59,15 @@ pub fn Channel.new(link: Link) -> Channel { Channel { link } }
 
 pub fn Channel.distance_of(self, parcel: Parcel) -> Int { @odometer - parcel.sent_at }
 
+pub fn Channel.tokens(self) -> List<Token> {
+  var all = List<Token>()
+  for parcel in @parcels {
+    if parcel.cargo is :tokens(tokens) { all.extend(tokens) }
+  }
+
+  all
+}
+
 // Whether the oldest parcel has come the whole way.
 pub fn Channel.has_arrival(self) -> Bool {
   @parcels.first() is some(first) and @distance_of(first) >= length
