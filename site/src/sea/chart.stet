@@ -1,0 +1,53 @@
+// Where the islands are, and which channels join them at first.
+import shading { Vec2, vec2 }
+import ../rules/channel { Link }
+import ../rules/network { Network }
+
+pub const token_count = 100_000
+
+// The chart's width and height, in the units that everything on it is measured in.
+pub const size = vec2(1440, 1020)
+
+// An island is an atoll, whose tokens circle in its lagoon. `radius` is the lagoon's.
+pub data Atoll { center: Vec2, radius: F32 }
+
+pub table Isle | title: Str  | x: F32 | y: F32 | radius: F32 | first_tokens: u32 {
+  alder        | "Alder"     | 190    | 230    | 58          | 10_000
+  bracken      | "Bracken"   | 550    | 140    | 52          | 8_500
+  cairn        | "Cairn"     | 920    | 180    | 60          | 11_000
+  dunlin       | "Dunlin"    | 1290   | 190    | 46          | 6_500
+  eider        | "Eider"     | 1130   | 500    | 56          | 10_000
+  fulmar       | "Fulmar"    | 730    | 490    | 76          | 17_000
+  gannet       | "Gannet"    | 840    | 840    | 52          | 8_500
+  heron        | "Heron"     | 480    | 860    | 54          | 9_000
+  iona         | "Iona"      | 140    | 720    | 54          | 9_000
+  juniper      | "Juniper"   | 390    | 510    | 44          | 6_500
+  kittiwake    | "Kittiwake" | 1110   | 880    | 34          | 2_000
+  lantern      | "Lantern"   | 1330   | 760    | 34          | 2_000
+}
+
+pub const atolls: List<Atoll> =
+  Isle.all.map(isle => Atoll { center: vec2(isle.x, isle.y), radius: isle.radius })
+
+pub fn name_of(island: Size) -> Str { Isle.all[island].title }
+
+pub fn link(from: Isle, to: Isle) -> Link { Link { from: Int(from), to: Int(to) } }
+
+// No channel leads back from Kittiwake and Lantern, so a census can't begin there until one is dug.
+pub const first_links: List<Link> = [
+  link(:alder, :bracken), link(:alder, :juniper), link(:bracken, :cairn), link(:cairn, :dunlin),
+  link(:cairn, :fulmar), link(:dunlin, :eider), link(:eider, :cairn), link(:eider, :gannet),
+  link(:eider, :kittiwake), link(:fulmar, :bracken), link(:fulmar, :eider), link(:fulmar, :heron),
+  link(:gannet, :fulmar), link(:gannet, :heron), link(:heron, :iona), link(:heron, :juniper),
+  link(:iona, :alder), link(:juniper, :fulmar), link(:juniper, :iona), link(:kittiwake, :lantern),
+  link(:lantern, :kittiwake),
+]
+
+pub fn first_network() -> Network {
+  var network = Network()
+  for isle in Isle.all { network.add_island(isle.first_tokens) }
+  for each in first_links { network.add_channel(each) }
+  network
+}
+
+expect first_network().token_count == token_count
