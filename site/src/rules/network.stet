@@ -143,6 +143,11 @@ fn Network.record(edit self, island: Size) {
 
 pub fn Network.links(self) -> List<Link> { links_of(@channels) }
 
+// For each island, whether markers from this one would get there.
+pub fn Network.reached_from(self, island: Size) -> List<Bool> {
+  reach.reached_from(island, @islands.size, @links())
+}
+
 pub type Refusal = already_recorded | cannot_reach_all(reached: List<Bool>)
 
 // Has an island record its holdings and send markers. That begins a census, or joins the one
@@ -164,7 +169,7 @@ pub fn Network.touch(edit self, island: Size) {
   }
 
   if @islands[island].has_recorded() { fail Refusal.already_recorded }
-  reached = reach.reached_from(island, @islands.size, @links())
+  reached = @reached_from(island)
   if not reached.all(is_reached => is_reached) { fail Refusal.cannot_reach_all(reached) }
   @record(island)
 }

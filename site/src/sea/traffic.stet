@@ -1,0 +1,114 @@
+// Sets the network going. This decides how many tokens leave and how fast the channels run, and it
+// pays no attention to the census, so a census never holds a token up.
+import math { tau }
+import shading { noise, saturate, smoothstep, vec2 }
+import ../rules/channel { Link }
+import ../rules/network { Network }
+import ./chart
+import ./route { Route }
+
+// In the chart's units a second.
+const usual_speed: F32 = 115
+
+// How long a token stays in a lagoon, for each unit of the lagoon's radius.
+const stay_per_radius: F32 = 0.052
+
+// In radians a second.
+const lagoon_spin = 1.15
+
+// The tokens all start on islands, so they need a while to fill the channels.
+const warm_up_steps = 400
+
+// How one channel runs. `owed` is the fraction of a token that it's still due to take.
+pub data Current { owed: F32 = 0, has_way_back: Bool = true }
+
+// There's a current for each of the network's channels, in the same order. A token's bearing is
+// where it entered its lagoon, measured from `spin()` so that it's carried round from there.
+pub type Traffic {
+  pub readonly network: Network,
+  pub readonly currents: List<Current>,
+  pub readonly bearings: List<F32>,
+  pub readonly time: F64 = 0,
+}
+
+pub fn Traffic.new() -> Traffic {
+  var traffic = Traffic {
+    network: chart.first_network(),
+    currents: List.filled(chart.first_links.size, Current {}),
+    bearings: List.filled(chart.token_count, F32(0)),
+  }
+
+  traffic.find_ways_back()
+  for _ in 0..warm_up_steps { traffic.step(1.0 / 30.0) }
+  traffic
+}
+
+fn Traffic.find_ways_back(edit self) {
+  for index, link in @network.links() {
+    @currents[index].has_way_back = @network.reached_from(link.to)[link.from]
+  }
+}
+
+// The angle that the lagoons have turned through.
+pub fn Traffic.spin(self) -> F32 {
+  turns = @time * lagoon_spin / tau
+  F32((turns - turns.floor()) * tau)
+}
+
+pub fn Traffic.step(edit self, seconds: F32) {
+  @time += seconds
+  for index in 0..@currents.size {
+    @load(index, seconds)
+    @carry(index, seconds)
+    @unload(index)
+  }
+}
+
+fn Traffic.link(self, index: Size) -> Link { @network.channels[index].link }
+
+fn Traffic.load(edit self, index: Size, seconds: F32) {
+  due = @currents[index].owed + @tokens_per_second(index) * seconds
+  count = due.floor().to_int_clamped(0, chart.token_count)
+  @currents[index].owed = due - F32(count)
+  if count > 0 { @network.dispatch(index, count) }
+}
+
+fn Traffic.carry(edit self, index: Size, seconds: F32) {
+  progress = usual_speed * seconds / Route.of(@link(index)).length()
+  @network.advance(index, (progress * channel.length).to_int_clamped(1, channel.length))
+}
+
+fn Traffic.unload(edit self, index: Size) {
+  link = @link(index)
+  entrance = Route.of(link).end - chart.atolls[link.to].center
+  bearing = entrance.y.atan2(entrance.x) - @spin()
+  while @network.deliver(index) is some(cargo) {
+    if cargo is :tokens(arrived) {
+      for token in arrived { @bearings[token] = bearing }
+    }
+  }
+}
+
+// The more an island holds, the more it sends. It shares that among its channels, in gusts.
+fn Traffic.tokens_per_second(self, index: Size) -> F32 {
+  link = @link(index)
+  ways_out = @network.channels.count(other => other.link.from == link.from)
+  stay = chart.atolls[link.from].radius * stay_per_radius
+  gust = 0.3 + 1.5 * smoothstep(0.25, 0.8, @wander(link, 0.9))
+  F32(@network.islands[link.from].held.size) / stay / F32(ways_out) * gust * @throttle(index)
+}
+
+// Tokens that can never come back would drain the rest of the world. So they only go as a trickle,
+// which dries up as the island at its end fills.
+fn Traffic.throttle(self, index: Size) -> F32 {
+  if @currents[index].has_way_back { return 1 }
+  to = @link(index).to
+  0.07 * saturate(1 - F32(@network.islands[to].held.size) / F32(chart.Isle.all[to].first_tokens))
+}
+
+// A number from 0 to 1 that drifts with time, differently for each link.
+fn Traffic.wander(self, link: Link, changes_per_second: F64) -> F32 {
+  noise(
+    vec2(F32(@time * changes_per_second) + F32(link.to) * 0.37, F32(link.from * 31 + link.to * 2))
+  )
+}
