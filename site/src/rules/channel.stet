@@ -57,7 +57,10 @@ pub spec fn Channel.answers_for(self, token: Token) -> Int {
 
 pub fn Channel.new(link: Link) -> Channel { Channel { link } }
 
-pub fn Channel.distance_of(self, parcel: Parcel) -> Int { @odometer - parcel.sent_at }
+fn Channel.distance_of(self, parcel: Parcel) -> Int { @odometer - parcel.sent_at }
+
+// How far a parcel has come, from 0 to 1.
+pub fn Channel.progress_of(self, parcel: Parcel) -> F32 { F32(@distance_of(parcel)) / length }
 
 pub fn Channel.tokens(self) -> List<Token> {
   var all = List<Token>()

@@ -8,10 +8,10 @@ import ./chart
 import ./route { Route }
 
 // In the chart's units a second.
-const usual_speed: F32 = 115
+const usual_speed: F32 = 110
 
 // How long a token stays in a lagoon, for each unit of the lagoon's radius.
-const stay_per_radius: F32 = 0.052
+const stay_per_radius: F32 = 0.038
 
 // In radians a second.
 const lagoon_spin = 1.15

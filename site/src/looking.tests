@@ -1,0 +1,54 @@
+// Helpers for tests that open the page and look at its pictures. They work out for themselves where
+// the chart is on a canvas, so that they don't share the page's mistakes.
+import shading { Vec2, vec2 }
+import test_tabs { BrowserTab, TestColor, css, open_blank_tab, wait }
+
+// The software GPU is slow, so the tab only draws when a test asks it to, with `draw`.
+pub fn open_world(width: Int = 1100, height: Int = 660) -> BrowserTab {
+  tab = open_blank_tab()
+  tab.add_gpu()
+  tab.resize(width, height)
+  tab.set_frame_rate(10)
+  tab.visit("/")
+  tab.set_gpu_drawing(false)
+  wait(200ms)
+  tab
+}
+
+pub fn draw(tab: BrowserTab) {
+  tab.set_gpu_drawing(true)
+  wait(100ms)
+  tab.set_gpu_drawing(false)
+}
+
+// A canvas that shows the whole chart.
+pub data Picture { tab: BrowserTab, canvas: Text, corner: Vec2, scale: F32 }
+
+pub fn picture(tab: BrowserTab, selector: Str = "canvas.sea") -> Picture {
+  box = tab.bounding_box(css(selector))
+  size = vec2(F32(box.width), F32(box.height))
+  scale = min(size.x / 1440, size.y / 1020)
+  Picture { tab, canvas: css(selector), corner: (size - vec2(1440, 1020) * scale) / 2, scale }
+}
+
+pub fn Picture.color_at(self, point: Vec2) -> TestColor {
+  pixel = @corner + point * @scale
+  @tab.color_at(@canvas, F64(pixel.x), F64(pixel.y))
+}
+
+// Whether any of the nine pixels around a point of the chart has this kind of color.
+pub fn Picture.shows(self, point: Vec2, is_wanted: fn(TestColor) -> Bool) -> Bool {
+  for across in [0, -1, 1] {
+    for down in [0, -1, 1] {
+      if is_wanted(@color_at(point + vec2(F32(across), F32(down)) / @scale)) { return true }
+    }
+  }
+
+  false
+}
+
+pub fn is_gold(color: TestColor) -> Bool { color.r > 120 and color.r > color.g > color.b + 15 }
+
+pub fn is_land(color: TestColor) -> Bool { 20 <= color.r < 50 and 38 <= color.g < color.b < 75 }
+
+pub fn is_water(color: TestColor) -> Bool { color.r < 20 and color.r < color.g < color.b < 70 }

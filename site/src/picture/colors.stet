@@ -1,0 +1,10 @@
+// style.css has the same colors, for the key.
+import shading { srgb }
+
+pub const deep_water = srgb(0x050b18)
+pub const shallows = srgb(0x0b2238)
+pub const chart_line = srgb(0x35618c)
+pub const land = srgb(0x17293a)
+pub const shore = srgb(0x6d8ba3)
+
+pub const uncounted = srgb(0xffa53c)

@@ -1,0 +1,100 @@
+// The live tokens. Each is drawn once, straight from where the network has it.
+import gpu
+import graphics { RenderPass }
+import shading { Rgb, Vec2, direction, mix, random, sin, smoothstep, sqrt, white }
+import ../rules/channel { Channel }
+import ../rules/tokens { Token }
+import ../sea/chart { Atoll }
+import ../sea/route { Route }
+import ../sea/traffic { Traffic }
+import ./colors
+import ./dots { Dot }
+import ./lens { Lens }
+
+// How far tokens stray to either side of a route.
+const stream_radius: F32 = 17
+
+// A stream is this much of its full width where it enters a lagoon.
+const narrowing: F32 = 0.65
+
+pub fn draw(edit pass: RenderPass, lens: Lens, traffic: Traffic) {
+  draw_lagoons(edit pass, lens, traffic)
+  for each in traffic.network.channels { draw_stream(edit pass, lens, each) }
+}
+
+fn draw_lagoons(edit pass: RenderPass, lens: Lens, traffic: Traffic) {
+  (bearings, spin) = (gpu.Buffer.of(traffic.bearings), traffic.spin())
+  for index, island in traffic.network.islands {
+    (atoll, held, count) = (chart.atolls[index], gpu.Buffer.of(island.held), F32(island.held.size))
+    dots.draw(edit pass, lens, island.held.size, :add, turn => {
+      token = held.items()[turn]
+      speck(
+        token,
+        in_lagoon(atoll, token, F32(turn) / count, bearings.items()[token] + spin),
+        colors.uncounted,
+      )
+    })
+  }
+}
+
+fn draw_stream(edit pass: RenderPass, lens: Lens, stream: Channel) {
+  course = Route.of(stream.link)
+  (afloat, progress) = line_up(stream)
+  dots.draw(edit pass, lens, afloat.size, :add, turn => {
+    token = afloat.items()[turn]
+    speck(token, in_stream(course, token, progress.items()[turn]), colors.uncounted)
+  })
+}
+
+// A channel's tokens, and how far along each is. A parcel's are strung out over the gap behind it,
+// so that a stream has no stripes. This is most of a frame's work, so the lists are made whole.
+fn line_up(stream: Channel) -> (gpu.Buffer<Token>, gpu.Buffer<F32>) {
+  count = stream.parcels.sum(parcel => if parcel.cargo is :tokens(load) { load.size } else { 0 })
+  var afloat = List.filled(count, Token(0)), progress = List.filled(count, F32(0)), done = 0
+  for index, parcel in stream.parcels {
+    :tokens(load) = parcel.cargo else continue
+    front = stream.progress_of(parcel)
+    back = stream.parcels.get(index + 1).map(next => stream.progress_of(next)) else 0
+    gap = (front - back) / F32(max(load.size, 1))
+    for turn, token in load {
+      afloat[done + turn] = token
+      progress[done + turn] = front - gap * F32(turn)
+    }
+
+    done += load.size
+  }
+
+  (gpu.Buffer.of(afloat), gpu.Buffer.of(progress))
+}
+
+// A token spirals inward as its turn to leave comes nearer. `wait` is 1 for the last in line.
+fn in_lagoon(atoll: Atoll, token: Token, wait: F32, bearing: F32) -> Vec2 {
+  outward = sqrt(wait)
+  twist = (1 - outward) * (4.6 + 1.4 * quirk(token, 2))
+  radius = (atoll.radius * route.landing + lane(token, 1) * stream_radius * narrowing) * outward
+  atoll.center + direction(bearing + twist) * radius
+}
+
+fn in_stream(course: Route, token: Token, progress: F32) -> Vec2 {
+  width = smoothstep(-0.08, 0.42, progress) * mix(1, narrowing, smoothstep(0.7, 1, progress))
+  course.beside(progress, lane(token, progress) * width * stream_radius)
+}
+
+// Where a token is across a stream, from about -1 to 1. It keeps to one of three braided strands.
+fn lane(token: Token, progress: F32) -> F32 {
+  strand = sin(F32(token % 3) * 2.1 + progress * 9)
+  0.62 * strand + 0.5 * (quirk(token, 0) + quirk(token, 1) - 1)
+}
+
+// A few tokens are larger and paler than the rest, which lets the eye follow them.
+fn speck(token: Token, at: Vec2, color: Rgb) -> Dot {
+  sparkle = quirk(token, 3).powi(40)
+  Dot {
+    at,
+    radius: 0.62 + 0.9 * sparkle,
+    color: color.mix(white, 0.25 * sparkle) * (0.8 + 1.2 * sparkle),
+  }
+}
+
+// One of four numbers from 0 to 1 that a token always has.
+fn quirk(token: Token, which: u32) -> F32 { random(token *% 4 +% which) }
