@@ -1,8 +1,42 @@
 // All that goes on in the world. It has nothing on the GPU, so it outlasts the loss of one.
+import ./sea/survey { Survey }
 import ./sea/traffic { Traffic }
 
-pub type World { pub readonly traffic: Traffic }
+const rebuff_seconds: F32 = 7
+
+// An island was touched that can't reach all the others. It's shown for a while.
+pub data Rebuff { island: Size, reached: List<Bool>, seconds_left: F32 = rebuff_seconds }
+
+// `survey` is the latest census, which may be finished.
+pub type World {
+  pub readonly traffic: Traffic,
+  pub readonly survey: Survey? = none,
+  pub readonly rebuff: Rebuff? = none,
+}
 
 pub fn World.new() -> World { World { traffic: Traffic() } }
 
-pub fn World.step(edit self, seconds: F32) { @traffic.step(seconds) }
+pub fn World.touch(edit self, island: Size) {
+  is_first = @traffic.network.origin is none
+  @traffic.touch(island) catch refusal {
+    if refusal is :cannot_reach_all(reached) { @rebuff = Rebuff { island, reached } }
+    return
+  }
+
+  @rebuff = none
+  if is_first { @survey = Survey(@traffic.network, island) }
+  @watch(0)
+}
+
+pub fn World.step(edit self, seconds: F32) {
+  @traffic.step(seconds)
+  @watch(seconds)
+  if edit @rebuff is some(rebuff) { rebuff.seconds_left -= seconds }
+  if @rebuff is some(rebuff) and rebuff.seconds_left <= 0 { @rebuff = none }
+}
+
+// The survey has to see a finished census before the network forgets it.
+fn World.watch(edit self, seconds: F32) {
+  if edit @survey is some(latest) { latest.watch(@traffic.network, seconds) }
+  @traffic.clear_finished_census()
+}

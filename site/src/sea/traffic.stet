@@ -49,6 +49,10 @@ fn Traffic.find_ways_back(edit self) {
   }
 }
 
+pub fn Traffic.touch(edit self, island: Size) { @network.touch(island) }
+
+pub fn Traffic.clear_finished_census(edit self) { _ = @network.collect() }
+
 // The angle that the lagoons have turned through.
 pub fn Traffic.spin(self) -> F32 {
   turns = @time * lagoon_spin / tau

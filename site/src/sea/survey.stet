@@ -1,0 +1,56 @@
+// One census, and the naive count that sets out with it. This watches the network, and never
+// changes it. What it has seen lasts until the next census begins.
+import ../rules/audit { Audit }
+import ../rules/naive { NaiveCount }
+import ../rules/network { Entry, Network }
+
+// How long the naive count's clerk takes from one island to the next.
+const seconds_per_visit: F32 = 0.4
+
+// The times are in seconds since the census began.
+pub type Survey {
+  pub readonly origin: Size,
+  pub readonly age: F32 = 0,
+  pub readonly recorded_at: List<F32?>,
+  pub readonly finished_at: F32? = none,
+  pub readonly census: List<Entry> = [],
+  pub readonly census_audit: Audit = Audit {},
+  pub readonly naive: NaiveCount,
+  pub readonly naive_audit: Audit = Audit {},
+}
+
+pub fn Survey.new(network: Network, origin: Size) -> Survey {
+  Survey {
+    origin,
+    recorded_at: List.filled(network.islands.size, none),
+    naive: NaiveCount(network),
+  }
+}
+
+pub fn Survey.watch(edit self, network: Network, seconds: F32) {
+  @age += seconds
+  if @finished_at is none { @watch_census(network) }
+  @walk_clerk(network)
+}
+
+fn Survey.watch_census(edit self, network: Network) {
+  for index, island in network.islands {
+    if island.has_recorded() and @recorded_at[index] is none { @recorded_at[index] = @age }
+  }
+
+  @census = network.census()
+  @census_audit = Audit.of(@census, network.token_count)
+  if network.is_finished() { @finished_at = @age }
+}
+
+fn Survey.walk_clerk(edit self, network: Network) {
+  if @naive.is_finished(network) or @age < F32(@naive.visits) * seconds_per_visit { return }
+  @naive.visit(network, (@origin + @naive.visits) % network.islands.size)
+  @naive_audit = Audit.of(@naive.firsts + @naive.doubles, network.token_count)
+}
+
+pub fn Survey.seconds_since_recording(self, island: Size) -> F32? {
+  @age - try @recorded_at[island]
+}
+
+pub fn Survey.seconds_since_finish(self) -> F32? { @age - try @finished_at }

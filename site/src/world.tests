@@ -1,0 +1,61 @@
+import ./rules/audit { Audit }
+import ./rules/helpers { sorted_tokens }
+import ./rules/tokens
+import ./sea/chart { Isle }
+
+fn run(edit world: World, seconds: Int) {
+  for _ in 0..seconds * 10 { world.step(0.1) }
+}
+
+fn latest(world: World) -> Survey { world.survey else panic("a census has begun") }
+
+fn expect_exact(world: World) {
+  expect latest(world).finished_at is not none
+  expect latest(world).census_audit == Audit { total: 100_000, missed: 0, doubles: 0 }
+  expect sorted_tokens(latest(world).census) == tokens.numbered(0, 100_000)
+}
+
+test "a census from any of the ten main islands is exact, and the naive count isn't" {
+  var world = World()
+  world.touch(each(0..10))
+  run(edit world, 40)
+  expect_exact(world)
+  (naive, figures) = (latest(world).naive, latest(world).naive_audit)
+  expect figures.missed > 1000 and figures.missed == sorted_tokens(naive.misses).size
+  expect figures.doubles > 1000 and figures.doubles == sorted_tokens(naive.doubles).size
+}
+
+test "a census stops no token, so each goes where it would have gone without one" {
+  var counted = World(), left_alone = World()
+  counted.touch(Int(Isle.fulmar))
+  for _ in 0..20 {
+    run(edit counted, 1)
+    run(edit left_alone, 1)
+    (one, other) = (counted.traffic.network, left_alone.traffic.network)
+    expect one.islands.map(each => each.held) == other.islands.map(each => each.held)
+    expect one.channels.map(each => each.tokens()) == other.channels.map(each => each.tokens())
+  }
+}
+
+test "a second touch joins the census that's under way" {
+  var world = World()
+  world.touch(Int(Isle.alder))
+  run(edit world, 1)
+  expect latest(world).seconds_since_recording(Int(Isle.eider)) is none
+  world.touch(Int(Isle.eider))
+  expect latest(world).seconds_since_recording(Int(Isle.eider)) == 0
+  expect latest(world).origin == Int(Isle.alder)
+  run(edit world, 40)
+  expect_exact(world)
+}
+
+test "a touch on Lantern is rebuffed for a while, and leaves the last census as it was" {
+  var world = World()
+  world.touch(Int(Isle.cairn))
+  run(edit world, 40)
+  before = latest(world).census
+  world.touch(Int(Isle.lantern))
+  expect world.rebuff?.island == Int(Isle.lantern) and world.traffic.network.origin is none
+  run(edit world, 8)
+  expect world.rebuff is none and latest(world).census == before
+}
