@@ -1,8 +1,10 @@
 // The page. It steps the world and draws it on each frame.
 import browser
 import gpu
+import shading { Vec2, vec2 }
+import ./picture/lens { Lens }
 import ./picture/scene
-import ./world { World }
+import ./state
 
 // A hidden tab gets no frames, so a step is limited to this many seconds.
 const longest_step = 0.1
@@ -24,14 +26,18 @@ task find_gpu {
 }
 
 task play {
-  var world = World()
   var last_frame = await Window.next_frame()
   loop {
     now = await Window.next_frame()
-    world.step(F32(min((now - last_frame) / 1000.0, longest_step)))
+    state.step(F32(min((now - last_frame) / 1000.0, longest_step)))
     last_frame = now
-    if @has_gpu == true and @screen is some(canvas) { scene.draw(canvas, world) }
+    if @has_gpu == true and @screen is some(canvas) { scene.draw(canvas, state.world) }
   }
+}
+
+fn point_of(event: PointerEvent) -> Vec2 {
+  Lens.fitting(vec2(F32(event.width), F32(event.height)))
+    .point_under(vec2(F32(event.x), F32(event.y)))
 }
 
 view Page() {
@@ -41,6 +47,7 @@ view Page() {
       role="img"
       aria-label="Tokens streaming among twelve islands"
       on.mount={@screen = element}
+      on.click={state.tap(point_of(event))}
     ></canvas>
     if @has_gpu == false { <p>"This page needs WebGPU."</p> }
   </main>

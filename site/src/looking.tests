@@ -36,6 +36,17 @@ pub fn Picture.color_at(self, point: Vec2) -> TestColor {
   @tab.color_at(@canvas, F64(pixel.x), F64(pixel.y))
 }
 
+pub fn Picture.point_at(self, point: Vec2) {
+  pixel = @corner + point * @scale
+  @tab.point_at(@canvas, F64(pixel.x), F64(pixel.y))
+}
+
+pub fn Picture.tap(self, point: Vec2) {
+  @point_at(point)
+  @tab.pointer_down()
+  @tab.pointer_up()
+}
+
 // Whether any of the nine pixels around a point of the chart has this kind of color.
 pub fn Picture.shows(self, point: Vec2, is_wanted: fn(TestColor) -> Bool) -> Bool {
   for across in [0, -1, 1] {
@@ -48,6 +59,14 @@ pub fn Picture.shows(self, point: Vec2, is_wanted: fn(TestColor) -> Bool) -> Boo
 }
 
 pub fn is_gold(color: TestColor) -> Bool { color.r > 120 and color.r > color.g > color.b + 15 }
+
+pub fn is_green(color: TestColor) -> Bool { color.g > 140 and color.g >= color.b > color.r + 15 }
+
+pub fn is_white(color: TestColor) -> Bool { min(color.r, min(color.g, color.b)) > 235 }
+
+pub fn is_red(color: TestColor) -> Bool {
+  color.r > 150 and color.r > 2 * color.g and color.g < color.b + 25
+}
 
 pub fn is_land(color: TestColor) -> Bool { 20 <= color.r < 50 and 38 <= color.g < color.b < 75 }
 

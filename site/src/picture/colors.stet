@@ -8,3 +8,6 @@ pub const land = srgb(0x17293a)
 pub const shore = srgb(0x6d8ba3)
 
 pub const uncounted = srgb(0xffa53c)
+pub const counted = srgb(0x3fe6b4)
+pub const marker = srgb(0xffffff)
+pub const missed = srgb(0xff5546)

@@ -11,3 +11,5 @@ pub fn Lens.fitting(pixels: Vec2) -> Lens {
   size = pixels * pixel
   Lens { camera: Camera2d { top_left: (chart.size - size) / 2, size }, pixel }
 }
+
+pub fn Lens.point_under(self, pixel: Vec2) -> Vec2 { @camera.top_left + pixel * @pixel }

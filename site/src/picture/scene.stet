@@ -1,9 +1,11 @@
 // Puts the main picture together.
 import browser
 import graphics { Frame, Texture }
-import shading { Rgba, Vec2, black, exp, transparent, vec2 }
+import shading { Rgba, Vec2, black, exp, smoothstep, transparent, vec2 }
 import ../world { World }
 import ./lens { Lens }
+import ./markers
+import ./rings { Ring }
 import ./swarm
 import ./water
 
@@ -18,7 +20,7 @@ pub fn draw(canvas: HTMLCanvasElement, world: World) {
     sampler: graphics.Sampler { repeats: false, most_mipmaps: 5 },
     (edit pass) => {
       pass.camera = lens.camera
-      swarm.draw(edit pass, lens, world.traffic)
+      swarm.draw(edit pass, lens, world.traffic, afterglow(world))
     },
   )
 
@@ -26,7 +28,20 @@ pub fn draw(canvas: HTMLCanvasElement, world: World) {
     pass.camera = lens.camera
     water.draw(edit pass, lens, F32(world.traffic.time))
     pass.fill_with_alpha(:premultiplied, pixel => exposed(lights, pixel.uv))
+    rings.draw(edit pass, lens, rings_in(world))
+    markers.draw(edit pass, lens, world.traffic.network)
   })
+}
+
+fn afterglow(world: World) -> F32 {
+  smoothstep(3, 1, world.survey?.seconds_since_finish() else return 0)
+}
+
+fn rings_in(world: World) -> List<Ring> {
+  var all = List<Ring>()
+  if world.survey is some(survey) { all.append(rings.ripples(survey)) }
+  if world.rebuff is some(rebuff) { all.append(rings.warnings(rebuff)) }
+  all
 }
 
 // The lights with a glow around them, which comes from their smaller mipmaps. Bright ones fade

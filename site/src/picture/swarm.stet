@@ -2,7 +2,7 @@
 import gpu
 import graphics { RenderPass }
 import shading { Rgb, Vec2, direction, mix, random, sin, smoothstep, sqrt, white }
-import ../rules/channel { Channel }
+import ../rules/channel { Channel, Parcel }
 import ../rules/tokens { Token }
 import ../sea/chart { Atoll }
 import ../sea/route { Route }
@@ -17,39 +17,51 @@ const stream_radius: F32 = 17
 // A stream is this much of its full width where it enters a lagoon.
 const narrowing: F32 = 0.65
 
-pub fn draw(edit pass: RenderPass, lens: Lens, traffic: Traffic) {
-  draw_lagoons(edit pass, lens, traffic)
-  for each in traffic.network.channels { draw_stream(edit pass, lens, each) }
+// Tokens that are behind the wave of markers have been counted, and change color. As `afterglow`
+// goes from 1 to 0 after a census, they all change back.
+pub fn draw(edit pass: RenderPass, lens: Lens, traffic: Traffic, afterglow: F32) {
+  uncounted = colors.uncounted.mix(colors.counted, afterglow)
+  draw_lagoons(edit pass, lens, traffic, uncounted)
+  for stream in traffic.network.channels { draw_stream(edit pass, lens, stream, uncounted) }
 }
 
-fn draw_lagoons(edit pass: RenderPass, lens: Lens, traffic: Traffic) {
+fn draw_lagoons(edit pass: RenderPass, lens: Lens, traffic: Traffic, uncounted: Rgb) {
   (bearings, spin) = (gpu.Buffer.of(traffic.bearings), traffic.spin())
   for index, island in traffic.network.islands {
     (atoll, held, count) = (chart.atolls[index], gpu.Buffer.of(island.held), F32(island.held.size))
+    color = if island.has_recorded() { colors.counted } else { uncounted }
     dots.draw(edit pass, lens, island.held.size, :add, turn => {
       token = held.items()[turn]
-      speck(
-        token,
-        in_lagoon(atoll, token, F32(turn) / count, bearings.items()[token] + spin),
-        colors.uncounted,
-      )
+      bearing = bearings.items()[token] + spin
+      speck(token, in_lagoon(atoll, token, F32(turn) / count, bearing), color)
     })
   }
 }
 
-fn draw_stream(edit pass: RenderPass, lens: Lens, stream: Channel) {
-  course = Route.of(stream.link)
+fn draw_stream(edit pass: RenderPass, lens: Lens, stream: Channel, uncounted: Rgb) {
+  (course, ahead) = (Route.of(stream.link), u32(count_ahead_of_wave(stream)))
   (afloat, progress) = line_up(stream)
   dots.draw(edit pass, lens, afloat.size, :add, turn => {
     token = afloat.items()[turn]
-    speck(token, in_stream(course, token, progress.items()[turn]), colors.uncounted)
+    color = if turn < ahead { uncounted } else { colors.counted }
+    speck(token, in_stream(course, token, progress.items()[turn]), color)
   })
+}
+
+fn count_ahead_of_wave(stream: Channel) -> Int {
+  if stream.marker == :arrived { return 0 }
+  marker = stream.parcels.find_where(parcel => parcel.cargo is :marker) else stream.parcels.size
+  count_tokens(stream.parcels[..marker])
+}
+
+fn count_tokens(parcels: [Parcel]) -> Int {
+  parcels.sum(parcel => if parcel.cargo is :tokens(load) { load.size } else { 0 })
 }
 
 // A channel's tokens, and how far along each is. A parcel's are strung out over the gap behind it,
 // so that a stream has no stripes. This is most of a frame's work, so the lists are made whole.
 fn line_up(stream: Channel) -> (gpu.Buffer<Token>, gpu.Buffer<F32>) {
-  count = stream.parcels.sum(parcel => if parcel.cargo is :tokens(load) { load.size } else { 0 })
+  count = count_tokens(stream.parcels)
   var afloat = List.filled(count, Token(0)), progress = List.filled(count, F32(0)), done = 0
   for index, parcel in stream.parcels {
     :tokens(load) = parcel.cargo else continue
@@ -70,7 +82,7 @@ fn line_up(stream: Channel) -> (gpu.Buffer<Token>, gpu.Buffer<F32>) {
 // A token spirals inward as its turn to leave comes nearer. `wait` is 1 for the last in line.
 fn in_lagoon(atoll: Atoll, token: Token, wait: F32, bearing: F32) -> Vec2 {
   outward = sqrt(wait)
-  twist = (1 - outward) * (4.6 + 1.4 * quirk(token, 2))
+  twist = (1 - outward) * 4.6 + (1.1 - outward) * 1.3 * quirk(token, 2)
   radius = (atoll.radius * route.landing + lane(token, 1) * stream_radius * narrowing) * outward
   atoll.center + direction(bearing + twist) * radius
 }
@@ -92,7 +104,7 @@ fn speck(token: Token, at: Vec2, color: Rgb) -> Dot {
   Dot {
     at,
     radius: 0.62 + 0.9 * sparkle,
-    color: color.mix(white, 0.25 * sparkle) * (0.8 + 1.2 * sparkle),
+    color: color.mix(white, 0.25 * sparkle) * (1.05 + 1.2 * sparkle),
   }
 }
 

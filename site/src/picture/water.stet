@@ -2,11 +2,10 @@
 import gpu
 import graphics { RenderPass }
 import shading { Rgb, Vec2, abs, exp, fract, ln, noise, smoothstep }
-import ../sea/chart { Atoll }
+import ../sea/chart { land_width }
 import ./colors
 import ./lens { Lens }
 
-const land_width: F32 = 22
 const contour_spacing: F32 = 24
 
 // Over about this distance, the depths around two islands run together.

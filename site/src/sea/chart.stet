@@ -8,6 +8,9 @@ pub const token_count = 100_000
 // The chart's width and height, in the units that everything on it is measured in.
 pub const size = vec2(1440, 1020)
 
+// About how wide the land around a lagoon is.
+pub const land_width: F32 = 22
+
 // An island is an atoll, whose tokens circle in its lagoon. `radius` is the lagoon's.
 pub data Atoll { center: Vec2, radius: F32 }
 
@@ -30,6 +33,10 @@ pub const atolls: List<Atoll> =
   Isle.all.map(isle => Atoll { center: vec2(isle.x, isle.y), radius: isle.radius })
 
 pub fn name_of(island: Size) -> Str { Isle.all[island].title }
+
+pub fn island_at(point: Vec2) -> Size? {
+  atolls.find_where(atoll => (point - atoll.center).length() < atoll.radius + land_width + 8)
+}
 
 pub fn link(from: Isle, to: Isle) -> Link { Link { from: Int(from), to: Int(to) } }
 

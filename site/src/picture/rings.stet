@@ -1,0 +1,59 @@
+// Rings around islands: a ripple as one records, and a warning on those that a touch couldn't
+// reach.
+import gpu
+import graphics { RenderPass }
+import shading { Quad, Rgba, Vec2, abs, saturate, smoothstep, sqrt }
+import ../sea/chart
+import ../sea/survey { Survey }
+import ../world { Rebuff }
+import ./colors
+import ./lens { Lens }
+
+const ripple_seconds: F32 = 1.6
+
+// A ring's light fades out over this distance, toward its middle.
+const halo: F32 = 22
+
+pub data Ring { center: Vec2, radius: F32, color: Rgba }
+
+pub fn around(island: Size, gap: F32, color: Rgba) -> Ring {
+  atoll = chart.atolls[island]
+  Ring { center: atoll.center, radius: atoll.radius + gap, color }
+}
+
+pub fn ripples(survey: Survey) -> List<Ring> {
+  var rings = List<Ring>()
+  for island in 0..chart.atolls.size {
+    age = (survey.seconds_since_recording(island) else continue) / ripple_seconds
+    if age < 1 {
+      rings.push(around(island, 85 * sqrt(age), colors.marker.with_alpha((1 - age).powi(3))))
+    }
+  }
+
+  rings
+}
+
+pub fn warnings(rebuff: Rebuff) -> List<Ring> {
+  var rings = List<Ring>()
+  for island, is_reached in rebuff.reached {
+    if not is_reached {
+      rings.push(around(island, 36, colors.missed.with_alpha(saturate(rebuff.seconds_left))))
+    }
+  }
+
+  rings
+}
+
+pub fn draw(edit pass: RenderPass, lens: Lens, rings: [Ring]) {
+  pass.draw_quads(
+    gpu.Buffer.of(rings),
+    :alpha,
+    ring => Quad.square(ring.center, ring.radius + 2 + lens.pixel),
+    (pixel, ring) => {
+      outside = (pixel.position_2d() - ring.center).length() - ring.radius
+      line = smoothstep(lens.pixel, 0, abs(outside) - 0.6)
+      glow = if outside < 0 { 0.12 * smoothstep(-halo, 0, outside).powi(3) } else { 0 }
+      ring.color.rgb().with_alpha(ring.color.a * max(line, glow))
+    },
+  )
+}
