@@ -47,7 +47,7 @@ view Page() {
       role="img"
       aria-label="Tokens streaming among twelve islands"
       on.mount={@screen = element}
-      on.click={state.tap(point_of(event))}
+      on.pointerup={state.tap(point_of(event))}
     ></canvas>
     if @has_gpu == false { <p>"This page needs WebGPU."</p> }
   </main>

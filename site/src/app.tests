@@ -1,7 +1,7 @@
 import shading { vec2 }
 import test_tabs { open_tab, wait }
 import ./looking {
-  draw, is_gold, is_green, is_land, is_red, is_water, is_white, open_world, picture,
+  draw, is_frost, is_gold, is_green, is_land, is_red, is_water, is_white, open_world, picture,
 }
 import ./sea/chart
 import ./sea/route { Route }
@@ -52,6 +52,24 @@ test "a touch sends a marker, and tokens turn green only behind it" {
   draw(tab)
   expect sea.shows(alder, is_green) and sea.shows(fulmar, is_gold)
   expect not sea.shows(iona_to_alder.at(0.51), is_white)
+}
+
+test "recorded tokens freeze into a print, which stays after the tokens turn gold again" {
+  set_time_limit(2m)
+  tab = open_world()
+  sea = picture(tab)
+  sea.tap(fulmar)
+  wait(1.5s)
+  draw(tab)
+  expect sea.shows(fulmar - vec2(0, 92), is_frost) and not sea.shows(alder - vec2(0, 75), is_frost)
+  wait(30s)
+  draw(tab)
+  expect sea.shows(fulmar, is_gold) and sea.shows(alder - vec2(0, 75), is_frost)
+
+  // Fulmar recorded first, so it listened long on its way in. Bracken's first marker came from
+  // Fulmar, so it recorded nothing on that channel.
+  expect sea.shows(Route.of(chart.link(:cairn, :fulmar)).beside(0.5, -45), is_frost)
+  expect not sea.shows(Route.of(chart.link(:fulmar, :bracken)).beside(0.6, 22), is_frost)
 }
 
 test "a touch on Lantern begins nothing, and rings the islands that it can't reach" {

@@ -62,6 +62,10 @@ pub fn is_gold(color: TestColor) -> Bool { color.r > 120 and color.r > color.g >
 
 pub fn is_green(color: TestColor) -> Bool { color.g > 140 and color.g >= color.b > color.r + 15 }
 
+pub fn is_frost(color: TestColor) -> Bool {
+  color.b > 90 and color.b > color.g + 25 > color.r + 35
+}
+
 pub fn is_white(color: TestColor) -> Bool { min(color.r, min(color.g, color.b)) > 235 }
 
 pub fn is_red(color: TestColor) -> Bool {

@@ -11,3 +11,4 @@ pub const uncounted = srgb(0xffa53c)
 pub const counted = srgb(0x3fe6b4)
 pub const marker = srgb(0xffffff)
 pub const missed = srgb(0xff5546)
+pub const frost = srgb(0x62a4ff)

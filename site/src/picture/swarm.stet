@@ -66,7 +66,7 @@ fn line_up(stream: Channel) -> (gpu.Buffer<Token>, gpu.Buffer<F32>) {
   for index, parcel in stream.parcels {
     :tokens(load) = parcel.cargo else continue
     front = stream.progress_of(parcel)
-    back = stream.parcels.get(index + 1).map(next => stream.progress_of(next)) else 0
+    back = if stream.parcels.get(index + 1) is some(next) { stream.progress_of(next) } else { 0 }
     gap = (front - back) / F32(max(load.size, 1))
     for turn, token in load {
       afloat[done + turn] = token
