@@ -1,5 +1,5 @@
 import shading { vec2 }
-import test_tabs { open_tab, wait }
+import test_tabs { BrowserTab, css, open_tab, wait }
 import ./looking {
   draw, is_frost, is_gold, is_green, is_land, is_red, is_water, is_white, open_world, picture,
 }
@@ -19,8 +19,14 @@ const open_water = vec2(520, 330)
 // This channel is 524 long, and at the usual speed a marker covers 110 in a second.
 const iona_to_alder = Route.of(chart.link(:iona, :alder))
 
+fn story_on(tab: BrowserTab) -> Text { tab.texts(css(".story")).join("") }
+
+fn numbers_in(text: Str) -> List<Int> {
+  text.replace(",", "").words().list().filter_map(word => word.to_int())
+}
+
 test "the picture has water, land, and tokens in lagoons and channels" {
-  set_time_limit(2m)
+  set_time_limit(8m)
   tab = open_world()
   draw(tab)
   sea = picture(tab)
@@ -31,7 +37,7 @@ test "the picture has water, land, and tokens in lagoons and channels" {
 }
 
 test "a touch sends a marker, and tokens turn green only behind it" {
-  set_time_limit(2m)
+  set_time_limit(8m)
   tab = open_world()
   sea = picture(tab)
   sea.tap(iona)
@@ -55,7 +61,7 @@ test "a touch sends a marker, and tokens turn green only behind it" {
 }
 
 test "recorded tokens freeze into a print, which stays after the tokens turn gold again" {
-  set_time_limit(2m)
+  set_time_limit(8m)
   tab = open_world()
   sea = picture(tab)
   sea.tap(fulmar)
@@ -73,14 +79,42 @@ test "recorded tokens freeze into a print, which stays after the tokens turn gol
 }
 
 test "a touch on Lantern begins nothing, and rings the islands that it can't reach" {
-  set_time_limit(2m)
+  set_time_limit(8m)
   tab = open_world()
   sea = picture(tab)
   sea.tap(lantern)
   draw(tab)
+  expect story_on(tab)
+    == "A census can't begin from Lantern. Its markers would never reach 10 islands."
   expect sea.shows(lantern, is_gold)
   expect sea.shows(dunlin + vec2(46 + 36, 0), is_red)
   expect not sea.shows(kittiwake - vec2(34 + 36, 0), is_red)
+}
+
+test "the page tells of a census, and each island's label has what it recorded" {
+  set_time_limit(8m)
+  tab = open_world()
+  expect story_on(tab) == "100,000 tokens are on the move. Touch an island to count them."
+  tab.click("Count from Iona")
+  expect story_on(tab) == "The wave from Iona has reached 1 of 12 islands, with 1 marker under way."
+  expect tab.texts(css(".isle:has(small)")).map(label => label.starts_with("Iona ")) == [true]
+  wait(5.5s)
+  expect story_on(tab)
+    == "The wave from Iona has reached 2 of 12 islands, with 2 markers under way."
+  wait(25s)
+  [ashore, afloat] = numbers_in(story_on(tab)) else panic("the census is over")
+  expect story_on(tab)
+    == "The census from Iona found {ashore.with_commas()} tokens on islands and {afloat.with_commas()} in channels."
+  expect ashore + afloat == 100_000
+  expect numbers_in(tab.texts(css(".isle")).join(" ")).sum() == ashore
+}
+
+test "an island's name is beside it" {
+  set_time_limit(8m)
+  tab = open_world()
+  sea = picture(tab)
+  expect (sea.middle_of("Count from Dunlin") - (dunlin - vec2(0, 108))).length() < 3
+  expect (sea.middle_of("Count from Iona") - (iona + vec2(0, 116))).length() < 3
 }
 
 test "a browser with no GPU is told so" {

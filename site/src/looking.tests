@@ -47,6 +47,13 @@ pub fn Picture.tap(self, point: Vec2) {
   @tab.pointer_up()
 }
 
+// The point of the chart that an element is over.
+pub fn Picture.middle_of(self, target: Str) -> Vec2 {
+  (box, frame) = (@tab.bounding_box(target), @tab.bounding_box(@canvas))
+  middle = vec2(F32(box.x + box.width / 2 - frame.x), F32(box.y + box.height / 2 - frame.y))
+  (middle - @corner) / @scale
+}
+
 // Whether any of the nine pixels around a point of the chart has this kind of color.
 pub fn Picture.shows(self, point: Vec2, is_wanted: fn(TestColor) -> Bool) -> Bool {
   for across in [0, -1, 1] {
@@ -62,9 +69,7 @@ pub fn is_gold(color: TestColor) -> Bool { color.r > 120 and color.r > color.g >
 
 pub fn is_green(color: TestColor) -> Bool { color.g > 140 and color.g >= color.b > color.r + 15 }
 
-pub fn is_frost(color: TestColor) -> Bool {
-  color.b > 90 and color.b > color.g + 25 > color.r + 35
-}
+pub fn is_frost(color: TestColor) -> Bool { color.b > 90 and color.b > color.g + 25 > color.r + 35 }
 
 pub fn is_white(color: TestColor) -> Bool { min(color.r, min(color.g, color.b)) > 235 }
 

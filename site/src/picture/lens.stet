@@ -13,3 +13,5 @@ pub fn Lens.fitting(pixels: Vec2) -> Lens {
 }
 
 pub fn Lens.point_under(self, pixel: Vec2) -> Vec2 { @camera.top_left + pixel * @pixel }
+
+pub fn Lens.pixel_of(self, point: Vec2) -> Vec2 { (point - @camera.top_left) / @pixel }

@@ -1,5 +1,6 @@
 // Where the islands are, and which channels join them at first.
-import shading { Vec2, vec2 }
+import math { tau }
+import shading { Vec2, direction, vec2 }
 import ../rules/channel { Link }
 import ../rules/network { Network }
 
@@ -14,25 +15,30 @@ pub const land_width: F32 = 22
 // An island is an atoll, whose tokens circle in its lagoon. `radius` is the lagoon's.
 pub data Atoll { center: Vec2, radius: F32 }
 
-pub table Isle | title: Str  | x: F32 | y: F32 | radius: F32 | first_tokens: u32 {
-  alder        | "Alder"     | 190    | 230    | 58          | 10_000
-  bracken      | "Bracken"   | 550    | 140    | 52          | 8_500
-  cairn        | "Cairn"     | 920    | 180    | 60          | 11_000
-  dunlin       | "Dunlin"    | 1290   | 190    | 46          | 6_500
-  eider        | "Eider"     | 1130   | 500    | 56          | 10_000
-  fulmar       | "Fulmar"    | 730    | 490    | 76          | 17_000
-  gannet       | "Gannet"    | 840    | 840    | 52          | 8_500
-  heron        | "Heron"     | 480    | 860    | 54          | 9_000
-  iona         | "Iona"      | 140    | 720    | 54          | 9_000
-  juniper      | "Juniper"   | 390    | 510    | 44          | 6_500
-  kittiwake    | "Kittiwake" | 1110   | 880    | 34          | 2_000
-  lantern      | "Lantern"   | 1330   | 760    | 34          | 2_000
+// An island's name is written where no channel runs, at `label_hour` on a clock's face.
+pub table Isle | title: Str  | x: F32 | y: F32 | radius: F32 | first_tokens: u32 | label_hour: F32 {
+  alder        | "Alder"     | 190    | 230    | 58          | 10_000            | 11
+  bracken      | "Bracken"   | 550    | 140    | 52          | 8_500             | 1
+  cairn        | "Cairn"     | 920    | 180    | 60          | 11_000            | 12
+  dunlin       | "Dunlin"    | 1290   | 190    | 46          | 6_500             | 12
+  eider        | "Eider"     | 1130   | 500    | 56          | 10_000            | 3
+  fulmar       | "Fulmar"    | 730    | 490    | 76          | 17_000            | 4
+  gannet       | "Gannet"    | 840    | 840    | 52          | 8_500             | 5
+  heron        | "Heron"     | 480    | 860    | 54          | 9_000             | 6
+  iona         | "Iona"      | 140    | 720    | 54          | 9_000             | 6
+  juniper      | "Juniper"   | 390    | 510    | 44          | 6_500             | 9
+  kittiwake    | "Kittiwake" | 1110   | 880    | 34          | 2_000             | 6
+  lantern      | "Lantern"   | 1330   | 760    | 34          | 2_000             | 12
 }
 
 pub const atolls: List<Atoll> =
   Isle.all.map(isle => Atoll { center: vec2(isle.x, isle.y), radius: isle.radius })
 
 pub fn name_of(island: Size) -> Str { Isle.all[island].title }
+
+pub fn Isle.label_position(self) -> Vec2 {
+  vec2(@x, @y) + direction((@label_hour - 3) / 12 * tau) * vec2(@radius + 84, @radius + 62)
+}
 
 pub fn island_at(point: Vec2) -> Size? {
   atolls.find_where(atoll => (point - atoll.center).length() < atoll.radius + land_width + 8)

@@ -2,7 +2,7 @@
 // changes it. What it has seen lasts until the next census begins.
 import ../rules/audit { Audit }
 import ../rules/naive { NaiveCount }
-import ../rules/network { Entry, Network }
+import ../rules/network { Entry, Network, Place }
 
 // How long the naive count's clerk takes from one island to the next.
 const seconds_per_visit: F32 = 0.4
@@ -47,6 +47,12 @@ fn Survey.walk_clerk(edit self, network: Network) {
   if @naive.is_finished(network) or @age < F32(@naive.visits) * seconds_per_visit { return }
   @naive.visit(network, (@origin + @naive.visits) % network.islands.size)
   @naive_audit = Audit.of(@naive.firsts + @naive.doubles, network.token_count)
+}
+
+// How many tokens the census has recorded at a place. It's none for an island that has yet to
+// record.
+pub fn Survey.count_at(self, place: Place) -> Int? {
+  @census.first_where(entry => entry.place == place)?.tokens.size
 }
 
 pub fn Survey.seconds_since_recording(self, island: Size) -> F32? {
