@@ -10,13 +10,14 @@
   --counted: #3fe6b4;
   --frost: #62a4ff;
   --missed: #ff5546;
+  --doubled: #fff3c8;
   --font-size: 14px;
   --font-heading: "Iowan Old Style", "Palatino Linotype", Palatino, Georgia, serif;
 }
 
-body { background: var(--water); font-variant-numeric: tabular-nums; }
+body, .world { background: var(--water); font-variant-numeric: tabular-nums; }
 
-.world { display: grid; height: 100dvh; grid-template: auto minmax(0, 1fr) / minmax(0, 1fr); }
+.world { display: grid; height: 100dvh; grid-template: auto minmax(0, 1fr) / minmax(0, 1fr) max(370px, 26vw); }
 
 .world > header { padding: 10px 22px; border-bottom: 1px solid var(--rule); }
 h1 { margin: 0; font-size: 26px; font-weight: 400; letter-spacing: 0; }
@@ -41,3 +42,26 @@ h1 { margin: 0; font-size: 26px; font-weight: 400; letter-spacing: 0; }
 
 .isle:hover { color: white; }
 .isle small { font: 11px/1.2 var(--font-sans); color: #8dbcff; }
+
+.plates {
+  grid-area: 1 / 2 / -1;
+  display: grid;
+  grid-auto-rows: minmax(0, 1fr);
+  border-left: 1px solid var(--rule);
+}
+
+.plate { display: grid; grid-template: auto auto minmax(0, 1fr) auto / minmax(0, 1fr); padding: 14px 16px; }
+.plate + .plate { border-top: 1px solid var(--rule); }
+.plate header { display: flex; justify-content: space-between; align-items: baseline; }
+.plate h2 { margin: 0; font: 20px var(--font-heading); }
+.plate strong { font-size: 26px; font-weight: 300; line-height: 1.2; }
+.plate p { margin: 0; font-size: 12px; color: #8fa5bf; }
+.plate canvas { width: 100%; height: 100%; object-fit: contain; }
+
+.key { display: flex; flex-wrap: wrap; gap: 2px 12px; margin: 0; padding: 0; list-style: none; font-size: 12px; }
+.key li { margin: 0; }
+.key li::before { content: "●" / ""; margin-right: 4px; color: var(--swatch); }
+.key .nil { color: #8fa5bf; }
+.frozen { --swatch: var(--frost); }
+.doubled { --swatch: var(--doubled); }
+.missed { --swatch: var(--missed); }

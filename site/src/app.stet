@@ -1,5 +1,5 @@
 // The page. It steps the world and draws it on each frame.
-import gpu
+import ./page/plates
 import ./page/stage
 import ./page/state
 import ./page/story
@@ -7,28 +7,13 @@ import ./page/story
 // A hidden tab gets no frames, so a step is limited to this many seconds.
 const longest_step = 0.1
 
-var has_gpu: Bool? = none
-
-// A browser may take its GPU away, as after a long sleep, and then have none for a while.
-task find_gpu {
-  loop {
-    @has_gpu = await gpu.start()
-    if @has_gpu == true {
-      await gpu.lost()
-      @has_gpu = none
-    }
-
-    await sleep(2s)
-  }
-}
-
 task play {
   var last_frame = await Window.next_frame()
   loop {
     now = await Window.next_frame()
     state.step(F32(min((now - last_frame) / 1000.0, longest_step)))
     last_frame = now
-    if @has_gpu == true { stage.draw() }
+    if state.has_gpu == true { stage.draw() }
   }
 }
 
@@ -40,6 +25,11 @@ view Page() {
       <h1>"Count Them While They Move"</h1>
       <p class="story" class.refused={state.world.rebuff is not none} role="status">{@news}</p>
     </header>
-    if @has_gpu == false { <p class="empty">"This page needs WebGPU."</p> } else { <stage.Stage/> }
+    if state.has_gpu == false {
+      <p class="empty">"This page needs WebGPU."</p>
+    } else {
+      <stage.Stage/>
+    }
+    <plates.Plates/>
   </main>
 }

@@ -1,7 +1,8 @@
 import shading { vec2 }
 import test_tabs { BrowserTab, css, open_tab, wait }
 import ./looking {
-  draw, is_frost, is_gold, is_green, is_land, is_red, is_water, is_white, open_world, picture,
+  draw, draw_plates, is_cream, is_frost, is_gold, is_green, is_land, is_red, is_water, is_white,
+  open_world, picture,
 }
 import ./sea/chart
 import ./sea/route { Route }
@@ -107,6 +108,31 @@ test "the page tells of a census, and each island's label has what it recorded" 
     == "The census from Iona found {ashore.with_commas()} tokens on islands and {afloat.with_commas()} in channels."
   expect ashore + afloat == 100_000
   expect numbers_in(tab.texts(css(".isle")).join(" ")).sum() == ashore
+}
+
+test "the census's figures are exact, and the naive count's show its misses and doubles" {
+  set_time_limit(8m)
+  tab = open_world()
+  expect tab.texts(css(".census :is(strong, li)")) == ["0", "0 found", "0 doubles"]
+  tab.click("Count from Fulmar")
+  expect tab.texts(css(".census strong")) == tab.texts(css(".isle small"))
+  wait(25s)
+  expect tab.texts(css(".census :is(strong, li)"))
+    == ["100,000", "100,000 found", "0 doubles", "0 missed"]
+  naive = tab.texts(css(".naive :is(strong, li)"))
+  [total, found, doubles, missed] = numbers_in(naive.join(" ")) else panic("the clerk is done")
+  expect naive[2].ends_with(" doubles") and naive[3].ends_with(" missed")
+  expect doubles > 1000 and missed > 1000 and doubles != missed
+  expect found + doubles == total and found + missed == 100_000
+
+  // The clerk came to Fulmar first, so tokens slipped in behind there, and to Alder late.
+  draw_plates(tab)
+  (exact, clerks) =
+    (picture(tab, selector: ".census canvas"), picture(tab, selector: ".naive canvas"))
+  (fulmars_petals, alders_petals) = (fulmar - vec2(0, 106), alder - vec2(0, 80))
+  expect exact.shows(fulmars_petals, is_frost) and not exact.shows(fulmars_petals, is_red)
+  expect exact.shows(alders_petals, is_frost) and not exact.shows(alders_petals, is_cream)
+  expect clerks.shows(fulmars_petals - vec2(0, 6), is_red) and clerks.shows(alders_petals, is_cream)
 }
 
 test "an island's name is beside it" {

@@ -21,6 +21,14 @@ pub fn draw(tab: BrowserTab) {
   tab.set_gpu_drawing(false)
 }
 
+// The plates are only drawn when something changes, so this widens the window a little.
+pub fn draw_plates(tab: BrowserTab) {
+  window = tab.bounding_box(css("main"))
+  tab.set_gpu_drawing(true)
+  tab.resize(window.width.to_int_clamped() + 2, window.height.to_int_clamped())
+  draw(tab)
+}
+
 // A canvas that shows the whole chart.
 pub data Picture { tab: BrowserTab, canvas: Text, corner: Vec2, scale: F32 }
 
@@ -72,6 +80,8 @@ pub fn is_green(color: TestColor) -> Bool { color.g > 140 and color.g >= color.b
 pub fn is_frost(color: TestColor) -> Bool { color.b > 90 and color.b > color.g + 25 > color.r + 35 }
 
 pub fn is_white(color: TestColor) -> Bool { min(color.r, min(color.g, color.b)) > 235 }
+
+pub fn is_cream(color: TestColor) -> Bool { color.r >= color.g > color.b > 110 }
 
 pub fn is_red(color: TestColor) -> Bool {
   color.r > 150 and color.r > 2 * color.g and color.g < color.b + 25

@@ -12,3 +12,4 @@ pub const counted = srgb(0x3fe6b4)
 pub const marker = srgb(0xffffff)
 pub const missed = srgb(0xff5546)
 pub const frost = srgb(0x62a4ff)
+pub const doubled = srgb(0xfff3c8)

@@ -4,10 +4,11 @@ import graphics { RenderPass }
 import math { pi, tau }
 import shading { Rgb, Vec2, direction, floor, fract, mix, random, smoothstep, sqrt, white }
 import ../rules/channel { Link }
-import ../rules/network { Place }
+import ../rules/naive { NaiveCount }
+import ../rules/network { Entry, Place }
 import ../sea/chart { Atoll }
 import ../sea/route { Route }
-import ../sea/survey { Survey }
+import ../sea/survey { Method, Survey }
 import ./colors
 import ./dots { Dot }
 import ./lens { Lens }
@@ -19,21 +20,47 @@ const leaflet_width: F32 = 15
 const widest_leaflet: F32 = 70
 const blooming_seconds: F32 = 0.9
 
-// `count` dots of one color. They lie outside the `inner` ones at the same place, which has `total`
+// A print is frosted at its edge, and has only `core` of that light in its middle, where the live
+// tokens pass over it. Mistakes are bright all through.
+pub data Ink { color: Rgb, core: F32 }
+
+const found = Ink { color: colors.frost, core: 0.2 }
+const doubled = Ink { color: colors.doubled, core: 0.8 }
+const missed = Ink { color: colors.missed, core: 0.8 }
+
+// `count` dots of one ink. They lie outside the `inner` ones at the same place, which has `total`
 // in all. A flower opens out of its lagoon as `bloom` goes from 0 to 1.
-pub data Patch {
-  place: Place,
-  color: Rgb,
-  count: Size,
-  inner: Size = 0,
-  total: Size,
-  bloom: F32 = 1,
+pub data Patch { place: Place, ink: Ink, count: Size, inner: Size = 0, total: Size, bloom: F32 = 1 }
+
+pub fn of(survey: Survey, method: Method) -> List<Patch> {
+  match method {
+    :census => of_census(survey)
+    :naive => of_naive_count(survey.naive)
+  }
 }
 
-pub fn of_census(survey: Survey) -> List<Patch> {
+// The doubles are a fringe around what was rightly counted, and the misses are outside those.
+fn of_naive_count(count: NaiveCount) -> List<Patch> {
+  var patches = List<Patch>(), totals = Map<Place, Size>()
+  add_layer(edit patches, edit totals, count.firsts, found)
+  add_layer(edit patches, edit totals, count.doubles, doubled)
+  add_layer(edit patches, edit totals, count.misses, missed)
+  patches.map(patch => Patch { ..patch, total: totals[patch.place] })
+}
+
+fn add_layer(edit patches: List<Patch>, edit totals: Map<Place, Size>, entries: [Entry], ink: Ink) {
+  for entry in entries {
+    (place, count) = (entry.place, entry.tokens.size)
+    inner = totals.get(place) else 0
+    totals[place] = inner + count
+    patches.push(Patch { place, ink, count, inner, total: inner + count })
+  }
+}
+
+fn of_census(survey: Survey) -> List<Patch> {
   survey.census.map(entry => {
     (place, count) = (entry.place, entry.tokens.size)
-    Patch { place, color: colors.frost, count, total: count, bloom: bloom_at(survey, place) }
+    Patch { place, ink: found, count, total: count, bloom: bloom_at(survey, place) }
   })
 }
 
@@ -53,7 +80,7 @@ pub fn draw(edit pass: RenderPass, lens: Lens, patches: [Patch]) {
 }
 
 fn draw_flower(edit pass: RenderPass, lens: Lens, patch: Patch, atoll: Atoll) {
-  (inner, total, bloom, color) = (F32(patch.inner), F32(patch.total), patch.bloom, patch.color)
+  (inner, total, bloom, ink) = (F32(patch.inner), F32(patch.total), patch.bloom, patch.ink)
   dots.draw(edit pass, lens, patch.count, :alpha, number => {
     outward = (inner + F32(number)) / total
     petals = floor(atoll.radius * tau / petal_width)
@@ -61,12 +88,12 @@ fn draw_flower(edit pass: RenderPass, lens: Lens, patch: Patch, atoll: Atoll) {
     radius =
       sqrt((atoll.radius + 2).powi(2) + outward * total * area_per_token / pi) + grain(number)
     at = atoll.center + direction(angle) * mix(atoll.radius * sqrt(outward), radius, bloom)
-    frozen(number, at, color, outward)
+    frozen(number, at, ink, outward)
   })
 }
 
 fn draw_fern(edit pass: RenderPass, lens: Lens, patch: Patch, link: Link) {
-  (inner, total, color) = (F32(patch.inner), F32(patch.total), patch.color)
+  (inner, total, ink) = (F32(patch.inner), F32(patch.total), patch.ink)
   fern = Fern.on(link, total * area_per_token)
   dots.draw(edit pass, lens, patch.count, :alpha, number => {
     // Dots are placed more often where the fern is wide, so that it's evenly covered.
@@ -77,14 +104,14 @@ fn draw_fern(edit pass: RenderPass, lens: Lens, patch: Patch, link: Link) {
       + (0.4 + 0.3 * outward) * offset
     side: F32 = if number % 2 == 0 { 1 } else { -1 }
     at = fern.route.beside(fern.tip - from_tip / fern.route_length, side * offset)
-    frozen(number, at, color, outward)
+    frozen(number, at, ink, outward)
   })
 }
 
 // A print is dark in its middle, where the live tokens pass over it, and frosted at its edge.
-fn frozen(number: u32, at: Vec2, color: Rgb, outward: F32) -> Dot {
-  light = mix(0.2, 1, outward * outward) * (0.6 + 0.8 * random(number +% 77_777))
-  Dot { at, radius: dot_radius, color: color.mix(white, 0.2 * outward.powi(8)) * light }
+fn frozen(number: u32, at: Vec2, ink: Ink, outward: F32) -> Dot {
+  light = mix(ink.core, 1, outward * outward) * (0.6 + 0.8 * random(number +% 77_777))
+  Dot { at, radius: dot_radius, color: ink.color.mix(white, 0.2 * outward.powi(8)) * light }
 }
 
 // `tip` is the progress along the route at which the fern begins.

@@ -28,7 +28,7 @@ pub fn draw(canvas: HTMLCanvasElement, world: World) {
   frame.render_to_screen(black, (edit pass) => {
     pass.camera = lens.camera
     water.draw(edit pass, lens, F32(world.traffic.time))
-    if world.survey is some(survey) { print.draw(edit pass, lens, print.of_census(survey)) }
+    if world.survey is some(survey) { print.draw(edit pass, lens, print.of(survey, :census)) }
     pass.fill_with_alpha(:premultiplied, pixel => exposed(lights, pixel.uv))
     rings.draw(edit pass, lens, rings_in(world))
     markers.draw(edit pass, lens, world.traffic.network)

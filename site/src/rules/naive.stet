@@ -5,6 +5,7 @@ import ./network { Entry, Network }
 // `firsts` has each token where the clerk first saw it, and `doubles` has it wherever it was seen
 // again. `misses` is empty until the last visit, and then has the rest, where they are at the time.
 pub type NaiveCount {
+  island_count: Size,
   is_seen: List<Bool>,
   pub readonly visits: Size = 0,
   pub readonly firsts: List<Entry> = [],
@@ -13,10 +14,13 @@ pub type NaiveCount {
 }
 
 pub fn NaiveCount.new(network: Network) -> NaiveCount {
-  NaiveCount { is_seen: List.filled(network.token_count, false) }
+  NaiveCount {
+    island_count: network.islands.size,
+    is_seen: List.filled(network.token_count, false),
+  }
 }
 
-pub fn NaiveCount.is_finished(self, network: Network) -> Bool { @visits >= network.islands.size }
+pub fn NaiveCount.is_finished(self) -> Bool { @visits >= @island_count }
 
 // The caller has to choose each island once.
 pub fn NaiveCount.visit(edit self, network: Network, island: Size) {
@@ -27,7 +31,7 @@ pub fn NaiveCount.visit(edit self, network: Network, island: Size) {
   }
 
   @visits += 1
-  if @is_finished(network) { @find_misses(network) }
+  if @is_finished() { @find_misses(network) }
 }
 
 fn NaiveCount.find_misses(edit self, network: Network) {

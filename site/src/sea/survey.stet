@@ -5,7 +5,12 @@ import ../rules/naive { NaiveCount }
 import ../rules/network { Entry, Network, Place }
 
 // How long the naive count's clerk takes from one island to the next.
-const seconds_per_visit: F32 = 0.4
+const seconds_per_visit: F32 = 0.75
+
+pub table Method | title: Str {
+  census         | "Census"
+  naive          | "Naive count"
+}
 
 // The times are in seconds since the census began.
 pub type Survey {
@@ -39,14 +44,33 @@ fn Survey.watch_census(edit self, network: Network) {
   }
 
   @census = network.census()
-  @census_audit = Audit.of(@census, network.token_count)
-  if network.is_finished() { @finished_at = @age }
+  if network.is_finished() {
+    @finished_at = @age
+    @census_audit = Audit.of(@census, network.token_count)
+  } else {
+    // A full audit is too slow for every frame.
+    @census_audit.total = @census.sum(entry => entry.tokens.size)
+  }
 }
 
 fn Survey.walk_clerk(edit self, network: Network) {
-  if @naive.is_finished(network) or @age < F32(@naive.visits) * seconds_per_visit { return }
+  if @naive.is_finished() or @age < F32(@naive.visits) * seconds_per_visit { return }
   @naive.visit(network, (@origin + @naive.visits) % network.islands.size)
   @naive_audit = Audit.of(@naive.firsts + @naive.doubles, network.token_count)
+}
+
+pub fn Survey.audit(self, method: Method) -> Audit {
+  match method {
+    :census => @census_audit
+    :naive => @naive_audit
+  }
+}
+
+pub fn Survey.is_finished(self, method: Method) -> Bool {
+  match method {
+    :census => @finished_at is not none
+    :naive => @naive.is_finished()
+  }
 }
 
 // How many tokens the census has recorded at a place. It's none for an island that has yet to
