@@ -9,7 +9,7 @@ pub data Rebuff { island: Size, reached: List<Bool>, seconds_left: F32 = rebuff_
 
 // `survey` is the latest census, which may be finished.
 pub type World {
-  pub readonly traffic: Traffic,
+  pub traffic: Traffic,
   pub readonly survey: Survey? = none,
   pub readonly rebuff: Rebuff? = none,
 }

@@ -2,6 +2,7 @@ import ./rules/audit { Audit }
 import ./rules/helpers { sorted_tokens }
 import ./rules/tokens
 import ./sea/chart { Isle }
+import ./sea/traffic { Notch }
 
 fn run(edit world: World, seconds: Int) {
   for _ in 0..seconds * 10 { world.step(0.1) }
@@ -23,6 +24,20 @@ test "a census from any of the ten main islands is exact, and the naive count is
   (naive, figures) = (latest(world).naive, latest(world).naive_audit)
   expect figures.missed > 1000 and figures.missed == sorted_tokens(naive.misses).size
   expect figures.doubles > 1000 and figures.doubles == sorted_tokens(naive.doubles).size
+}
+
+test "a census is exact when speeds change under it" (changes: [(u8, Notch); 12], is_stormy: Bool) {
+  set_time_limit(4m)
+  var world = World()
+  world.traffic.is_stormy = is_stormy
+  world.touch(Int(Isle.fulmar))
+  for (choice, notch) in changes {
+    world.traffic.set_speed(chart.first_links[choice % chart.first_links.size], notch)
+    run(edit world, 1)
+  }
+
+  while latest(world).finished_at is none { run(edit world, 1) }
+  expect latest(world).census_audit == Audit { total: 100_000, missed: 0, doubles: 0 }
 }
 
 test "a census stops no token, so each goes where it would have gone without one" {

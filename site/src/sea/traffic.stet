@@ -1,7 +1,7 @@
 // Sets the network going. This decides how many tokens leave and how fast the channels run, and it
 // pays no attention to the census, so a census never holds a token up.
 import math { tau }
-import shading { noise, saturate, smoothstep, vec2 }
+import shading { clamp, noise, saturate, smoothstep, vec2 }
 import ../rules/channel { Link }
 import ../rules/network { Network }
 import ./chart
@@ -19,8 +19,18 @@ const lagoon_spin = 1.15
 // The tokens all start on islands, so they need a while to fill the channels.
 const warm_up_steps = 400
 
+// Each notch up is √2 times as fast, so speeds run from an eighth of the usual to four times it.
+pub const slowest = -6
+pub const fastest = 4
+pub type Notch = Int where slowest <= it <= fastest
+
+pub fn speed_at(notch: F32) -> F32 { F32(2).pow(notch / 2) }
+
+// How many notches a storm can add to a channel's speed, or take from it.
+const storm_notches: F32 = 5
+
 // How one channel runs. `owed` is the fraction of a token that it's still due to take.
-pub data Current { owed: F32 = 0, has_way_back: Bool = true }
+pub data Current { notch: Notch = 0, owed: F32 = 0, has_way_back: Bool = true }
 
 // There's a current for each of the network's channels, in the same order. A token's bearing is
 // where it entered its lagoon, measured from `spin()` so that it's carried round from there.
@@ -29,6 +39,7 @@ pub type Traffic {
   pub readonly currents: List<Current>,
   pub readonly bearings: List<F32>,
   pub readonly time: F64 = 0,
+  pub is_stormy: Bool = false,
 }
 
 pub fn Traffic.new() -> Traffic {
@@ -52,6 +63,16 @@ fn Traffic.find_ways_back(edit self) {
 pub fn Traffic.touch(edit self, island: Size) { @network.touch(island) }
 
 pub fn Traffic.clear_finished_census(edit self) { _ = @network.collect() }
+
+fn Traffic.find(self, link: Link) -> Size? {
+  @network.channels.find_where(each => each.link == link)
+}
+
+pub fn Traffic.current(self, link: Link) -> Current? { @currents[try @find(link)] }
+
+pub fn Traffic.set_speed(edit self, link: Link, notch: Notch) {
+  if @find(link) is some(index) { @currents[index].notch = notch }
+}
 
 // The angle that the lagoons have turned through.
 pub fn Traffic.spin(self) -> F32 {
@@ -78,8 +99,13 @@ fn Traffic.load(edit self, index: Size, seconds: F32) {
 }
 
 fn Traffic.carry(edit self, index: Size, seconds: F32) {
-  progress = usual_speed * seconds / Route.of(@link(index)).length()
+  progress = @speed(index) * seconds / Route.of(@link(index)).length()
   @network.advance(index, (progress * channel.length).to_int_clamped(1, channel.length))
+}
+
+fn Traffic.speed(self, index: Size) -> F32 {
+  squall: F32 = if @is_stormy { (2 * @wander(@link(index), 0.45) - 1) * storm_notches } else { 0 }
+  usual_speed * speed_at(clamp(F32(@currents[index].notch) + squall, slowest, fastest))
 }
 
 fn Traffic.unload(edit self, index: Size) {

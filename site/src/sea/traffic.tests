@@ -24,3 +24,28 @@ test "only the channel to Kittiwake has no way back" {
     expect current.has_way_back == (traffic.link(index) != chart.link(:eider, :kittiwake))
   }
 }
+
+// How far each channel moves in the next tenth of a second, as a multiple of the usual.
+fn paces(edit traffic: Traffic) -> List<F32> {
+  before = traffic.network.channels.map(each => each.odometer)
+  traffic.step(0.1)
+  List.filled_by(before.size, index => {
+    moved = F32(traffic.network.channels[index].odometer - before[index]) / 1e6
+    moved * Route.of(traffic.link(index)).length() / 11
+  })
+}
+
+test "a channel's speed can be set from an eighth to four times, and the others keep theirs" {
+  var traffic = Traffic()
+  traffic.set_speed(traffic.link(1), slowest)
+  traffic.set_speed(traffic.link(2), fastest)
+  expect paces(edit traffic)[..4].map(pace => pace.to_fixed(3))
+    == ["1.000", "0.125", "4.000", "1.000"]
+}
+
+test "a storm hurries some channels and holds others back" {
+  var traffic = Traffic()
+  traffic.is_stormy = true
+  stormy = paces(edit traffic)
+  expect stormy.any(pace => pace > 2) and stormy.any(pace => pace < 0.5)
+}
