@@ -17,7 +17,7 @@
 
 body, .world { background: var(--water); font-variant-numeric: tabular-nums; }
 
-.world { display: grid; height: 100dvh; grid-template: auto minmax(0, 1fr) / minmax(0, 1fr) max(370px, 26vw); }
+.world { display: grid; height: 100dvh; grid-template: auto minmax(0, 1fr) auto / minmax(0, 1fr) max(370px, 26vw); }
 
 .world > header { padding: 10px 22px; border-bottom: 1px solid var(--rule); }
 h1 { margin: 0; font-size: 26px; font-weight: 400; letter-spacing: 0; }
@@ -65,3 +65,18 @@ h1 { margin: 0; font-size: 26px; font-weight: 400; letter-spacing: 0; }
 .frozen { --swatch: var(--frost); }
 .doubled { --swatch: var(--doubled); }
 .missed { --swatch: var(--missed); }
+
+.controls {
+  display: flex;
+  flex-wrap: wrap;
+  justify-content: space-between;
+  gap: 8px 24px;
+  padding: 10px 22px;
+  border-top: 1px solid var(--rule);
+}
+
+.controls .row { --gap: 14px; }
+.controls select { width: 12.5em; background-color: #0c1729; border-color: #2b4466; }
+.controls [type=range] { width: 130px; }
+.hint { color: #8fa5bf; }
+.sea.pointing { cursor: pointer; }

@@ -1,4 +1,5 @@
 // The page. It steps the world and draws it on each frame.
+import ./page/controls
 import ./page/plates
 import ./page/stage
 import ./page/state
@@ -30,6 +31,7 @@ view Page() {
     } else {
       <stage.Stage/>
     }
+    <controls.Controls/>
     <plates.Plates/>
   </main>
 }

@@ -1,8 +1,8 @@
 import shading { vec2 }
 import test_tabs { BrowserTab, css, open_tab, wait }
 import ./looking {
-  draw, draw_plates, is_cream, is_frost, is_gold, is_green, is_land, is_red, is_water, is_white,
-  open_world, picture,
+  draw, draw_plates, is_cream, is_frost, is_gold, is_green, is_land, is_pale, is_red, is_water,
+  is_white, open_world, picture,
 }
 import ./sea/chart
 import ./sea/route { Route }
@@ -46,7 +46,7 @@ test "a touch sends a marker, and tokens turn green only behind it" {
   draw(tab)
 
   // The ripple is a quarter of the way through its time, and so halfway out.
-  expect sea.shows(iona - vec2(54 + 42.5, 0), color => color.r > 110 and color.b >= color.r)
+  expect sea.shows(iona - vec2(54 + 42.5, 0), is_pale)
 
   // After 2.4 seconds, the marker is just past halfway.
   wait(1.9s)
@@ -141,6 +141,39 @@ test "an island's name is beside it" {
   sea = picture(tab)
   expect (sea.middle_of("Count from Dunlin") - (dunlin - vec2(0, 108))).length() < 3
   expect (sea.middle_of("Count from Iona") - (iona + vec2(0, 116))).length() < 3
+}
+
+test "a drag along a channel sets its speed and marks its banks, and so does the slider" {
+  set_time_limit(8m)
+  tab = open_world()
+  sea = picture(tab)
+  sea.drag(iona_to_alder.at(0.5), iona_to_alder.at(0.4))
+  expect tab.value("Channel") == "Iona → Alder" and tab.texts(css("output")) == ["0.50×"]
+  draw(tab)
+  expect sea.shows(iona_to_alder.beside(0.5, 23), is_pale)
+  expect not sea.shows(Route.of(chart.link(:heron, :iona)).beside(0.5, 23), is_pale)
+
+  // At four times the usual speed, the marker crosses in 1.2 seconds.
+  tab.type("Speed", "4")
+  expect tab.texts(css("output")) == ["4.00×"]
+  sea.tap(iona)
+  wait(1.1s)
+  expect tab.count(css(".isle small")) == 1
+  wait(200ms)
+  expect tab.count(css(".isle small")) == 2
+}
+
+test "slow motion runs the world at a quarter of its pace" {
+  set_time_limit(8m)
+  tab = open_world()
+  tab.type("Channel", "Iona → Alder")
+  tab.type("Speed", "4")
+  tab.click("Slow motion")
+  tab.click("Count from Iona")
+  wait(4.6s)
+  expect tab.count(css(".isle small")) == 1
+  wait(400ms)
+  expect tab.count(css(".isle small")) == 2
 }
 
 test "a browser with no GPU is told so" {

@@ -55,6 +55,13 @@ pub fn Picture.tap(self, point: Vec2) {
   @tab.pointer_up()
 }
 
+pub fn Picture.drag(self, from: Vec2, to: Vec2) {
+  @point_at(from)
+  @tab.pointer_down()
+  @point_at(to)
+  @tab.pointer_up()
+}
+
 // The point of the chart that an element is over.
 pub fn Picture.middle_of(self, target: Str) -> Vec2 {
   (box, frame) = (@tab.bounding_box(target), @tab.bounding_box(@canvas))
@@ -80,6 +87,8 @@ pub fn is_green(color: TestColor) -> Bool { color.g > 140 and color.g >= color.b
 pub fn is_frost(color: TestColor) -> Bool { color.b > 90 and color.b > color.g + 25 > color.r + 35 }
 
 pub fn is_white(color: TestColor) -> Bool { min(color.r, min(color.g, color.b)) > 235 }
+
+pub fn is_pale(color: TestColor) -> Bool { color.r > 110 and color.b >= color.r }
 
 pub fn is_cream(color: TestColor) -> Bool { color.r >= color.g > color.b > 110 }
 

@@ -1,27 +1,17 @@
 // The main canvas, with the islands' names over it.
 import browser
 import shading { Vec2, vec2 }
-import ../picture/lens { Lens }
-import ../picture/scene
+import ../picture/scene { Viewpoint }
 import ../sea/chart { Isle }
+import ./hand
 import ./state
 
 var screen: HTMLCanvasElement? = none
 
-// In CSS pixels, as the pointer and the labels are.
-var size = vec2(1, 1)
-live lens = Lens.fitting(@size)
-
 pub fn draw() {
   canvas = @screen else return
-  @size = vec2(F32(canvas.client_width), F32(canvas.client_height))
-  scene.draw(canvas, state.world)
-}
-
-fn point_of(event: PointerEvent) -> Vec2 { @lens.point_under(vec2(F32(event.x), F32(event.y))) }
-
-fn tap(point: Vec2) {
-  if chart.island_at(point) is some(island) { state.touch(island) }
+  hand.resize(vec2(F32(canvas.client_width), F32(canvas.client_height)))
+  scene.draw(canvas, state.world, Viewpoint { chosen: state.chosen, hovered: hand.hovered })
 }
 
 pub view Stage() {
@@ -31,7 +21,12 @@ pub view Stage() {
       role="img"
       aria-label="Tokens streaming among twelve islands"
       on.mount={@screen = element}
-      on.pointerup={tap(point_of(event))}
+      class.pointing={hand.hovered is not none}
+      on.pointerdown={hand.press(event)}
+      on.pointermove={hand.move(event)}
+      on.pointerup={hand.lift(event)}
+      on.pointercancel={hand.cancel(event)}
+      on.pointerleave={hand.leave()}
     ></canvas>
     for isle in Isle.all { <Label isle={isle}/> }
   </div>
@@ -39,7 +34,7 @@ pub view Stage() {
 
 // An island's name, and how many tokens it held when it recorded.
 view Label(isle: Isle) {
-  live at = @lens.pixel_of(isle.label_position())
+  live at = hand.lens.pixel_of(isle.label_position())
   live recorded = state.world.survey?.count_at(:island(Int(isle)))
 
   <button

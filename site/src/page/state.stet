@@ -1,8 +1,14 @@
 // What the page knows, and what a person can do to it.
 import gpu
+import ../rules/channel { Link }
+import ../sea/traffic { Notch }
 import ../world { World }
 
+const slow_motion: F32 = 0.25
+
 pub var world = World()
+pub var chosen: Link? = none
+pub var is_slow = false
 pub var has_gpu: Bool? = none
 
 // A browser may take its GPU away, as after a long sleep, and then have none for a while.
@@ -18,6 +24,16 @@ task find_gpu {
   }
 }
 
-pub fn step(seconds: F32) { @world.step(seconds) }
+pub fn step(seconds: F32) {
+  @world.step(if @is_slow { seconds * slow_motion } else { seconds })
+}
 
 pub fn touch(island: Size) { @world.touch(island) }
+
+pub fn choose(link: Link?) { @chosen = link }
+
+pub fn set_speed(link: Link, notch: Notch) { @world.traffic.set_speed(link, notch) }
+
+pub fn set_storm(is_on: Bool) { @world.traffic.is_stormy = is_on }
+
+pub fn set_slow(is_on: Bool) { @is_slow = is_on }

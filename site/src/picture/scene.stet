@@ -2,15 +2,22 @@
 import browser
 import graphics { Frame, Texture }
 import shading { Rgba, Vec2, black, exp, smoothstep, transparent, vec2 }
+import ../rules/channel { Link }
+import ../rules/network { Place }
 import ../world { World }
+import ./banks { Course }
 import ./lens { Lens }
 import ./markers
 import ./print
 import ./rings { Ring }
 import ./swarm
 import ./water
+import ./colors
 
-pub fn draw(canvas: HTMLCanvasElement, world: World) {
+// What the person is looking at.
+pub data Viewpoint { chosen: Link?, hovered: Place? }
+
+pub fn draw(canvas: HTMLCanvasElement, world: World, viewpoint: Viewpoint) {
   graphics.resize_to_display(canvas)
   var frame = Frame.new(canvas)
   lens = Lens.fitting(vec2(F32(frame.width), F32(frame.height)))
@@ -29,8 +36,9 @@ pub fn draw(canvas: HTMLCanvasElement, world: World) {
     pass.camera = lens.camera
     water.draw(edit pass, lens, F32(world.traffic.time))
     if world.survey is some(survey) { print.draw(edit pass, lens, print.of(survey, :census)) }
+    banks.draw(edit pass, lens, courses_in(world, viewpoint))
     pass.fill_with_alpha(:premultiplied, pixel => exposed(lights, pixel.uv))
-    rings.draw(edit pass, lens, rings_in(world))
+    rings.draw(edit pass, lens, rings_in(world, viewpoint))
     markers.draw(edit pass, lens, world.traffic.network)
   })
 }
@@ -39,8 +47,22 @@ fn afterglow(world: World) -> F32 {
   smoothstep(3, 1, world.survey?.seconds_since_finish() else return 0)
 }
 
-fn rings_in(world: World) -> List<Ring> {
+fn courses_in(world: World, viewpoint: Viewpoint) -> List<Course> {
+  world.traffic.network.channels.map(
+    stream => Course.of(stream, viewpoint.emphasis_on(stream.link))
+  )
+}
+
+fn Viewpoint.emphasis_on(self, link: Link) -> F32 {
+  if @chosen == link { 1 } else if @hovered == Place.channel(link) { 0.3 } else { 0 }
+}
+
+fn rings_in(world: World, viewpoint: Viewpoint) -> List<Ring> {
   var all = List<Ring>()
+  if viewpoint.hovered is some(:island(island)) {
+    all.push(rings.around(island, 36, colors.shore.with_alpha(0.6)))
+  }
+
   if world.survey is some(survey) { all.append(rings.ripples(survey)) }
   if world.rebuff is some(rebuff) { all.append(rings.warnings(rebuff)) }
   all

@@ -1,0 +1,24 @@
+// What's under the pointer, and what a drag along a channel means.
+import shading { Vec2 }
+import ../rules/channel { Link }
+import ../rules/network { Place }
+import ../sea/chart
+import ../sea/route { Route }
+import ../sea/traffic { Notch, fastest, slowest }
+
+// These are in the chart's units.
+const channel_reach: F32 = 28
+const drag_per_notch: F32 = 26
+
+pub fn place_at(point: Vec2, links: [Link]) -> Place? {
+  if chart.island_at(point) is some(island) { return :island(island) }
+  near = links.filter(link => Route.of(link).distance_to(point) < channel_reach)
+  :channel(try near.min_by(link => Route.of(link).distance_to(point).to_int_clamped()))
+}
+
+// Dragging with the flow speeds a channel up, and dragging against it slows it down.
+pub fn dragged_speed(link: Link, notch: Notch, from: Vec2, to: Vec2) -> Notch {
+  route = Route.of(link)
+  downstream = (to - from).dot(route.heading(route.nearest(from)))
+  (F32(notch) + downstream / drag_per_notch).round().to_int_clamped(slowest, fastest)
+}
