@@ -1,4 +1,5 @@
 import ./rules/audit { Audit }
+import ./rules/channel { Link }
 import ./rules/helpers { sorted_tokens }
 import ./rules/tokens
 import ./sea/chart { Isle }
@@ -73,4 +74,49 @@ test "a touch on Lantern is rebuffed for a while, and leaves the last census as 
   expect world.rebuff?.island == Int(Isle.lantern) and world.traffic.network.origin is none
   run(edit world, 8)
   expect world.rebuff is none and latest(world).census == before
+}
+
+test "a census can begin from Lantern once a channel leads back, and not once that's closed" {
+  var world = World()
+  way_back = chart.link(:lantern, :eider)
+  world.traffic.open(way_back)
+  world.touch(Int(Isle.lantern))
+  run(edit world, 40)
+  expect_exact(world)
+  world.traffic.close(way_back)
+  run(edit world, 2)
+  world.touch(Int(Isle.lantern))
+  expect world.rebuff is not none
+}
+
+test "a channel that's closed during a census stays until its marker has got through" {
+  var world = World()
+  only_way_in = chart.link(:eider, :kittiwake)
+  world.touch(Int(Isle.alder))
+  world.traffic.close(only_way_in)
+  run(edit world, 5)
+  expect world.traffic.current(only_way_in) is not none
+  run(edit world, 35)
+  expect_exact(world)
+  expect world.traffic.current(only_way_in) is none
+}
+
+type Island = Int where 0 <= it < 12
+
+test "a census is exact when channels are dug and closed under it" (works: [(Island, Island); 8]) {
+  set_time_limit(4m)
+  var world = World()
+  world.touch(Int(Isle.fulmar))
+  for (from, to) in works {
+    if from == to {
+      world.traffic.close(chart.first_links[from])
+    } else {
+      world.traffic.open(Link { from, to })
+    }
+
+    run(edit world, 1)
+  }
+
+  while latest(world).finished_at is none { run(edit world, 1) }
+  expect latest(world).census_audit == Audit { total: 100_000, missed: 0, doubles: 0 }
 }

@@ -81,6 +81,16 @@ pub fn Network.add_channel(edit self, link: Link) {
   @channels.push(added)
 }
 
+// A channel can't be removed with anything in it, or while a census may be relying on it.
+pub fn Network.remove_channel(edit self, index: Size) -> Bool {
+  require index < @channels.size
+  claim result == (old @origin is none and (old @channels)[index].parcels.is_empty())
+
+  if @origin is not none or not @channels[index].parcels.is_empty() { return false }
+  @channels.remove(index)
+  true
+}
+
 // ## Traffic
 
 // Moves up to `most` tokens into a channel, from the island where it begins.

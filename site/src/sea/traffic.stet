@@ -30,7 +30,12 @@ pub fn speed_at(notch: F32) -> F32 { F32(2).pow(notch / 2) }
 const storm_notches: F32 = 5
 
 // How one channel runs. `owed` is the fraction of a token that it's still due to take.
-pub data Current { notch: Notch = 0, owed: F32 = 0, has_way_back: Bool = true }
+pub data Current {
+  notch: Notch = 0,
+  owed: F32 = 0,
+  has_way_back: Bool = true,
+  is_closing: Bool = false,
+}
 
 // There's a current for each of the network's channels, in the same order. A token's bearing is
 // where it entered its lagoon, measured from `spin()` so that it's carried round from there.
@@ -74,6 +79,34 @@ pub fn Traffic.set_speed(edit self, link: Link, notch: Notch) {
   if @find(link) is some(index) { @currents[index].notch = notch }
 }
 
+// Digs a channel, or keeps one open if it was closing.
+pub fn Traffic.open(edit self, link: Link) {
+  require link.from != link.to
+
+  if @find(link) is some(index) {
+    @currents[index].is_closing = false
+  } else {
+    @network.add_channel(link)
+    @currents.push(Current {})
+    @find_ways_back()
+  }
+}
+
+// A closing channel takes no more tokens, and hurries out those that it has. It still carries
+// markers until it's gone.
+pub fn Traffic.close(edit self, link: Link) {
+  if @find(link) is some(index) { @currents[index].is_closing = true }
+}
+
+fn Traffic.remove_closed_channels(edit self) {
+  for index in reverse 0..@currents.size {
+    if @currents[index].is_closing and @network.remove_channel(index) {
+      @currents.remove(index)
+      @find_ways_back()
+    }
+  }
+}
+
 // The angle that the lagoons have turned through.
 pub fn Traffic.spin(self) -> F32 {
   turns = @time * lagoon_spin / tau
@@ -83,10 +116,12 @@ pub fn Traffic.spin(self) -> F32 {
 pub fn Traffic.step(edit self, seconds: F32) {
   @time += seconds
   for index in 0..@currents.size {
-    @load(index, seconds)
+    if not @currents[index].is_closing { @load(index, seconds) }
     @carry(index, seconds)
     @unload(index)
   }
+
+  @remove_closed_channels()
 }
 
 fn Traffic.link(self, index: Size) -> Link { @network.channels[index].link }
@@ -104,6 +139,7 @@ fn Traffic.carry(edit self, index: Size, seconds: F32) {
 }
 
 fn Traffic.speed(self, index: Size) -> F32 {
+  if @currents[index].is_closing { return usual_speed * speed_at(fastest) }
   squall: F32 = if @is_stormy { (2 * @wander(@link(index), 0.45) - 1) * storm_notches } else { 0 }
   usual_speed * speed_at(clamp(F32(@currents[index].notch) + squall, slowest, fastest))
 }

@@ -49,3 +49,10 @@ test "a storm hurries some channels and holds others back" {
   stormy = paces(edit traffic)
   expect stormy.any(pace => pace > 2) and stormy.any(pace => pace < 0.5)
 }
+
+test "an island with no way out doesn't swallow the world's tokens" {
+  var traffic = Traffic()
+  traffic.close(chart.link(:dunlin, :eider))
+  run(edit traffic, 300)
+  expect_lively(traffic)
+}
