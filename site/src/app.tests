@@ -1,5 +1,5 @@
 import shading { vec2 }
-import test_tabs { BrowserTab, css, open_tab, wait }
+import test_tabs { BrowserTab, becomes_true, css, open_tab, wait }
 import ./looking {
   draw, draw_plates, is_cream, is_frost, is_gold, is_green, is_land, is_pale, is_red, is_water,
   is_white, open_world, picture,
@@ -86,7 +86,8 @@ test "a touch on Lantern begins nothing, and rings the islands that it can't rea
   sea.tap(lantern)
   draw(tab)
   expect story_on(tab)
-    == "A census can't begin from Lantern. Its markers would never reach 10 islands."
+    == "A census can't begin from Lantern. Its markers would never reach 10 islands. "
+      + "Drag from it to dig a channel."
   expect sea.shows(lantern, is_gold)
   expect sea.shows(dunlin + vec2(46 + 36, 0), is_red)
   expect not sea.shows(kittiwake - vec2(34 + 36, 0), is_red)
@@ -161,6 +162,30 @@ test "a drag along a channel sets its speed and marks its banks, and so does the
   expect tab.count(css(".isle small")) == 1
   wait(200ms)
   expect tab.count(css(".isle small")) == 2
+}
+
+test "a drag between islands digs a channel, which carries tokens until it's closed" {
+  set_time_limit(8m)
+  tab = open_world()
+  sea = picture(tab)
+  dug = Route.of(chart.link(:lantern, :dunlin))
+  sea.point_at(lantern)
+  tab.pointer_down()
+  sea.point_at(dunlin)
+  draw(tab)
+  expect sea.shows(dug.beside(0.3, 23), is_pale) and not sea.shows(dug.at(0.15), is_gold)
+  tab.pointer_up()
+  expect tab.value("Channel") == "Lantern → Dunlin" and tab.count(css(".isle small")) == 0
+  wait(1s)
+  draw(tab)
+  expect sea.shows(dug.at(0.15), is_gold)
+  sea.tap(lantern)
+  expect story_on(tab).starts_with("The wave from Lantern has reached 1 of 12 islands")
+  tab.click("Close it")
+  wait(3s)
+  expect tab.is_visible("It closes after this census.")
+  expect becomes_true(40s, () => tab.value("Channel") == "")
+  expect tab.texts(css(".census strong")) == ["100,000"]
 }
 
 test "slow motion runs the world at a quarter of its pace" {

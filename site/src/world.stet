@@ -1,4 +1,5 @@
 // All that goes on in the world. It has nothing on the GPU, so it outlasts the loss of one.
+import ./rules/channel { Link }
 import ./sea/survey { Survey }
 import ./sea/traffic { Traffic }
 
@@ -26,6 +27,12 @@ pub fn World.touch(edit self, island: Size) {
   @rebuff = none
   if is_first { @survey = Survey(@traffic.network, island) }
   @watch(0)
+}
+
+// A new channel may be just what a rebuffed island lacked, so the rebuff goes.
+pub fn World.open(edit self, link: Link) {
+  @traffic.open(link)
+  @rebuff = none
 }
 
 pub fn World.step(edit self, seconds: F32) {

@@ -37,6 +37,22 @@ pub view Controls() {
 fn title_of(link: Link) -> Text { "{name_of(link.from)} → {name_of(link.to)}" }
 
 view ChannelControls(link: Link, current: Current) {
+  if current.is_closing {
+    <small class="hint">
+      if state.world.traffic.network.origin is none {
+        "It's draining."
+      } else {
+        "It closes after this census."
+      }
+    </small>
+    <button class="ghost small" on.click={state.open(link)}>"Keep it"</button>
+  } else {
+    <Speed link={link} current={current}/>
+    <button class="ghost small" on.click={state.close(link)}>"Close it"</button>
+  }
+}
+
+view Speed(link: Link, current: Current) {
   <input
     type="range"
     aria-label="Speed"

@@ -4,6 +4,7 @@ import extra/gestures
 import ../picture/lens { Lens }
 import ../rules/channel { Link }
 import ../rules/network { Place }
+import ../sea/route { Route }
 import ../sea/traffic { Notch }
 import ./pointing
 import ./state
@@ -14,6 +15,9 @@ type Grip = sea | island(Size) | channel(link: Link, at: Vec2, notch: Notch)
 var pointers = gestures.Pointers()
 var grip = Grip.sea
 pub var hovered: Place? = none
+
+// The channel that's being dragged out from an island.
+pub var draft: Route? = none
 
 // The canvas's size in CSS pixels, which the pointer and the labels are measured in.
 var size = vec2(1, 1)
@@ -40,24 +44,34 @@ pub fn press(event: PointerEvent) {
 pub fn move(event: PointerEvent) {
   @hovered = place_under(event)
   if @pointers.move(event) is none { return }
-  if @grip is :channel(link, at, notch) {
-    state.choose(link)
-    state.set_speed(link, pointing.dragged_speed(link, notch, at, point_of(event)))
+  match @grip {
+    :island(from) => @draft = pointing.draft(from, point_of(event))
+    :channel(link, at, notch) => {
+      state.choose(link)
+      state.set_speed(link, pointing.dragged_speed(link, notch, at, point_of(event)))
+    }
+    :sea => {}
   }
 }
 
 pub fn lift(event: PointerEvent) {
-  if @pointers.lift(event) { tap() }
-}
-
-fn tap() {
+  is_tap = @pointers.lift(event)
   match @grip {
-    :island(island) => state.touch(island)
+    :island(from) => if place_under(event) is some(:island(to)) {
+      if to == from { state.touch(from) } else { state.open(Link { from, to }) }
+    }
     :channel(link, _, _) => state.choose(link)
-    :sea => state.choose(none)
+    :sea => if is_tap { state.choose(none) }
   }
+
+  let_go()
 }
 
-pub fn cancel(event: PointerEvent) { @pointers.cancel(event) }
+pub fn cancel(event: PointerEvent) {
+  @pointers.cancel(event)
+  let_go()
+}
+
+fn let_go() { (@grip, @draft) = (:sea, none) }
 
 pub fn leave() { @hovered = none }

@@ -1,8 +1,8 @@
-// What's under the pointer, and what a drag along a channel means.
+// What's under the pointer, and what a drag means.
 import shading { Vec2 }
 import ../rules/channel { Link }
 import ../rules/network { Place }
-import ../sea/chart
+import ../sea/chart { Atoll }
 import ../sea/route { Route }
 import ../sea/traffic { Notch, fastest, slowest }
 
@@ -14,6 +14,15 @@ pub fn place_at(point: Vec2, links: [Link]) -> Place? {
   if chart.island_at(point) is some(island) { return :island(island) }
   near = links.filter(link => Route.of(link).distance_to(point) < channel_reach)
   :channel(try near.min_by(link => Route.of(link).distance_to(point).to_int_clamped()))
+}
+
+// The route from an island to the pointer, which snaps to any other island that it's over.
+pub fn draft(from: Size, point: Vec2) -> Route? {
+  match chart.island_at(point) {
+    some(to) if to == from => none
+    some(to) => Route.of(Link { from, to })
+    none => Route.between(chart.atolls[from], Atoll { center: point, radius: 0 })
+  }
 }
 
 // Dragging with the flow speeds a channel up, and dragging against it slows it down.

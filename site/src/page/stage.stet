@@ -11,7 +11,11 @@ var screen: HTMLCanvasElement? = none
 pub fn draw() {
   canvas = @screen else return
   hand.resize(vec2(F32(canvas.client_width), F32(canvas.client_height)))
-  scene.draw(canvas, state.world, Viewpoint { chosen: state.chosen, hovered: hand.hovered })
+  scene.draw(canvas, state.world, Viewpoint {
+    chosen: state.chosen,
+    hovered: hand.hovered,
+    draft: hand.draft,
+  })
 }
 
 pub view Stage() {

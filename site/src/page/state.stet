@@ -26,6 +26,7 @@ task find_gpu {
 
 pub fn step(seconds: F32) {
   @world.step(if @is_slow { seconds * slow_motion } else { seconds })
+  if @chosen is some(link) and @world.traffic.current(link) is none { @chosen = none }
 }
 
 pub fn touch(island: Size) { @world.touch(island) }
@@ -33,6 +34,13 @@ pub fn touch(island: Size) { @world.touch(island) }
 pub fn choose(link: Link?) { @chosen = link }
 
 pub fn set_speed(link: Link, notch: Notch) { @world.traffic.set_speed(link, notch) }
+
+pub fn open(link: Link) {
+  @world.open(link)
+  @chosen = link
+}
+
+pub fn close(link: Link) { @world.traffic.close(link) }
 
 pub fn set_storm(is_on: Bool) { @world.traffic.is_stormy = is_on }
 

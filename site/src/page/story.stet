@@ -13,7 +13,8 @@ pub fn tell(world: World) -> Text {
 
 fn of_rebuff(rebuff: Rebuff) -> Text {
   cut_off = rebuff.reached.count(is_reached => not is_reached).with_noun("island", "islands")
-  "A census can't begin from {name_of(rebuff.island)}. Its markers would never reach {cut_off}."
+  "A census can't begin from {name_of(rebuff.island)}. Its markers would never reach {cut_off}. "
+    + "Drag from it to dig a channel."
 }
 
 fn of_wave(latest: Survey, network: Network) -> Text {

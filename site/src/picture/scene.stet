@@ -4,6 +4,7 @@ import graphics { Frame, Texture }
 import shading { Rgba, Vec2, black, exp, smoothstep, transparent, vec2 }
 import ../rules/channel { Link }
 import ../rules/network { Place }
+import ../sea/route { Route }
 import ../world { World }
 import ./banks { Course }
 import ./lens { Lens }
@@ -14,8 +15,8 @@ import ./swarm
 import ./water
 import ./colors
 
-// What the person is looking at.
-pub data Viewpoint { chosen: Link?, hovered: Place? }
+// What the person is looking at. `draft` is a channel that they are about to dig.
+pub data Viewpoint { chosen: Link?, hovered: Place?, draft: Route? }
 
 pub fn draw(canvas: HTMLCanvasElement, world: World, viewpoint: Viewpoint) {
   graphics.resize_to_display(canvas)
@@ -48,9 +49,10 @@ fn afterglow(world: World) -> F32 {
 }
 
 fn courses_in(world: World, viewpoint: Viewpoint) -> List<Course> {
-  world.traffic.network.channels.map(
-    stream => Course.of(stream, viewpoint.emphasis_on(stream.link))
-  )
+  streams = world.traffic.network.channels
+  var all = streams.map(stream => Course.of(stream, viewpoint.emphasis_on(stream.link)))
+  if viewpoint.draft is some(draft) { all.push(Course { route: draft, emphasis: 1 }) }
+  all
 }
 
 fn Viewpoint.emphasis_on(self, link: Link) -> F32 {
