@@ -188,6 +188,24 @@ test "a drag between islands digs a channel, which carries tokens until it's clo
   expect tab.texts(css(".census strong")) == ["100,000"]
 }
 
+test "zooming and panning move the picture, the names and the touch together" {
+  set_time_limit(8m)
+  tab = open_world()
+  sea = picture(tab)
+  tab.click("Zoom in")
+
+  // Everything is now twice as far from the middle, so this drag begins on open water.
+  (middle, shift) = (vec2(720, 510), vec2(300, 100))
+  sea.drag(open_water * 2 - middle, open_water * 2 - middle + shift)
+  juniper = vec2(390, 510) * 2 - middle + shift
+  expect (sea.middle_of("Count from Juniper") - (juniper - vec2(256, 0))).length() < 4
+  sea.tap(juniper)
+  expect story_on(tab).starts_with("The wave from Juniper")
+  wait(1s)
+  draw(tab)
+  expect sea.shows(juniper, is_green) and sea.shows(fulmar * 2 - middle + shift, is_gold)
+}
+
 test "slow motion runs the world at a quarter of its pace" {
   set_time_limit(8m)
   tab = open_world()

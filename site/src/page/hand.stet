@@ -1,6 +1,7 @@
 // What the pointer does on the sea.
 import shading { Vec2, vec2 }
 import extra/gestures
+import extra/zoomable/zoom { Extent, Zoom }
 import ../picture/lens { Lens }
 import ../rules/channel { Link }
 import ../rules/network { Place }
@@ -8,6 +9,9 @@ import ../sea/route { Route }
 import ../sea/traffic { Notch }
 import ./pointing
 import ./state
+import ../sea/chart
+
+pub const closest_zoom = 8.0
 
 // What a press took hold of.
 type Grip = sea | island(Size) | channel(link: Link, at: Vec2, notch: Notch)
@@ -21,7 +25,8 @@ pub var draft: Route? = none
 
 // The canvas's size in CSS pixels, which the pointer and the labels are measured in.
 var size = vec2(1, 1)
-pub live lens = Lens.fitting(@size)
+pub var zoom = Zoom()
+pub live lens = Lens.fitting(@size, zoom: @zoom)
 
 pub fn resize(size: Vec2) { @size = size }
 
@@ -32,8 +37,15 @@ fn place_under(event: PointerEvent) -> Place? {
 }
 
 pub fn press(event: PointerEvent) {
+  if event.button != 0 { return }
   @pointers.press(event)
-  @grip = match place_under(event) {
+
+  // A second finger turns whatever the first was doing into a pinch.
+  if @pointers.count() > 1 { let_go() } else { @grip = grip_for(event) }
+}
+
+fn grip_for(event: PointerEvent) -> Grip {
+  match place_under(event) {
     some(:island(island)) => :island(island)
     some(:channel(link)) if state.world.traffic.current(link) is some(current) =>
       :channel(link, point_of(event), current.notch)
@@ -43,14 +55,14 @@ pub fn press(event: PointerEvent) {
 
 pub fn move(event: PointerEvent) {
   @hovered = place_under(event)
-  if @pointers.move(event) is none { return }
+  motion = @pointers.move(event) else return
   match @grip {
     :island(from) => @draft = pointing.draft(from, point_of(event))
     :channel(link, at, notch) => {
       state.choose(link)
       state.set_speed(link, pointing.dragged_speed(link, notch, at, point_of(event)))
     }
-    :sea => {}
+    :sea => steer(motion)
   }
 }
 
@@ -75,3 +87,20 @@ pub fn cancel(event: PointerEvent) {
 fn let_go() { (@grip, @draft) = (:sea, none) }
 
 pub fn leave() { @hovered = none }
+
+pub fn turn_wheel(event: PointerEvent) { steer(gestures.wheel(event, always_zooms: true)) }
+
+// A factor of 0 goes all the way out.
+pub fn zoom_by(factor: F64) {
+  middle = (@size / 2).to_f64()
+  if factor == 0 {
+    @zoom = Zoom()
+  } else {
+    steer(gestures.Motion { x: middle.x, y: middle.y, scale: factor })
+  }
+}
+
+fn steer(motion: gestures.Motion) {
+  (frame, whole) = (@size.to_f64(), (chart.size / Lens.fitting(@size).pixel).to_f64())
+  @zoom.follow(motion, Extent(frame.x, whole.x), Extent(frame.y, whole.y), closest_zoom)
+}

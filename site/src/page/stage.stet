@@ -1,6 +1,7 @@
 // The main canvas, with the islands' names over it.
 import browser
 import shading { Vec2, vec2 }
+import extra/zoomable/buttons { Buttons }
 import ../picture/scene { Viewpoint }
 import ../sea/chart { Isle }
 import ./hand
@@ -12,6 +13,7 @@ pub fn draw() {
   canvas = @screen else return
   hand.resize(vec2(F32(canvas.client_width), F32(canvas.client_height)))
   scene.draw(canvas, state.world, Viewpoint {
+    zoom: hand.zoom,
     chosen: state.chosen,
     hovered: hand.hovered,
     draft: hand.draft,
@@ -19,7 +21,7 @@ pub fn draw() {
 }
 
 pub view Stage() {
-  <div class="stage">
+  <div class="stage" on.wheel.prevent={hand.turn_wheel(event)}>
     <canvas
       class="sea"
       role="img"
@@ -33,6 +35,11 @@ pub view Stage() {
       on.pointerleave={hand.leave()}
     ></canvas>
     for isle in Isle.all { <Label isle={isle}/> }
+    <Buttons
+      can_zoom_in={hand.zoom.scale < hand.closest_zoom}
+      can_zoom_out={hand.zoom.scale > 1}
+      on.zoom={hand.zoom_by(value)}
+    />
   </div>
 }
 

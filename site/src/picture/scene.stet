@@ -2,6 +2,7 @@
 import browser
 import graphics { Frame, Texture }
 import shading { Rgba, Vec2, black, exp, smoothstep, transparent, vec2 }
+import extra/zoomable/zoom { Zoom }
 import ../rules/channel { Link }
 import ../rules/network { Place }
 import ../sea/route { Route }
@@ -16,12 +17,12 @@ import ./water
 import ./colors
 
 // What the person is looking at. `draft` is a channel that they are about to dig.
-pub data Viewpoint { chosen: Link?, hovered: Place?, draft: Route? }
+pub data Viewpoint { zoom: Zoom, chosen: Link?, hovered: Place?, draft: Route? }
 
 pub fn draw(canvas: HTMLCanvasElement, world: World, viewpoint: Viewpoint) {
   graphics.resize_to_display(canvas)
   var frame = Frame.new(canvas)
-  lens = Lens.fitting(vec2(F32(frame.width), F32(frame.height)))
+  lens = Lens.fitting(vec2(F32(frame.width), F32(frame.height)), zoom: viewpoint.zoom)
   lights = frame.render_to_texture(
     frame.width,
     frame.height,
