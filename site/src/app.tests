@@ -136,6 +136,23 @@ test "the census's figures are exact, and the naive count's show its misses and 
   expect clerks.shows(fulmars_petals - vec2(0, 6), is_red) and clerks.shows(alders_petals, is_cream)
 }
 
+test "the naive count's print can be enlarged, until an island is touched" {
+  set_time_limit(8m)
+  tab = open_world()
+  sea = picture(tab)
+  sea.tap(fulmar)
+  wait(9s)
+  expect tab.count(css(".isle small")) < 12
+  tab.click("Enlarge the naive count's print")
+  expect tab.count(css(".isle small")) == 12
+  draw(tab)
+  expect sea.shows(fulmar + vec2(13, -115), is_red) and sea.shows(alder - vec2(0, 72), is_cream)
+  expect not sea.shows(fulmar, is_green)
+  sea.tap(alder)
+  draw(tab)
+  expect sea.shows(fulmar, is_green) and not sea.shows(fulmar + vec2(13, -115), is_red)
+}
+
 test "an island's name is beside it" {
   set_time_limit(8m)
   tab = open_world()

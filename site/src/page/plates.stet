@@ -1,5 +1,6 @@
 // The census and the naive count, side by side, each with its print and its figures.
 import browser
+import icons { Icon }
 import ../picture/plate
 import ../picture/print
 import ../rules/audit { Audit }
@@ -24,7 +25,16 @@ view Plate(method: Method) {
   <section class="plate {method.name}" aria-label={method.title}>
     <header><h2>{method.title}</h2><strong>{@figures.total.with_commas()}</strong></header>
     <p>{explanation(method)}</p>
-    <Print method={method}/>
+    <button
+      class="plain"
+      aria-label="Enlarge the {method.title.lower_ascii()}'s print"
+      aria-pressed={state.enlarged == method}
+      disabled={state.world.survey is none}
+      on.click={state.toggle_enlarged(method)}
+    >
+      <Print method={method}/>
+      <Icon name={if state.enlarged == method { icons.minimize_2 } else { icons.maximize_2 }}/>
+    </button>
     <ul class="key">
       <li class="frozen">"{(@figures.total - @figures.doubles).with_commas()} found"</li>
       <li class="doubled" class.nil={@figures.doubles == 0}>

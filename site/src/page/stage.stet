@@ -14,6 +14,7 @@ pub fn draw() {
   hand.resize(vec2(F32(canvas.client_width), F32(canvas.client_height)))
   scene.draw(canvas, state.world, Viewpoint {
     zoom: hand.zoom,
+    enlarged: state.enlarged,
     chosen: state.chosen,
     hovered: hand.hovered,
     draft: hand.draft,
@@ -43,10 +44,10 @@ pub view Stage() {
   </div>
 }
 
-// An island's name, and how many tokens it held when it recorded.
+// An island's name, and how many tokens were counted on it.
 view Label(isle: Isle) {
   live at = hand.lens.pixel_of(isle.label_position())
-  live recorded = state.world.survey?.count_at(:island(Int(isle)))
+  live recorded = state.world.survey?.count_at(state.enlarged else :census, :island(Int(isle)))
 
   <button
     class="plain isle"

@@ -1,6 +1,7 @@
 // What the page knows, and what a person can do to it.
 import gpu
 import ../rules/channel { Link }
+import ../sea/survey { Method }
 import ../sea/traffic { Notch }
 import ../world { World }
 
@@ -10,6 +11,9 @@ pub var world = World()
 pub var chosen: Link? = none
 pub var is_slow = false
 pub var has_gpu: Bool? = none
+
+// The count whose print fills the sea, with the traffic dimmed over it.
+pub var enlarged: Method? = none
 
 // A browser may take its GPU away, as after a long sleep, and then have none for a while.
 task find_gpu {
@@ -29,7 +33,14 @@ pub fn step(seconds: F32) {
   if @chosen is some(link) and @world.traffic.current(link) is none { @chosen = none }
 }
 
-pub fn touch(island: Size) { @world.touch(island) }
+pub fn touch(island: Size) {
+  @world.touch(island)
+  @enlarged = none
+}
+
+pub fn toggle_enlarged(method: Method) {
+  @enlarged = if @enlarged == method { none } else { method }
+}
 
 pub fn choose(link: Link?) { @chosen = link }
 

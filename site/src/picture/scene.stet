@@ -6,6 +6,7 @@ import extra/zoomable/zoom { Zoom }
 import ../rules/channel { Link }
 import ../rules/network { Place }
 import ../sea/route { Route }
+import ../sea/survey { Method }
 import ../world { World }
 import ./banks { Course }
 import ./lens { Lens }
@@ -17,7 +18,7 @@ import ./water
 import ./colors
 
 // What the person is looking at. `draft` is a channel that they are about to dig.
-pub data Viewpoint { zoom: Zoom, chosen: Link?, hovered: Place?, draft: Route? }
+pub data Viewpoint { zoom: Zoom, enlarged: Method?, chosen: Link?, hovered: Place?, draft: Route? }
 
 pub fn draw(canvas: HTMLCanvasElement, world: World, viewpoint: Viewpoint) {
   graphics.resize_to_display(canvas)
@@ -34,12 +35,16 @@ pub fn draw(canvas: HTMLCanvasElement, world: World, viewpoint: Viewpoint) {
     },
   )
 
+  strength: F32 = if viewpoint.enlarged is none { 1 } else { 0.03 }
   frame.render_to_screen(black, (edit pass) => {
     pass.camera = lens.camera
     water.draw(edit pass, lens, F32(world.traffic.time))
-    if world.survey is some(survey) { print.draw(edit pass, lens, print.of(survey, :census)) }
+    if world.survey is some(survey) {
+      print.draw(edit pass, lens, print.of(survey, viewpoint.enlarged else :census))
+    }
+
     banks.draw(edit pass, lens, courses_in(world, viewpoint))
-    pass.fill_with_alpha(:premultiplied, pixel => exposed(lights, pixel.uv))
+    pass.fill_with_alpha(:premultiplied, pixel => exposed(lights, pixel.uv) * strength)
     rings.draw(edit pass, lens, rings_in(world, viewpoint))
     markers.draw(edit pass, lens, world.traffic.network)
   })

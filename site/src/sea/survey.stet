@@ -73,10 +73,16 @@ pub fn Survey.is_finished(self, method: Method) -> Bool {
   }
 }
 
-// How many tokens the census has recorded at a place. It's none for an island that has yet to
-// record.
-pub fn Survey.count_at(self, place: Place) -> Int? {
-  @census.first_where(entry => entry.place == place)?.tokens.size
+// How many tokens have been counted at a place. It's none until the count has got there.
+pub fn Survey.count_at(self, method: Method, place: Place) -> Int? {
+  match method {
+    :census => size_at(@census, place)
+    :naive => (try size_at(@naive.firsts, place)) + (try size_at(@naive.doubles, place))
+  }
+}
+
+fn size_at(entries: [Entry], place: Place) -> Int? {
+  entries[try entries.find_where(entry => entry.place == place)].tokens.size
 }
 
 pub fn Survey.seconds_since_recording(self, island: Size) -> F32? {
