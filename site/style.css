@@ -56,6 +56,7 @@ h1 { margin: 0; font-size: 26px; font-weight: 400; letter-spacing: 0; }
 .plate h2 { margin: 0; font: 20px var(--font-heading); }
 .plate strong { font-size: 26px; font-weight: 300; line-height: 1.2; }
 .plate p { margin: 0; font-size: 12px; color: #8fa5bf; }
+.plate .fate { color: white; }
 .plate button { position: relative; width: 100%; opacity: 1; background: none; color: #8fa5bf; }
 .plate button:is(:hover, [aria-pressed=true]) { color: white; }
 .plate button svg { position: absolute; right: 0; bottom: 0; }

@@ -4,6 +4,8 @@ import ./looking {
   draw, draw_plates, is_cream, is_frost, is_gold, is_green, is_land, is_pale, is_red, is_water,
   is_white, open_world, picture,
 }
+import ./picture/swarm
+import ./sea/traffic { Traffic }
 import ./sea/chart
 import ./sea/route { Route }
 
@@ -221,6 +223,26 @@ test "zooming and panning move the picture, the names and the touch together" {
   wait(1s)
   draw(tab)
   expect sea.shows(juniper, is_green) and sea.shows(fulmar * 2 - middle + shift, is_gold)
+}
+
+test "a followed token is ringed, and each count says what it made of it" {
+  set_time_limit(8m)
+  tab = open_world()
+  tab.click("Follow one")
+  [token] = numbers_in(tab.texts(css(".census .fate"))[0]) else panic("the token is named")
+  expect tab.texts(css(".fate"))
+    == List.filled(2, "Token {token.with_commas()} hasn't been counted yet.")
+  draw(tab)
+
+  // The page's first frame only starts its clock, so it has taken two steps.
+  var twin = Traffic()
+  for _ in 0..2 { twin.step(0.1) }
+  at = swarm.position_of(twin, u32(token))
+  expect picture(tab).shows(at + vec2(13, 0), is_white)
+    and picture(tab).shows(at - vec2(0, 13), is_white)
+  tab.click("Count from Fulmar")
+  wait(22s)
+  expect tab.texts(css(".census .fate"))[0].starts_with("Token {token.with_commas()} was counted ")
 }
 
 test "slow motion runs the world at a quarter of its pace" {

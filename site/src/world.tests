@@ -27,6 +27,16 @@ test "a census from any of the ten main islands is exact, and the naive count is
   expect figures.doubles > 1000 and figures.doubles == sorted_tokens(naive.doubles).size
 }
 
+test "the census has one sighting of a token that the clerk missed, or saw again" {
+  var world = World()
+  world.touch(Int(Isle.fulmar))
+  run(edit world, 40)
+  done = latest(world)
+  (missed, doubled) = (sorted_tokens(done.naive.misses)[0], sorted_tokens(done.naive.doubles)[0])
+  expect done.sightings(:naive, missed).size == 0 and done.sightings(:census, missed).size == 1
+  expect done.sightings(:naive, doubled).size > 1 and done.sightings(:census, doubled).size == 1
+}
+
 test "a census is exact when speeds change under it" (changes: [(u8, Notch); 12], is_stormy: Bool) {
   set_time_limit(4m)
   var world = World()

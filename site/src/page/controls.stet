@@ -1,8 +1,8 @@
 // The controls below the sea.
 import ../rules/channel { Link }
-import ../sea/chart { name_of }
 import ../sea/traffic { Current, fastest, slowest }
 import ./state
+import ./story { title_of }
 
 pub view Controls() {
   live links = state.world.traffic.network.links()
@@ -30,11 +30,14 @@ pub view Controls() {
         on.switch={state.set_storm(value)}
       />
       <Switch label="Slow motion" is_on={state.is_slow} on.switch={state.set_slow(value)}/>
+      <Switch
+        label="Follow one"
+        is_on={state.followed is not none}
+        on.switch={state.set_following(value)}
+      />
     </div>
   </footer>
 }
-
-fn title_of(link: Link) -> Text { "{name_of(link.from)} → {name_of(link.to)}" }
 
 view ChannelControls(link: Link, current: Current) {
   if current.is_closing {

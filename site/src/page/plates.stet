@@ -6,6 +6,7 @@ import ../picture/print
 import ../rules/audit { Audit }
 import ../sea/survey { Method }
 import ./state
+import ./story
 
 pub view Plates() {
   <aside class="plates">
@@ -24,7 +25,12 @@ view Plate(method: Method) {
 
   <section class="plate {method.name}" aria-label={method.title}>
     <header><h2>{method.title}</h2><strong>{@figures.total.with_commas()}</strong></header>
-    <p>{explanation(method)}</p>
+    if state.followed is some(token) {
+      sightings = state.world.survey?.sightings(method, token) else []
+      <p class="fate">{story.of_token(token, sightings, @is_finished)}</p>
+    } else {
+      <p>{explanation(method)}</p>
+    }
     <button
       class="plain"
       aria-label="Enlarge the {method.title.lower_ascii()}'s print"

@@ -15,6 +15,7 @@ pub fn draw() {
   scene.draw(canvas, state.world, Viewpoint {
     zoom: hand.zoom,
     enlarged: state.enlarged,
+    followed: state.followed,
     chosen: state.chosen,
     hovered: hand.hovered,
     draft: hand.draft,

@@ -1,6 +1,8 @@
 // What the page knows, and what a person can do to it.
 import gpu
 import ../rules/channel { Link }
+import ../rules/tokens { Token }
+import ../sea/chart
 import ../sea/survey { Method }
 import ../sea/traffic { Notch }
 import ../world { World }
@@ -14,6 +16,9 @@ pub var has_gpu: Bool? = none
 
 // The count whose print fills the sea, with the traffic dimmed over it.
 pub var enlarged: Method? = none
+
+// The token that's picked out from the crowd.
+pub var followed: Token? = none
 
 // A browser may take its GPU away, as after a long sleep, and then have none for a while.
 task find_gpu {
@@ -56,3 +61,7 @@ pub fn close(link: Link) { @world.traffic.close(link) }
 pub fn set_storm(is_on: Bool) { @world.traffic.is_stormy = is_on }
 
 pub fn set_slow(is_on: Bool) { @is_slow = is_on }
+
+pub fn set_following(is_on: Bool) {
+  @followed = if is_on { Token(Random.below(chart.token_count)) } else { none }
+}

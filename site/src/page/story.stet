@@ -1,5 +1,7 @@
 // Tells what's happening, in a sentence or two.
-import ../rules/network { Network }
+import ../rules/channel { Link }
+import ../rules/network { Network, Place }
+import ../rules/tokens { Token }
 import ../sea/chart { name_of }
 import ../sea/survey { Survey }
 import ../world { Rebuff, World }
@@ -30,3 +32,30 @@ fn of_finish(latest: Survey) -> Text {
   "The census from {name_of(latest.origin)} found {ashore.with_commas()} tokens on islands "
     + "and {afloat.with_commas()} in channels."
 }
+
+// What a count has made of one token.
+pub fn of_token(token: Token, sightings: [Place], is_finished: Bool) -> Text {
+  name = "Token {Int(token).with_commas()}"
+  places = sightings.map(whereabouts).join(", ")
+  match sightings.size {
+    0 if is_finished => "{name} was missed."
+    0 => "{name} hasn't been counted yet."
+    1 => "{name} was counted {places}."
+    else => "{name} was counted {sightings.size} times: {places}."
+  }
+}
+
+fn whereabouts(place: Place) -> Text {
+  match place {
+    :island(island) => "on {name_of(island)}"
+    :channel(link) => "in {title_of(link)}"
+  }
+}
+
+pub fn title_of(link: Link) -> Text { "{name_of(link.from)} → {name_of(link.to)}" }
+
+expect of_token(1234, [], true) == "Token 1,234 was missed."
+expect of_token(7, [:island(2)], true) == "Token 7 was counted on Cairn."
+
+expect of_token(7, [:island(2), :channel(Link { from: 3, to: 4 })], true)
+  == "Token 7 was counted 2 times: on Cairn, in Dunlin → Eider."

@@ -5,6 +5,7 @@ import shading { Rgba, Vec2, black, exp, smoothstep, transparent, vec2 }
 import extra/zoomable/zoom { Zoom }
 import ../rules/channel { Link }
 import ../rules/network { Place }
+import ../rules/tokens { Token }
 import ../sea/route { Route }
 import ../sea/survey { Method }
 import ../world { World }
@@ -18,7 +19,14 @@ import ./water
 import ./colors
 
 // What the person is looking at. `draft` is a channel that they are about to dig.
-pub data Viewpoint { zoom: Zoom, enlarged: Method?, chosen: Link?, hovered: Place?, draft: Route? }
+pub data Viewpoint {
+  zoom: Zoom,
+  enlarged: Method?,
+  followed: Token?,
+  chosen: Link?,
+  hovered: Place?,
+  draft: Route?,
+}
 
 pub fn draw(canvas: HTMLCanvasElement, world: World, viewpoint: Viewpoint) {
   graphics.resize_to_display(canvas)
@@ -73,6 +81,12 @@ fn rings_in(world: World, viewpoint: Viewpoint) -> List<Ring> {
 
   if world.survey is some(survey) { all.append(rings.ripples(survey)) }
   if world.rebuff is some(rebuff) { all.append(rings.warnings(rebuff)) }
+  if viewpoint.followed is some(token) {
+    center = swarm.position_of(world.traffic, token)
+    all.push(Ring { center, radius: 1.5, color: colors.marker.opaque() })
+    all.push(Ring { center, radius: 13, color: colors.marker.opaque() })
+  }
+
   all
 }
 

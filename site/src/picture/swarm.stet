@@ -48,6 +48,25 @@ fn draw_stream(edit pass: RenderPass, lens: Lens, stream: Channel, uncounted: Rg
   })
 }
 
+// Where one token is drawn.
+pub fn position_of(traffic: Traffic, token: Token) -> Vec2 {
+  for index, island in traffic.network.islands {
+    wait = F32(island.held.find(token) else continue) / F32(island.held.size)
+    return in_lagoon(chart.atolls[index], token, wait, traffic.bearings[token] + traffic.spin())
+  }
+
+  for stream in traffic.network.channels {
+    for index, parcel in stream.parcels {
+      if parcel.cargo is :tokens(load) and load.find(token) is some(turn) {
+        (front, gap) = spacing(stream, index, load.size)
+        return in_stream(Route.of(stream.link), token, front - gap * F32(turn))
+      }
+    }
+  }
+
+  panic("every token is somewhere")
+}
+
 fn count_ahead_of_wave(stream: Channel) -> Int {
   if stream.marker == :arrived { return 0 }
   marker = stream.parcels.find_where(parcel => parcel.cargo is :marker) else stream.parcels.size
@@ -58,16 +77,14 @@ fn count_tokens(parcels: [Parcel]) -> Int {
   parcels.sum(parcel => if parcel.cargo is :tokens(load) { load.size } else { 0 })
 }
 
-// A channel's tokens, and how far along each is. A parcel's are strung out over the gap behind it,
-// so that a stream has no stripes. This is most of a frame's work, so the lists are made whole.
+// A channel's tokens, and how far along each is. This is most of a frame's work, so the lists are
+// made at their full size.
 fn line_up(stream: Channel) -> (gpu.Buffer<Token>, gpu.Buffer<F32>) {
   count = count_tokens(stream.parcels)
   var afloat = List.filled(count, Token(0)), progress = List.filled(count, F32(0)), done = 0
   for index, parcel in stream.parcels {
     :tokens(load) = parcel.cargo else continue
-    front = stream.progress_of(parcel)
-    back = if stream.parcels.get(index + 1) is some(next) { stream.progress_of(next) } else { 0 }
-    gap = (front - back) / F32(max(load.size, 1))
+    (front, gap) = spacing(stream, index, load.size)
     for turn, token in load {
       afloat[done + turn] = token
       progress[done + turn] = front - gap * F32(turn)
@@ -77,6 +94,14 @@ fn line_up(stream: Channel) -> (gpu.Buffer<Token>, gpu.Buffer<F32>) {
   }
 
   (gpu.Buffer.of(afloat), gpu.Buffer.of(progress))
+}
+
+// How far along a parcel's first token is, and the gap to each of the next. They're strung out as
+// far as the parcel behind, so that a stream has no stripes.
+fn spacing(stream: Channel, index: Size, count: Size) -> (F32, F32) {
+  front = stream.progress_of(stream.parcels[index])
+  back = if stream.parcels.get(index + 1) is some(next) { stream.progress_of(next) } else { 0 }
+  (front, (front - back) / F32(max(count, 1)))
 }
 
 // A token spirals inward as its turn to leave comes nearer. `wait` is 1 for the last in line.

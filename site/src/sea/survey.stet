@@ -3,6 +3,7 @@
 import ../rules/audit { Audit }
 import ../rules/naive { NaiveCount }
 import ../rules/network { Entry, Network, Place }
+import ../rules/tokens { Token }
 
 // How long the naive count's clerk takes from one island to the next.
 const seconds_per_visit: F32 = 0.75
@@ -79,6 +80,18 @@ pub fn Survey.count_at(self, method: Method, place: Place) -> Int? {
     :census => size_at(@census, place)
     :naive => (try size_at(@naive.firsts, place)) + (try size_at(@naive.doubles, place))
   }
+}
+
+// Each place where a token has been counted.
+pub fn Survey.sightings(self, method: Method, token: Token) -> List<Place> {
+  match method {
+    :census => places_with(@census, token)
+    :naive => places_with(@naive.firsts, token) + places_with(@naive.doubles, token)
+  }
+}
+
+fn places_with(entries: [Entry], token: Token) -> List<Place> {
+  entries.filter_map(entry => if entry.tokens.has(token) { some(entry.place) } else { none })
 }
 
 fn size_at(entries: [Entry], place: Place) -> Int? {
