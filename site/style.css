@@ -19,9 +19,16 @@ body, .world { background: var(--water); font-variant-numeric: tabular-nums; }
 
 .world { display: grid; height: 100dvh; grid-template: auto minmax(0, 1fr) auto / minmax(0, 1fr) max(370px, 26vw); }
 
-.world > header { padding: 10px 22px; border-bottom: 1px solid var(--rule); }
+.world > header {
+  display: grid;
+  grid-template-columns: 1fr auto;
+  align-items: center;
+  padding: 10px 22px;
+  border-bottom: 1px solid var(--rule);
+}
+
 h1 { margin: 0; font-size: 26px; font-weight: 400; letter-spacing: 0; }
-.story { margin: 2px 0 0; font-size: 15px; color: #b4c7de; }
+.story { grid-column: 1 / -1; margin: 2px 0 0; font-size: 15px; color: #b4c7de; }
 .story.refused { color: #ff8b80; }
 
 .stage { position: relative; overflow: clip; user-select: none; }
@@ -67,6 +74,9 @@ h1 { margin: 0; font-size: 26px; font-weight: 400; letter-spacing: 0; }
 .key li { margin: 0; }
 .key li::before { content: "●" / ""; margin-right: 4px; color: var(--swatch); }
 .key .nil { color: #8fa5bf; }
+.uncounted { --swatch: var(--uncounted); }
+.counted { --swatch: var(--counted); }
+.key .marker::before { content: "❯" / ""; color: white; }
 .frozen { --swatch: var(--frost); }
 .doubled { --swatch: var(--doubled); }
 .missed { --swatch: var(--missed); }
@@ -85,3 +95,8 @@ h1 { margin: 0; font-size: 26px; font-weight: 400; letter-spacing: 0; }
 .controls [type=range] { width: 130px; }
 .hint { color: #8fa5bf; }
 .sea.pointing { cursor: pointer; }
+
+.stage .key { position: absolute; left: 22px; bottom: 6px; color: #b4c7de; pointer-events: none; }
+
+.guide { width: min(40rem, 92vw); background: #0c1729; border: 1px solid #2b4466; }
+.guide h2 { font: 21px var(--font-heading); outline: none; }

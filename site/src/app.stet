@@ -1,5 +1,6 @@
 // The page. It steps the world and draws it on each frame.
 import ./page/controls
+import ./page/guide
 import ./page/plates
 import ./page/stage
 import ./page/state
@@ -24,6 +25,7 @@ view Page() {
   <main class="world dark">
     <header>
       <h1>"Count Them While They Move"</h1>
+      <guide.Help/>
       <p class="story" class.refused={state.world.rebuff is not none} role="status">{@news}</p>
     </header>
     if state.has_gpu == false {

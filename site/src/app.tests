@@ -37,6 +37,11 @@ test "the picture has water, land, and tokens in lagoons and channels" {
   expect sea.shows(dunlin + vec2(56, 0), is_land)
   expect sea.shows(fulmar, is_gold) and sea.shows(dunlin, is_gold)
   expect sea.shows(iona_to_alder.at(0.2), is_gold)
+  expect tab.texts(css(".stage .key li"))
+    == ["not yet counted", "marker", "counted", "its frozen record"]
+
+  // The ring that invites a touch is 13.5 seconds into its pulses.
+  expect sea.shows(fulmar - vec2(0, 129), is_green)
 }
 
 test "a touch sends a marker, and tokens turn green only behind it" {
@@ -256,6 +261,14 @@ test "slow motion runs the world at a quarter of its pace" {
   expect tab.count(css(".isle small")) == 1
   wait(400ms)
   expect tab.count(css(".isle small")) == 2
+}
+
+test "the guide opens and closes" {
+  tab = open_tab("/")
+  tab.click("How it works")
+  expect tab.is_visible("Things to try")
+  tab.click("Back to the sea")
+  expect not tab.is_visible("Things to try")
 }
 
 test "a browser with no GPU is told so" {

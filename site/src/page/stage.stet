@@ -4,6 +4,7 @@ import shading { Vec2, vec2 }
 import extra/zoomable/buttons { Buttons }
 import ../picture/scene { Viewpoint }
 import ../sea/chart { Isle }
+import ./guide
 import ./hand
 import ./state
 
@@ -37,6 +38,7 @@ pub view Stage() {
       on.pointerleave={hand.leave()}
     ></canvas>
     for isle in Isle.all { <Label isle={isle}/> }
+    <guide.Key/>
     <Buttons
       can_zoom_in={hand.zoom.scale < hand.closest_zoom}
       can_zoom_out={hand.zoom.scale > 1}

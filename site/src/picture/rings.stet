@@ -1,8 +1,7 @@
-// Rings around islands: a ripple as one records, and a warning on those that a touch couldn't
-// reach.
+// Rings that draw the eye to an island or a token.
 import gpu
 import graphics { RenderPass }
-import shading { Quad, Rgba, Vec2, abs, saturate, smoothstep, sqrt }
+import shading { Quad, Rgba, Vec2, abs, fract, saturate, smoothstep, sqrt }
 import ../sea/chart
 import ../sea/survey { Survey }
 import ../world { Rebuff }
@@ -31,6 +30,21 @@ pub fn ripples(survey: Survey) -> List<Ring> {
   }
 
   rings
+}
+
+// Until the first census, a ring pulses around the middle island.
+pub fn invitation(time: F32) -> Ring {
+  pulse = fract(time / 2.4)
+  around(
+    Int(chart.Isle.fulmar),
+    30 + 36 * pulse,
+    colors.counted.with_alpha(6 * pulse * (1 - pulse).powi(2)),
+  )
+}
+
+pub fn around_token(center: Vec2) -> List<Ring> {
+  color = colors.marker.opaque()
+  [Ring { center, radius: 1.5, color }, Ring { center, radius: 13, color }]
 }
 
 pub fn warnings(rebuff: Rebuff) -> List<Ring> {

@@ -80,11 +80,10 @@ fn rings_in(world: World, viewpoint: Viewpoint) -> List<Ring> {
   }
 
   if world.survey is some(survey) { all.append(rings.ripples(survey)) }
+  if world.survey is none { all.push(rings.invitation(F32(world.traffic.time))) }
   if world.rebuff is some(rebuff) { all.append(rings.warnings(rebuff)) }
   if viewpoint.followed is some(token) {
-    center = swarm.position_of(world.traffic, token)
-    all.push(Ring { center, radius: 1.5, color: colors.marker.opaque() })
-    all.push(Ring { center, radius: 13, color: colors.marker.opaque() })
+    all.append(rings.around_token(swarm.position_of(world.traffic, token)))
   }
 
   all

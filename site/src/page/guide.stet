@@ -1,0 +1,58 @@
+// The key to the colors, and a page that explains the census.
+import widgets/dialog
+
+pub view Key() {
+  <ul class="key" aria-label="Key">
+    <li class="uncounted">"not yet counted"</li>
+    <li class="marker">"marker"</li>
+    <li class="counted">"counted"</li>
+    <li class="frozen">"its frozen record"</li>
+  </ul>
+}
+
+pub view Help() {
+  var is_open = false
+
+  <button class="ghost small" on.click={@is_open = true}>"How it works"</button>
+  if @is_open {
+    <dialog.Dialog class="guide" aria-label="The guide" on.close={@is_open = false}>
+      <Algorithm/>
+      <Suggestions/>
+      <button class="primary" on.click={@is_open = false}>"Back to the sea"</button>
+    </dialog.Dialog>
+  }
+}
+
+view Algorithm() {
+  <h2 tabindex="-1" autofocus>"Chandy and Lamport's snapshot"</h2>
+  <ol>
+    <li>
+      "When an island is touched, or its first marker arrives, it records what it holds and sends "
+      "a marker down each channel that leaves it. That record is its flower."
+    </li>
+    <li>
+      "It then records the tokens that arrive by each channel, until that channel's marker does. "
+      "That record is the channel's fern."
+    </li>
+  </ol>
+  <p>
+    "Nothing overtakes in a channel, so a marker always divides the tokens that have been counted "
+    "from those that haven't. The print may show a moment that never was, but it's one that could "
+    "have been, and every token is in it exactly once."
+  </p>
+}
+
+view Suggestions() {
+  <h2>"Things to try"</h2>
+  <ul>
+    <li>
+      "Drag against a channel's flow to hold its marker back, and watch the ferns beyond it grow."
+    </li>
+    <li>
+      "Look for the channels with no fern. They're the paths by which the first markers came."
+    </li>
+    <li>"Touch a second island while a census is under way. The two waves make one count."</li>
+    <li>"Touch Lantern. Then drag from it to Eider to dig a way back, and touch it again."</li>
+    <li>"Raise a storm, or zoom in until you can see the tokens one by one."</li>
+  </ul>
+}
