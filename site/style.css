@@ -91,12 +91,40 @@ h1 { margin: 0; font-size: 26px; font-weight: 400; letter-spacing: 0; }
 }
 
 .controls .row { --gap: 14px; }
-.controls select { width: 12.5em; background-color: #0c1729; border-color: #2b4466; }
-.controls [type=range] { width: 130px; }
-.hint { color: #8fa5bf; }
+.controls select { flex: none; width: 12.5em; background-color: #0c1729; border-color: #2b4466; }
+.controls [type=range] { flex: 1; width: 0; min-width: 0; }
+
+/* This has one size whatever is in it, so that choosing a channel doesn't move the sea. */
+.controls .channel { flex: 0 1 460px; flex-wrap: nowrap; min-width: 0; }
+
+.hint { line-height: 1.15; color: #8fa5bf; }
 .sea.pointing { cursor: pointer; }
 
 .stage .key { position: absolute; left: 22px; bottom: 6px; color: #b4c7de; pointer-events: none; }
 
 .guide { width: min(40rem, 92vw); background: #0c1729; border: 1px solid #2b4466; }
 .guide h2 { font: 21px var(--font-heading); outline: none; }
+
+/* The story keeps room for a second line, so that the sea doesn't jump when it needs one. */
+@media (width < 1240px) {
+  .story { min-height: 2lh; font-size: 14px; line-height: 1.3; }
+}
+
+/* A small window scrolls, with the two prints below the sea. */
+@media (width < 900px) or (height < 520px) {
+  .world { height: auto; min-height: 100dvh; grid-template: auto minmax(min(92vw, 88dvh), 1fr) auto auto / minmax(0, 1fr); }
+  .world > header, .controls, .plate { padding: 10px 12px; }
+  h1 { font-size: 19px; }
+  .story { font-size: 13px; }
+  .isle { font-size: 11px; }
+  .isle small { font-size: 9px; }
+  .stage .key { left: 12px; top: 6px; bottom: auto; font-size: 11px; }
+  .plates { grid-area: 3 / 1; grid-template: auto / repeat(2, minmax(0, 1fr)); border-left: 0; border-top: 1px solid var(--rule); }
+  .plate { grid-template-rows: auto minmax(2.3rem, auto) 32vw 54px; align-content: start; }
+  .plate .key { flex-flow: column; }
+  .plate + .plate { border-top: 0; border-left: 1px solid var(--rule); }
+  .plate h2, .plate strong { font-size: 16px; }
+  .plate p, .plate .key { font-size: 11px; }
+  .controls select { width: 10.5em; }
+  .controls .row { --gap: 9px; }
+}

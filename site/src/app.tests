@@ -263,6 +263,17 @@ test "slow motion runs the world at a quarter of its pace" {
   expect tab.count(css(".isle small")) == 2
 }
 
+test "the sea holds still as the words around it change, and the page fits its window" {
+  set_time_limit(8m)
+  tab = open_world(width: each(390, 1100, 1280), height: 800)
+  before = tab.bounding_box(css("canvas.sea"))
+  tab.type("Channel", "Kittiwake → Lantern")
+  tab.tap("Count from Kittiwake")
+  expect story_on(tab).starts_with("A census can't begin from Kittiwake.")
+  expect tab.bounding_box(css("canvas.sea")) == before
+  expect not tab.overflows_horizontally(css("html"))
+}
+
 test "the guide opens and closes" {
   tab = open_tab("/")
   tab.click("How it works")

@@ -8,7 +8,7 @@ pub view Controls() {
   live links = state.world.traffic.network.links()
 
   <footer class="controls">
-    <div class="row">
+    <div class="row channel">
       <select
         aria-label="Channel"
         value={state.chosen.map(title_of) else ""}
