@@ -20,7 +20,7 @@ task play {
 }
 
 view Page() {
-  live news = story.tell(state.world)
+  live news = story.tell(state.world, state.enlarged)
 
   <main class="world dark">
     <header>

@@ -152,6 +152,9 @@ test "the naive count's print can be enlarged, until an island is touched" {
   expect tab.count(css(".isle small")) < 12
   tab.click("Enlarge the naive count's print")
   expect tab.count(css(".isle small")) == 12
+  [missed, doubles] = numbers_in(story_on(tab)) else panic("the story is of the naive count")
+  expect tab.texts(css(".naive li"))[1..]
+    == ["{doubles.with_commas()} doubles", "{missed.with_commas()} missed"]
   draw(tab)
   expect sea.shows(fulmar + vec2(13, -115), is_red) and sea.shows(alder - vec2(0, 72), is_cream)
   expect not sea.shows(fulmar, is_green)

@@ -58,14 +58,15 @@ view Plate(method: Method) {
 // A print is only drawn when it changes, or when the window does.
 view Print(method: Method) {
   var screen: HTMLCanvasElement? = none
+  live links = state.world.traffic.network.links()
   live patches = if state.world.survey is some(latest) { print.of(latest, method) } else { [] }
 
   task draw {
     run while state.has_gpu == true and @screen is some(canvas)
-    restart on @patches
+    restart on @links, @patches
 
     loop {
-      plate.draw(canvas, @patches)
+      plate.draw(canvas, @links, @patches)
       await Window.wait_for(["resize"])
     }
   }

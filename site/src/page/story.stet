@@ -3,12 +3,13 @@ import ../rules/channel { Link }
 import ../rules/network { Network, Place }
 import ../rules/tokens { Token }
 import ../sea/chart { name_of }
-import ../sea/survey { Survey }
+import ../sea/survey { Method, Survey }
 import ../world { Rebuff, World }
 
-pub fn tell(world: World) -> Text {
+pub fn tell(world: World, enlarged: Method?) -> Text {
   if world.rebuff is some(rebuff) { return of_rebuff(rebuff) }
   latest = world.survey else return "100,000 tokens are on the move. Touch an island to count them."
+  if enlarged == Method.naive { return of_naive_count(latest) }
   if latest.finished_at is none { return of_wave(latest, world.traffic.network) }
   of_finish(latest)
 }
@@ -31,6 +32,13 @@ fn of_finish(latest: Survey) -> Text {
   afloat = latest.census_audit.total - ashore
   "The census from {name_of(latest.origin)} found {ashore.with_commas()} tokens on islands "
     + "and {afloat.with_commas()} in channels."
+}
+
+fn of_naive_count(latest: Survey) -> Text {
+  if not latest.is_finished(:naive) { return "The clerk is still going from island to island." }
+  (missed, doubles) = (latest.naive_audit.missed, latest.naive_audit.doubles)
+  "{missed.with_commas()} tokens slipped behind the clerk, and others ran ahead to make "
+    + "{doubles.with_commas()} doubles."
 }
 
 // What a count has made of one token.

@@ -42,7 +42,7 @@ pub fn draw(edit pass: RenderPass, lens: Lens, courses: [Course]) {
 
 fn Course.color_at(self, progress: F32, offset: F32, pixel: F32) -> Rgba {
   dash = smoothstep(0.3, 0.2, abs(fract((progress - @drift) * dashes) - 0.5))
-  middle = smoothstep(1.2 * pixel, 0, offset) * dash * (0.4 + 0.6 * @emphasis)
+  middle = smoothstep(1.2 * pixel, 0, offset) * dash * (0.25 + 0.75 * @emphasis)
   bank = smoothstep(1.5 * pixel, 0, abs(offset - bank_offset)) * @emphasis
   ends = smoothstep(0.08, 0.25, progress) * smoothstep(1, 0.8, progress)
   colors.shore.mix(colors.marker, 0.4 * @emphasis).with_alpha((middle + bank) * ends)

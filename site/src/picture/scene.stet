@@ -1,6 +1,6 @@
 // Puts the main picture together.
 import browser
-import graphics { Frame, Texture }
+import graphics { Frame, Sampler, Texture }
 import shading { Rgba, Vec2, black, exp, smoothstep, transparent, vec2 }
 import extra/zoomable/zoom { Zoom }
 import ../rules/channel { Link }
@@ -10,13 +10,13 @@ import ../sea/route { Route }
 import ../sea/survey { Method }
 import ../world { World }
 import ./banks { Course }
+import ./colors
 import ./lens { Lens }
 import ./markers
 import ./print
 import ./rings { Ring }
 import ./swarm
 import ./water
-import ./colors
 
 // What the person is looking at. `draft` is a channel that they are about to dig.
 pub data Viewpoint {
@@ -32,18 +32,8 @@ pub fn draw(canvas: HTMLCanvasElement, world: World, viewpoint: Viewpoint) {
   graphics.resize_to_display(canvas)
   var frame = Frame.new(canvas)
   lens = Lens.fitting(vec2(F32(frame.width), F32(frame.height)), zoom: viewpoint.zoom)
-  lights = frame.render_to_texture(
-    frame.width,
-    frame.height,
-    transparent,
-    sampler: graphics.Sampler { repeats: false, most_mipmaps: 5 },
-    (edit pass) => {
-      pass.camera = lens.camera
-      swarm.draw(edit pass, lens, world.traffic, afterglow(world))
-    },
-  )
-
-  strength: F32 = if viewpoint.enlarged is none { 1 } else { 0.03 }
+  lights = draw_lights(edit frame, lens, world)
+  is_dimmed = viewpoint.enlarged is not none
   frame.render_to_screen(black, (edit pass) => {
     pass.camera = lens.camera
     water.draw(edit pass, lens, F32(world.traffic.time))
@@ -52,9 +42,21 @@ pub fn draw(canvas: HTMLCanvasElement, world: World, viewpoint: Viewpoint) {
     }
 
     banks.draw(edit pass, lens, courses_in(world, viewpoint))
-    pass.fill_with_alpha(:premultiplied, pixel => exposed(lights, pixel.uv) * strength)
+    pass.fill_with_alpha(:premultiplied, pixel => {
+      light = exposed(lights, pixel.uv)
+      if is_dimmed { colors.shore.opaque() * light.a * 0.15 } else { light }
+    })
+
     rings.draw(edit pass, lens, rings_in(world, viewpoint))
     markers.draw(edit pass, lens, world.traffic.network)
+  })
+}
+
+fn draw_lights(edit frame: Frame, lens: Lens, world: World) -> Texture {
+  sampler = Sampler { repeats: false, most_mipmaps: 5 }
+  frame.render_to_texture(frame.width, frame.height, transparent, sampler: sampler, (edit pass) => {
+    pass.camera = lens.camera
+    swarm.draw(edit pass, lens, world.traffic, afterglow(world))
   })
 }
 
