@@ -73,6 +73,8 @@ pub fn Channel.tokens(self) -> List<Token> {
 
 // Whether the oldest parcel has come the whole way.
 pub fn Channel.has_arrival(self) -> Bool {
+  claim result == (@parcels.size > 0 and @odometer >= @parcels[0].sent_at + length)
+
   @parcels.first() is some(first) and @distance_of(first) >= length
 }
 

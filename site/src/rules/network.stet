@@ -31,6 +31,10 @@ pub type Network {
   claim every channel in @channels {
     if channel.marker == :arrived { @islands[channel.link.to].has_recorded() }
   }
+  // An island records nothing from its channels until it has recorded its own holdings.
+  claim every channel in @channels {
+    channel.record.is_empty() or @islands[channel.link.to].has_recorded()
+  }
   // For as long as a census lasts, the island where it began can reach all the others.
   claim if @origin is some(origin) {
     origin < @islands.size
@@ -39,6 +43,7 @@ pub type Network {
   } else {
     every island in @islands { not island.has_recorded() }
   }
+  claim every method except [add_island] { @token_count == old @token_count }
   // Only a touch or a delivery makes an island record, and only collecting makes it forget.
   claim every method except [touch, record, deliver, collect] {
     every index, island in old @islands { @islands[index].record == island.record }
@@ -103,6 +108,7 @@ pub fn Network.dispatch(edit self, index: Size, most: Size) {
 
 pub fn Network.advance(edit self, index: Size, distance: Size) {
   require index < @channels.size
+  claim @channels[index].odometer == (old @channels)[index].odometer + distance
 
   @channels[index].advance(distance)
 }
