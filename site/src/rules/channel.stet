@@ -167,8 +167,5 @@ proof fn joins_the_back(parcels: [Parcel], last: Parcel) {
       == copies_ahead_of_marker(parcels, token) + added
   }
 
-  if parcels.size > 0 {
-    joins_the_back(parcels[1..], last)
-    prove (parcels + [last])[1..] == parcels[1..] + [last]
-  }
+  if parcels.size > 0 { joins_the_back(parcels[1..], last) }
 }
