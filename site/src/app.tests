@@ -266,6 +266,37 @@ test "slow motion runs the world at a quarter of its pace" {
   expect tab.count(css(".isle small")) == 2
 }
 
+test "a census is exact through a storm and the loss of the GPU, and its print comes back" {
+  set_time_limit(8m)
+  tab = open_world()
+  tab.click("Storm")
+  tab.click("Count from Fulmar")
+  wait(2s)
+  tab.lose_gpu(missing_for: 1s)
+  expect becomes_true(60s, () => story_on(tab).starts_with("The census from Fulmar"))
+  expect tab.is_checked("Storm")
+  expect tab.texts(css(".census li")) == ["100,000 found", "0 doubles", "0 missed"]
+  draw_plates(tab)
+  expect picture(tab).shows(fulmar - vec2(0, 92), is_frost)
+  expect picture(tab, selector: ".census canvas").shows(fulmar - vec2(0, 106), is_frost)
+}
+
+test "a pinch that begins on an island zooms, and doesn't begin a census" {
+  set_time_limit(8m)
+  tab = open_world()
+  sea = picture(tab)
+  at = (sea.corner + fulmar * sea.scale).to_f64()
+  tab.finger_down(sea.canvas, at.x, at.y)
+  tab.finger_down(sea.canvas, at.x, at.y - 60, finger: 2)
+  tab.finger_move(sea.canvas, at.x, at.y - 120, finger: 2)
+  tab.finger_up(finger: 2)
+  tab.finger_up()
+  expect tab.count(css(".isle small")) == 0
+
+  // Fulmar's name was 155 from its middle.
+  expect 300 < (sea.middle_of("Count from Fulmar") - fulmar).length() < 320
+}
+
 test "the sea holds still as the words around it change, and the page fits its window" {
   set_time_limit(8m)
   tab = open_world(width: each(390, 1100, 1280), height: 800)
