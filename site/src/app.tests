@@ -5,9 +5,10 @@ import ./looking {
   is_white, open_world, picture,
 }
 import ./picture/swarm
-import ./sea/traffic { Traffic }
 import ./sea/chart
 import ./sea/route { Route }
+import ./sea/survey { Method }
+import ./world { World }
 
 with test_tabs
 
@@ -66,6 +67,8 @@ test "a touch sends a marker, and tokens turn green only behind it" {
   draw(tab)
   expect sea.shows(alder, is_green) and sea.shows(fulmar, is_gold)
   expect not sea.shows(iona_to_alder.at(0.51), is_white)
+  expect sea.shows(iona_to_alder.at(0.2), is_green)
+    and not sea.shows(iona_to_alder.at(0.2), is_gold)
 }
 
 test "recorded tokens freeze into a print, which stays after the tokens turn gold again" {
@@ -201,6 +204,7 @@ test "a drag between islands digs a channel, which carries tokens until it's clo
   sea.point_at(dunlin)
   draw(tab)
   expect sea.shows(dug.beside(0.3, 23), is_pale) and not sea.shows(dug.at(0.15), is_gold)
+  expect sea.shows(dug.at(0.3), is_pale) and not sea.shows(dug.at(0.32), is_pale)
   tab.pointer_up()
   expect tab.value("Channel") == "Lantern → Dunlin" and tab.count(css(".isle small")) == 0
   wait(1s)
@@ -242,14 +246,20 @@ test "a followed token is ringed, and each count says what it made of it" {
     == List.filled(2, "Token {token.with_commas()} hasn't been counted yet.")
   draw(tab)
 
-  // The page's first frame only starts its clock, so it has taken two steps.
-  var twin = Traffic()
+  // A twin of the page's world says where the token is. The first frame only started the clock.
+  var twin = World()
   for _ in 0..2 { twin.step(0.1) }
-  at = swarm.position_of(twin, u32(token))
+  at = swarm.position_of(twin.traffic, u32(token))
   expect picture(tab).shows(at + vec2(13, 0), is_white)
     and picture(tab).shows(at - vec2(0, 13), is_white)
   tab.click("Count from Fulmar")
   wait(22s)
+  twin.touch(Int(chart.Isle.fulmar))
+  for _ in 0..220 { twin.step(0.1) }
+  done = twin.survey else panic("a census has begun")
+  fates =
+    Method.all.map(method => story.of_token(u32(token), done.sightings(method, u32(token)), true))
+  expect tab.texts(css(".fate")) == fates
   expect tab.texts(css(".census .fate"))[0].starts_with("Token {token.with_commas()} was counted ")
 }
 

@@ -56,3 +56,14 @@ test "an island with no way out doesn't swallow the world's tokens" {
   run(edit traffic, 300)
   expect_lively(traffic)
 }
+
+test "an hour of storm doesn't strand the tokens beyond the channel with no way back" {
+  set_time_limit(2m)
+  var traffic = Traffic()
+  traffic.is_stormy = true
+  run(edit traffic, 3600)
+  traffic.is_stormy = false
+  run(edit traffic, 30)
+  expect_lively(traffic)
+  expect traffic.network.islands[Int(chart.Isle.lantern)].held.size < 8000
+}
