@@ -5,11 +5,11 @@ import extra/zoomable/zoom { Extent, Zoom }
 import ../picture/lens { Lens }
 import ../rules/channel { Link }
 import ../rules/network { Place }
+import ../sea/chart
 import ../sea/route { Route }
 import ../sea/traffic { Notch }
 import ./pointing
 import ./state
-import ../sea/chart
 
 pub const closest_zoom = 8.0
 

@@ -59,7 +59,11 @@ view Plate(method: Method) {
 view Print(method: Method) {
   var screen: HTMLCanvasElement? = none
   live links = state.world.traffic.network.links()
-  live patches = if state.world.survey is some(latest) { print.of(latest, method) } else { [] }
+  live patches = if state.world.survey is some(latest) {
+    print.patches_of(latest, method)
+  } else {
+    []
+  }
 
   task draw {
     run while state.has_gpu == true and @screen is some(canvas)

@@ -1,5 +1,4 @@
-// A dashed line down each channel, which shows it even when it's empty, and banks along a chosen
-// one.
+// A dashed line down each channel, so that an empty one shows, and banks along a chosen one.
 import gpu
 import graphics { RenderPass }
 import shading { Rgba, abs, fract, smoothstep, vec2 }

@@ -32,7 +32,7 @@ const missed = Ink { color: colors.missed, core: 0.8 }
 // in all. A flower opens out of its lagoon as `bloom` goes from 0 to 1.
 pub data Patch { place: Place, ink: Ink, count: Size, inner: Size = 0, total: Size, bloom: F32 = 1 }
 
-pub fn of(survey: Survey, method: Method) -> List<Patch> {
+pub fn patches_of(survey: Survey, method: Method) -> List<Patch> {
   match method {
     :census => of_census(survey)
     :naive => of_naive_count(survey.naive)

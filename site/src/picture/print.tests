@@ -9,7 +9,8 @@ test "a print has a dot for each token that was found, doubled or missed" {
   world.touch(0)
   for _ in 0..400 { world.step(0.1) }
   survey = world.survey else panic("a census has begun")
-  (exact, clerks, figures) = (of(survey, :census), of(survey, :naive), survey.naive_audit)
+  (exact, clerks, figures) =
+    (patches_of(survey, :census), patches_of(survey, :naive), survey.naive_audit)
   expect dots_of(exact, found) == 100_000 and exact.all(patch => patch.ink == found)
   expect dots_of(clerks, found) == 100_000 - figures.missed
   expect dots_of(clerks, doubled) == figures.doubles and dots_of(clerks, missed) == figures.missed

@@ -38,7 +38,7 @@ pub fn draw(canvas: HTMLCanvasElement, world: World, viewpoint: Viewpoint) {
     pass.camera = lens.camera
     water.draw(edit pass, lens, F32(world.traffic.time))
     if world.survey is some(survey) {
-      print.draw(edit pass, lens, print.of(survey, viewpoint.enlarged else :census))
+      print.draw(edit pass, lens, print.patches_of(survey, viewpoint.enlarged else :census))
     }
 
     banks.draw(edit pass, lens, courses_in(world, viewpoint))
