@@ -44,4 +44,4 @@ It's all in site/src. Begin with rules/network.stet.
 - picture/ draws. The tokens move on the CPU, in the proved network, and the GPU places each from its turn in a queue.
 - page/ and app.stet have the words, the controls and the pointer.
 
-Of Stet's own parts, it uses the look, icons, the dialog, extra/gestures, and extra/zoomable's rules and buttons. It leaves out the `Zoomable` view, since the canvas is drawn afresh at each zoom and a drag may mean something else. It leaves out toasts, since a refusal belongs in the line that tells the story, and tooltips and shortcuts, since there are few controls and they're all in view.
+Of Stet's own parts, it uses the look, icons, the dialog, extra/gestures, and extra/zoomable's rules and buttons. It leaves out the `Zoomable` view, since the canvas is drawn afresh at each zoom and a drag may mean something else. It leaves out toasts, since a refusal belongs in the line that tells the story, and tooltips and shortcuts, since there are few controls and they're all in view. The channel picker is a plain select and not a combobox, since a channel is usually chosen on the map.
