@@ -55,6 +55,13 @@ pub spec fn Channel.answers_for(self, token: Token) -> Int {
   copies(@record, token) + ahead
 }
 
+// Whether these parcels are at the front, in this order, and any behind them are just setting out.
+pub spec fn Channel.is_led_by(self, leaders: [Parcel]) -> Bool {
+  leaders.size <= @parcels.size and every place, parcel in @parcels {
+    if place < leaders.size { parcel == leaders[place] } else { parcel.sent_at == @odometer }
+  }
+}
+
 pub fn Channel.new(link: Link) -> Channel { Channel { link } }
 
 fn Channel.distance_of(self, parcel: Parcel) -> Int { @odometer - parcel.sent_at }

@@ -48,6 +48,21 @@ pub type Network {
   claim every method except [touch, record, deliver, collect] {
     every index, island in old @islands { @islands[index].record == island.record }
   }
+  // A channel keeps its order. Parcels join it at the back, and only a delivery takes one off.
+  // Each method that's excepted from here on says exactly what it does instead.
+  claim every method except [deliver, remove_channel] {
+    @channels.size >= old @channels.size and every index, before in old @channels {
+      @channels[index].link == before.link and @channels[index].is_led_by(before.parcels)
+    }
+  }
+  // Parcels get no further except when their channel advances.
+  claim every method except [advance, remove_channel] {
+    every index, before in old @channels { @channels[index].odometer == before.odometer }
+  }
+  // Tokens only leave an island by a dispatch, and only come to one by a delivery.
+  claim every method except [dispatch, deliver] {
+    every index, island in old @islands { @islands[index].held == island.held }
+  }
 
 spec fn once_if_real(token: Token, token_count: Token) -> Int {
   if token < token_count { 1 } else { 0 }
@@ -80,6 +95,8 @@ pub fn Network.add_island(edit self, count: Token) {
 // If the island that a new channel leaves has already recorded, a marker goes down it first.
 pub fn Network.add_channel(edit self, link: Link) {
   require link.from < @islands.size and link.to < @islands.size
+  claim @links() == old @links() + [link]
+  claim @channels[old @channels.size].is_led_by([])
 
   var added = Channel(link)
   if @islands[link.from].has_recorded() { added.send_marker() }
@@ -90,6 +107,11 @@ pub fn Network.add_channel(edit self, link: Link) {
 pub fn Network.remove_channel(edit self, index: Size) -> Bool {
   require index < @channels.size
   claim result == (old @origin is none and (old @channels)[index].parcels.is_empty())
+  claim if result {
+    @channels == (old @channels)[..index] + (old @channels)[index + 1..]
+  } else {
+    identical(self, old self)
+  }
 
   if @origin is not none or not @channels[index].parcels.is_empty() { return false }
   @channels.remove(index)
@@ -101,6 +123,15 @@ pub fn Network.remove_channel(edit self, index: Size) -> Bool {
 // Moves up to `most` tokens into a channel, from the island where it begins.
 pub fn Network.dispatch(edit self, index: Size, most: Size) {
   require index < @channels.size
+  spec channel = (old @channels)[index]
+  spec held = (old @islands)[channel.link.from].held
+  spec count = min(most, held.size)
+  claim @channels[index].parcels.size == channel.parcels.size + 1
+  claim @channels[index].parcels[channel.parcels.size].cargo is :tokens(sent)
+    and sent == held[..count]
+  claim every number, island in old @islands {
+    @islands[number].held == island.held[if number == channel.link.from { count } else { 0 }..]
+  }
 
   leaving = @islands[@channels[index].link.from].release(most)
   @channels[index].send(leaving)
@@ -108,7 +139,9 @@ pub fn Network.dispatch(edit self, index: Size, most: Size) {
 
 pub fn Network.advance(edit self, index: Size, distance: Size) {
   require index < @channels.size
-  claim @channels[index].odometer == (old @channels)[index].odometer + distance
+  claim every number, before in old @channels {
+    @channels[number].odometer == before.odometer + if number == index { distance } else { 0 }
+  }
 
   @channels[index].advance(distance)
 }
@@ -121,6 +154,22 @@ pub fn Network.deliver(edit self, index: Size) -> Cargo? {
     result == channel.parcels[0].cargo
   } else {
     result is none and identical(self, old self)
+  }
+
+  // That parcel alone leaves its channel, and its tokens go to the island at the far end.
+  claim @channels.size == old @channels.size
+  claim every number, before in old @channels {
+    delivered = if number == index and result is not none { 1 } else { 0 }
+    @channels[number].link == before.link
+      and @channels[number].is_led_by(before.parcels[delivered..])
+  }
+
+  claim every number, island in old @islands {
+    if number == channel.link.to and result is some(:tokens(landed)) {
+      @islands[number].held == island.held + landed
+    } else {
+      @islands[number].held == island.held
+    }
   }
 
   // An island records just when its first marker reaches it, and records what it then holds.

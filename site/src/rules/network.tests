@@ -41,6 +41,23 @@ test "a census can't begin from a dead end, and an island can't record twice" {
   expect network.touch(0) fails Refusal.already_recorded
 }
 
+// On the page, a channel at its slowest has over 2,000 parcels.
+test "a crowded channel holds every parcel until it has come the whole way, and keeps their order" {
+  var network = Network()
+  network.add_island(3000)
+  network.add_island(0)
+  network.add_channel(Link { from: 0, to: 1 })
+  if each(false, true) { network.touch(0) }
+  for _ in 0..3000 {
+    network.dispatch(0, 1)
+    network.advance(0, 300)
+    expect network.deliver(0) is none and network.islands[1].held.is_empty()
+  }
+
+  flush(edit network, 0)
+  expect network.islands[1].held == tokens.numbered(0, 3000)
+}
+
 type ChannelIndex = Int where 0 <= it < 5
 type IslandIndex = Int where 0 <= it < 4
 type Few = Int where 0 <= it <= 3
