@@ -70,17 +70,13 @@ pub fn position_of(traffic: Traffic, token: Token) -> Vec2 {
 fn count_ahead_of_wave(stream: Channel) -> Int {
   if stream.marker == :arrived { return 0 }
   marker = stream.parcels.find_where(parcel => parcel.cargo is :marker) else stream.parcels.size
-  count_tokens(stream.parcels[..marker])
-}
-
-fn count_tokens(parcels: [Parcel]) -> Int {
-  parcels.sum(parcel => if parcel.cargo is :tokens(load) { load.size } else { 0 })
+  stream.parcels[..marker].sum(parcel => parcel.cargo.size())
 }
 
 // A channel's tokens, and how far along each is. This is most of a frame's work, so the lists are
 // made at their full size.
 fn line_up(stream: Channel) -> (gpu.Buffer<Token>, gpu.Buffer<F32>) {
-  count = count_tokens(stream.parcels)
+  count = stream.load
   var afloat = List.filled(count, Token(0)), progress = List.filled(count, F32(0)), done = 0
   for index, parcel in stream.parcels {
     :tokens(load) = parcel.cargo else continue

@@ -15,15 +15,22 @@ pub data Parcel { cargo: Cargo, sent_at: Int }
 
 pub type MarkerStage = unsent | under_way | arrived
 
-// The oldest parcel is first. `record` has the tokens that a census has found in this channel.
+// The oldest parcel is first, and `load` is how many tokens they have in all. `record` has the
+// tokens that a census has found in this channel.
 pub type Channel {
   pub readonly link: Link,
   pub readonly parcels: List<Parcel> = [],
+  pub readonly load: Int = 0,
   pub readonly odometer: Int = 0,
   pub readonly marker: MarkerStage = :unsent,
   pub readonly record: List<Token> = [],
 }
   claim markers_in(@parcels) == if @marker == :under_way { 1 } else { 0 }
+  claim @load == @parcels.sum(parcel => parcel.cargo.size())
+
+pub fn Cargo.size(self) -> Size {
+  if self is :tokens(tokens) { tokens.size } else { 0 }
+}
 
 pub spec fn Cargo.copies(self, token: Token) -> Int {
   match self {
@@ -106,6 +113,7 @@ pub fn Channel.send(edit self, take tokens: List<Token>) {
 
   parcel = Parcel { cargo: :tokens(tokens), sent_at: @odometer }
   proof joins_the_back(@parcels, parcel)
+  @load += parcel.cargo.size()
   @parcels.push(parcel)
 }
 
@@ -145,6 +153,7 @@ pub fn Channel.receive(edit self, island_has_recorded: Bool) -> Cargo {
   }
 
   cargo = @parcels.remove(0).cargo
+  @load -= cargo.size()
   match cargo {
     :marker => @marker = :arrived
     :tokens(tokens) => if island_has_recorded and @marker != :arrived { @record.extend(tokens) }

@@ -193,6 +193,16 @@ pub fn Network.deliver(edit self, index: Size) -> Cargo? {
   cargo
 }
 
+// How many tokens are on a group of islands, or in the channels that lead to them.
+pub fn Network.stock_of(self, group: [Bool]) -> Int {
+  var total = @channels.sum(channel => if group[channel.link.to] { channel.load } else { 0 })
+  for index, island in @islands {
+    if group[index] { total += island.held.size }
+  }
+
+  total
+}
+
 // ## The census
 
 fn Network.record(edit self, island: Size) {

@@ -36,6 +36,11 @@ pub const atolls: List<Atoll> =
 
 pub fn name_of(island: Size) -> Str { Isle.all[island].title }
 
+// `group` has a Bool for each island, which says whether it's a member.
+pub fn first_tokens_of(group: [Bool]) -> Int {
+  Isle.all.sum(isle => if group[Int(isle)] { Int(isle.first_tokens) } else { 0 })
+}
+
 pub fn Isle.label_position(self) -> Vec2 {
   vec2(@x, @y) + direction((@label_hour - 3) / 12 * tau) * vec2(@radius + 84, @radius + 62)
 }

@@ -29,19 +29,21 @@ pub fn speed_at(notch: F32) -> F32 { F32(2).pow(notch / 2) }
 // How many notches a storm can add to a channel's speed, or take from it.
 const storm_notches: F32 = 5
 
+// A channel with no way back carries at most this share of the usual traffic. It dries up once the
+// islands beyond it have `most_gained` more tokens than they began with.
+const trickle: F32 = 0.07
+const most_gained = 3000
+
 // How one channel runs. `owed` is the fraction of a token that it's still due to take.
-pub data Current {
-  notch: Notch = 0,
-  owed: F32 = 0,
-  has_way_back: Bool = true,
-  is_closing: Bool = false,
-}
+pub data Current { notch: Notch = 0, owed: F32 = 0, is_closing: Bool = false }
 
 // There's a current for each of the network's channels, in the same order. A token's bearing is
 // where it entered its lagoon, measured from `spin()` so that it's carried round from there.
+// `reaches[from][to]` says whether tokens can get from one island to another.
 pub type Traffic {
   pub readonly network: Network,
   pub readonly currents: List<Current>,
+  reaches: List<List<Bool>> = [],
   pub readonly bearings: List<F32>,
   pub readonly time: F64 = 0,
   pub is_stormy: Bool = false,
@@ -60,9 +62,7 @@ pub fn Traffic.new() -> Traffic {
 }
 
 fn Traffic.find_ways_back(edit self) {
-  for index, link in @network.links() {
-    @currents[index].has_way_back = @network.reached_from(link.to)[link.from]
-  }
+  @reaches = List.filled_by(@network.islands.size, island => @network.reached_from(island))
 }
 
 pub fn Traffic.touch(edit self, island: Size) { @network.touch(island) }
@@ -127,10 +127,11 @@ pub fn Traffic.step(edit self, seconds: F32) {
 fn Traffic.link(self, index: Size) -> Link { @network.channels[index].link }
 
 fn Traffic.load(edit self, index: Size, seconds: F32) {
-  due = @currents[index].owed + @tokens_per_second(index) * seconds
+  room = @room_beyond(@link(index))
+  due = @currents[index].owed + @tokens_per_second(index) * throttle(room) * seconds
   count = due.floor().to_int_clamped(0, chart.token_count)
   @currents[index].owed = due - F32(count)
-  if count > 0 { @network.dispatch(index, count) }
+  if count > 0 { @network.dispatch(index, min(count, room else count)) }
 }
 
 fn Traffic.carry(edit self, index: Size, seconds: F32) {
@@ -161,16 +162,18 @@ fn Traffic.tokens_per_second(self, index: Size) -> F32 {
   ways_out = @network.channels.count(other => other.link.from == link.from)
   stay = chart.atolls[link.from].radius * stay_per_radius
   gust = 0.3 + 1.5 * smoothstep(0.25, 0.8, @wander(link, 0.9))
-  F32(@network.islands[link.from].held.size) / stay / F32(ways_out) * gust * @throttle(index)
+  F32(@network.islands[link.from].held.size) / stay / F32(ways_out) * gust
 }
 
-// Tokens that can never come back would drain the rest of the world. So they only go as a trickle,
-// which dries up as the island at its end fills.
-fn Traffic.throttle(self, index: Size) -> F32 {
-  if @currents[index].has_way_back { return 1 }
-  to = @link(index).to
-  0.07 * saturate(1 - F32(@network.islands[to].held.size) / F32(chart.Isle.all[to].first_tokens))
+// Tokens that can never come back would drain the rest of the world, so this is how many more may
+// go. A channel that has a way back has no such limit.
+fn Traffic.room_beyond(self, link: Link) -> Size? {
+  beyond = @reaches[link.to]
+  if beyond[link.from] { return none }
+  max(chart.first_tokens_of(beyond) + most_gained - @network.stock_of(beyond), 0)
 }
+
+fn throttle(room: Size?) -> F32 { trickle * saturate(F32(room else return 1) / most_gained) }
 
 // A number from 0 to 1 that drifts with time, differently for each link.
 fn Traffic.wander(self, link: Link, changes_per_second: F64) -> F32 {

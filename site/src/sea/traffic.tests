@@ -4,9 +4,18 @@ fn run(edit traffic: Traffic, seconds: Int) {
 
 fn expect_lively(traffic: Traffic) {
   for island in traffic.network.islands { expect 300 < island.held.size < 20_000 }
-  for index, each in traffic.network.channels {
-    if traffic.currents[index].has_way_back { expect each.tokens().size > 200 }
+  for each in traffic.network.channels {
+    if traffic.room_beyond(each.link) is none { expect each.tokens().size > 200 }
   }
+}
+
+// The tokens on these islands and in the channels into them, counted one by one.
+fn stranded_on(traffic: Traffic, isles: [chart.Isle]) -> Int {
+  afloat = traffic.network.channels.sum(each => {
+    if isles.has(chart.Isle.all[each.link.to]) { each.tokens().size } else { 0 }
+  })
+
+  afloat + isles.sum(isle => traffic.network.islands[Int(isle)].held.size)
 }
 
 test "every island and channel is busy from the start, and still is ten minutes on" {
@@ -20,8 +29,8 @@ test "every island and channel is busy from the start, and still is ten minutes 
 
 test "only the channel to Kittiwake has no way back" {
   traffic = Traffic()
-  for index, current in traffic.currents {
-    expect current.has_way_back == (traffic.link(index) != chart.link(:eider, :kittiwake))
+  for link in chart.first_links {
+    expect (traffic.room_beyond(link) is none) == (link != chart.link(:eider, :kittiwake))
   }
 }
 
@@ -55,6 +64,9 @@ test "an island with no way out doesn't swallow the world's tokens" {
   traffic.close(chart.link(:dunlin, :eider))
   run(edit traffic, 300)
   expect_lively(traffic)
+
+  // Dunlin began with 6,500.
+  expect stranded_on(traffic, [:dunlin]) <= 9500
 }
 
 test "an hour of storm doesn't strand the tokens beyond the channel with no way back" {
@@ -66,4 +78,34 @@ test "an hour of storm doesn't strand the tokens beyond the channel with no way 
   run(edit traffic, 30)
   expect_lively(traffic)
   expect traffic.network.islands[Int(chart.Isle.lantern)].held.size < 8000
+  expect stranded_on(traffic, [:kittiwake, :lantern]) <= 7000
+}
+
+test "Kittiwake and Lantern gain 3,000 tokens and no more, however slow their channels are" {
+  set_time_limit(2m)
+  var traffic = Traffic()
+  (between, way_in): (Notch, Notch) = each((0, 0), (slowest, 0), (slowest, slowest))
+  traffic.set_speed(chart.link(:kittiwake, :lantern), between)
+  traffic.set_speed(chart.link(:lantern, :kittiwake), between)
+  traffic.set_speed(chart.link(:eider, :kittiwake), way_in)
+  run(edit traffic, 1200)
+  expect 6990 <= stranded_on(traffic, [:kittiwake, :lantern]) <= 7000
+}
+
+test "they gain no more when a channel is dug to each of them from every other island" {
+  var traffic = Traffic()
+  for from in chart.Isle.all[..10] {
+    traffic.open(chart.link(from, :kittiwake))
+    traffic.open(chart.link(from, :lantern))
+  }
+
+  run(edit traffic, 90)
+  expect stranded_on(traffic, [:kittiwake, :lantern]) == 7000
+}
+
+test "a channel with no way back carries a trickle at first" {
+  var traffic = Traffic()
+  before = stranded_on(traffic, [:kittiwake, :lantern])
+  run(edit traffic, 10)
+  expect 100 < stranded_on(traffic, [:kittiwake, :lantern]) - before < 1000
 }
