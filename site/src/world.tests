@@ -63,6 +63,20 @@ test "a census stops no token, so each goes where it would have gone without one
   }
 }
 
+test "a closed channel that stays for a census changes no token's journey" {
+  var counted = World(), left_alone = World()
+  closed = each(chart.link(:fulmar, :heron), chart.link(:dunlin, :eider))
+  counted.touch(Int(Isle.fulmar))
+  counted.traffic.close(closed)
+  left_alone.traffic.close(closed)
+  for _ in 0..20 {
+    run(edit counted, 1)
+    run(edit left_alone, 1)
+    (one, other) = (counted.traffic.network, left_alone.traffic.network)
+    expect one.islands.map(each => each.held) == other.islands.map(each => each.held)
+  }
+}
+
 test "a second touch joins the census that's under way" {
   var world = World()
   world.touch(Int(Isle.alder))

@@ -4,6 +4,7 @@ import math { tau }
 import shading { clamp, noise, saturate, smoothstep, vec2 }
 import ../rules/channel { Link }
 import ../rules/network { Network }
+import ../rules/reach
 import ./chart
 import ./route { Route }
 
@@ -39,10 +40,11 @@ pub data Current { notch: Notch = 0, owed: F32 = 0, is_closing: Bool = false }
 
 // There's a current for each of the network's channels, in the same order. A token's bearing is
 // where it entered its lagoon, measured from `spin()` so that it's carried round from there.
-// `reaches[from][to]` says whether tokens can get from one island to another.
+// `reaches[from][to]` says whether tokens can get from one island to another by `open_links`.
 pub type Traffic {
   pub readonly network: Network,
   pub readonly currents: List<Current>,
+  open_links: List<Link> = [],
   reaches: List<List<Bool>> = [],
   pub readonly bearings: List<F32>,
   pub readonly time: F64 = 0,
@@ -61,8 +63,16 @@ pub fn Traffic.new() -> Traffic {
   traffic
 }
 
+// A closing channel takes no tokens, so it's no way back, even while it stays for a census.
 fn Traffic.find_ways_back(edit self) {
-  @reaches = List.filled_by(@network.islands.size, island => @network.reached_from(island))
+  var open = List<Link>()
+  for index, current in @currents {
+    if not current.is_closing { open.push(@link(index)) }
+  }
+
+  count = @network.islands.size
+  @reaches = List.filled_by(count, island => reach.reached_from(island, count, open))
+  @open_links = open
 }
 
 pub fn Traffic.touch(edit self, island: Size) { @network.touch(island) }
@@ -88,22 +98,21 @@ pub fn Traffic.open(edit self, link: Link) {
   } else {
     @network.add_channel(link)
     @currents.push(Current {})
-    @find_ways_back()
   }
+
+  @find_ways_back()
 }
 
 // A closing channel takes no more tokens, and hurries out those that it has. It still carries
 // markers until it's gone.
 pub fn Traffic.close(edit self, link: Link) {
   if @find(link) is some(index) { @currents[index].is_closing = true }
+  @find_ways_back()
 }
 
 fn Traffic.remove_closed_channels(edit self) {
   for index in reverse 0..@currents.size {
-    if @currents[index].is_closing and @network.remove_channel(index) {
-      @currents.remove(index)
-      @find_ways_back()
-    }
+    if @currents[index].is_closing and @network.remove_channel(index) { @currents.remove(index) }
   }
 }
 
@@ -156,10 +165,10 @@ fn Traffic.unload(edit self, index: Size) {
   }
 }
 
-// The more an island holds, the more it sends. It shares that among its channels, in gusts.
+// The more an island holds, the more it sends. It shares that among its open channels, in gusts.
 fn Traffic.tokens_per_second(self, index: Size) -> F32 {
   link = @link(index)
-  ways_out = @network.channels.count(other => other.link.from == link.from)
+  ways_out = @open_links.count(other => other.from == link.from)
   stay = chart.atolls[link.from].radius * stay_per_radius
   gust = 0.3 + 1.5 * smoothstep(0.25, 0.8, @wander(link, 0.9))
   F32(@network.islands[link.from].held.size) / stay / F32(ways_out) * gust

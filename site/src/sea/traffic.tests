@@ -69,6 +69,19 @@ test "an island with no way out doesn't swallow the world's tokens" {
   expect stranded_on(traffic, [:dunlin]) <= 9500
 }
 
+// Nothing collects the census here, so the closed channel stays for as long as the test does.
+test "a closed channel that stays for a census is no way back, until it's opened again" {
+  var traffic = Traffic()
+  traffic.touch(Int(chart.Isle.fulmar))
+  traffic.close(chart.link(:dunlin, :eider))
+  run(edit traffic, 60)
+  expect stranded_on(traffic, [:dunlin]) <= 9500
+  traffic.open(chart.link(:dunlin, :eider))
+  run(edit traffic, 30)
+  expect traffic.room_beyond(chart.link(:cairn, :dunlin)) is none
+  expect_lively(traffic)
+}
+
 test "an hour of storm doesn't strand the tokens beyond the channel with no way back" {
   set_time_limit(2m)
   var traffic = Traffic()
