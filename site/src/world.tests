@@ -40,7 +40,7 @@ test "the census has one sighting of a token that the clerk missed, or saw again
 test "a census is exact when speeds change under it" (changes: [(u8, Notch); 12], is_stormy: Bool) {
   set_time_limit(4m)
   var world = World()
-  world.traffic.is_stormy = is_stormy
+  world.traffic.set_storm(is_stormy)
   world.touch(Int(Isle.fulmar))
   for (choice, notch) in changes {
     world.traffic.set_speed(chart.first_links[choice % chart.first_links.size], notch)

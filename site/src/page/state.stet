@@ -58,7 +58,7 @@ pub fn open(link: Link) {
 
 pub fn close(link: Link) { @world.traffic.close(link) }
 
-pub fn set_storm(is_on: Bool) { @world.traffic.is_stormy = is_on }
+pub fn set_storm(is_on: Bool) { @world.traffic.set_storm(is_on) }
 
 pub fn set_slow(is_on: Bool) { @is_slow = is_on }
 

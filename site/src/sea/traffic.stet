@@ -48,7 +48,22 @@ pub type Traffic {
   reaches: List<List<Bool>> = [],
   pub readonly bearings: List<F32>,
   pub readonly time: F64 = 0,
-  pub is_stormy: Bool = false,
+  pub readonly is_stormy: Bool = false,
+}
+  claim @currents.size == @network.channels.size
+  // The page knows a channel by its link, so no two have the same one.
+  claim every index, one in @network.channels {
+    every number, other in @network.channels { index == number or one.link != other.link }
+  }
+  // A channel keeps its speed until that's set, whichever others come and go.
+  claim every method except [set_speed] { @has_speeds_of(old self) }
+
+spec fn Traffic.has_speeds_of(self, before: Traffic) -> Bool {
+  every index, now in @network.channels {
+    every number, was in before.network.channels {
+      if now.link == was.link { @currents[index].notch == before.currents[number].notch }
+    }
+  }
 }
 
 pub fn Traffic.new() -> Traffic {
@@ -83,11 +98,26 @@ fn Traffic.find(self, link: Link) -> Size? {
   @network.channels.find_where(each => each.link == link)
 }
 
-pub fn Traffic.current(self, link: Link) -> Current? { @currents[try @find(link)] }
+pub fn Traffic.current(self, link: Link) -> Current? {
+  claim (result is none) == not @network.links().has(link)
+  claim every index, each in @network.channels {
+    if each.link == link { identical(result, some(@currents[index])) }
+  }
+
+  @currents[try @find(link)]
+}
 
 pub fn Traffic.set_speed(edit self, link: Link, notch: Notch) {
+  claim identical(self, Traffic { ..old self, currents: @currents })
+  claim every index, before in old @currents {
+    wanted = if @link(index) == link { notch } else { before.notch }
+    identical(@currents[index], Current { ..before, notch: wanted })
+  }
+
   if @find(link) is some(index) { @currents[index].notch = notch }
 }
+
+pub fn Traffic.set_storm(edit self, is_on: Bool) { @is_stormy = is_on }
 
 // Digs a channel, or keeps one open if it was closing.
 pub fn Traffic.open(edit self, link: Link) {
@@ -112,6 +142,8 @@ pub fn Traffic.close(edit self, link: Link) {
 
 fn Traffic.remove_closed_channels(edit self) {
   for index in reverse 0..@currents.size {
+    invariant @has_speeds_of(old self)
+
     if @currents[index].is_closing and @network.remove_channel(index) { @currents.remove(index) }
   }
 }

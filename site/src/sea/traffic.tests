@@ -52,9 +52,41 @@ test "a channel's speed can be set from an eighth to four times, and the others 
     == ["1.000", "0.125", "4.000", "1.000"]
 }
 
+test "the other channels keep their speeds when a closed one is removed, or a new one is dug" {
+  var traffic = Traffic()
+  settings: [(Notch, Str); _] = [(-4, "0.25"), (-2, "0.50"), (2, "2.00"), (4, "4.00")]
+  var expected = List<Text>()
+  for index, link in chart.first_links {
+    (notch, pace) = settings[index % 4]
+    traffic.set_speed(link, notch)
+    expected.push(pace)
+  }
+
+  closed = each(0, 9, 20)
+  traffic.close(chart.first_links[closed])
+  run(edit traffic, 3)
+  expected.remove(closed)
+  expect paces(edit traffic).map(pace => pace.to_fixed(2)) == expected
+
+  // It has gone, so it's dug afresh, at the usual speed.
+  traffic.open(chart.first_links[closed])
+  expected.push("1.00")
+  expect paces(edit traffic).map(pace => pace.to_fixed(2)) == expected
+}
+
+test "a closing channel hurries, and goes back to its own speed if it's kept" {
+  var traffic = Traffic()
+  traffic.set_speed(traffic.link(0), -2)
+  traffic.close(traffic.link(0))
+  expect paces(edit traffic)[0].to_fixed(2) == "4.00"
+  traffic.open(traffic.link(0))
+  run(edit traffic, 3)
+  expect paces(edit traffic)[0].to_fixed(2) == "0.50"
+}
+
 test "a storm hurries some channels and holds others back" {
   var traffic = Traffic()
-  traffic.is_stormy = true
+  traffic.set_storm(true)
   stormy = paces(edit traffic)
   expect stormy.any(pace => pace > 2) and stormy.any(pace => pace < 0.5)
 }
@@ -85,9 +117,9 @@ test "a closed channel that stays for a census is no way back, until it's opened
 test "an hour of storm doesn't strand the tokens beyond the channel with no way back" {
   set_time_limit(2m)
   var traffic = Traffic()
-  traffic.is_stormy = true
+  traffic.set_storm(true)
   run(edit traffic, 3600)
-  traffic.is_stormy = false
+  traffic.set_storm(false)
   run(edit traffic, 30)
   expect_lively(traffic)
   expect traffic.network.islands[Int(chart.Isle.lantern)].held.size < 8000
