@@ -113,8 +113,14 @@ pub fn Network.remove_channel(edit self, index: Size) -> Bool {
     identical(self, old self)
   }
 
+  claim every number, other in old @channels { number == index or @links().has(other.link) }
+
   if @origin is not none or not @channels[index].parcels.is_empty() { return false }
   @channels.remove(index)
+  prove every number, other in old @channels {
+    number == index or @links()[if number < index { number } else { number - 1 }] == other.link
+  }
+
   true
 }
 

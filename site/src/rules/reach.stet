@@ -17,11 +17,19 @@ pub spec fn reaches_all(start: Int, island_count: Int, links: [Link]) -> Bool {
   }
 }
 
-// The smallest group that has `start` in it and no way out.
+// The islands that `start` can reach are the smallest group that has it and no way out.
+pub spec fn is_reach_of(reached: [Bool], start: Int, links: [Link]) -> Bool {
+  reached.get(start) == true and has_no_way_out(reached, links) and every group: List<Bool> {
+    if group.size == reached.size and group[start] and has_no_way_out(group, links) {
+      every island, is_reached in reached { if is_reached { group[island] } }
+    }
+  }
+}
+
 pub fn reached_from(start: Size, island_count: Size, links: [Link]) -> List<Bool> {
   require start < island_count
   proved require every link in links { link.from < island_count and link.to < island_count }
-  claim result.size == island_count and result[start] and has_no_way_out(result, links)
+  claim result.size == island_count and is_reach_of(result, start, links)
   claim result.all(is_reached => is_reached) == reaches_all(start, island_count, links)
 
   var reached = List.filled(island_count, false)

@@ -61,11 +61,12 @@ pub const first_links: List<Link> = [
   link(:lantern, :kittiwake),
 ]
 
-pub fn first_network() -> Network {
+pub fn islands_alone() -> Network {
+  claim result.islands.size == Isle.all.size and result.channels.is_empty()
+
   var network = Network()
   for isle in Isle.all { network.add_island(isle.first_tokens) }
-  for each in first_links { network.add_channel(each) }
   network
 }
 
-expect first_network().token_count == token_count
+expect islands_alone().token_count == token_count

@@ -4,9 +4,9 @@ import math { tau }
 import shading { clamp, noise, saturate, smoothstep, vec2 }
 import ../rules/channel { Link }
 import ../rules/network { Network }
-import ../rules/reach
 import ./chart
 import ./route { Route }
+import ./ways { Ways }
 
 // In the chart's units a second.
 const usual_speed: F32 = 110
@@ -40,12 +40,10 @@ pub data Current { notch: Notch = 0, owed: F32 = 0, is_closing: Bool = false }
 
 // There's a current for each of the network's channels, in the same order. A token's bearing is
 // where it entered its lagoon, measured from `spin()` so that it's carried round from there.
-// `reaches[from][to]` says whether tokens can get from one island to another by `open_links`.
 pub type Traffic {
   pub readonly network: Network,
   pub readonly currents: List<Current>,
-  open_links: List<Link> = [],
-  reaches: List<List<Bool>> = [],
+  pub readonly ways: Ways,
   pub readonly bearings: List<F32>,
   pub readonly time: F64 = 0,
   pub readonly is_stormy: Bool = false,
@@ -55,6 +53,13 @@ pub type Traffic {
   claim every index, one in @network.channels {
     every number, other in @network.channels { index == number or one.link != other.link }
   }
+  // The ways are just the channels that aren't closing, so only a closed channel is ever removed.
+  claim @ways.reached.size == @network.islands.size
+  claim every link in @ways.links { @network.links().has(link) }
+  claim every index, each in @network.channels {
+    @ways.links.has(each.link) == not @currents[index].is_closing
+  }
+  claim every method except [open, close] { @ways.links == old @ways.links }
   // A channel keeps its speed until that's set, whichever others come and go.
   claim every method except [set_speed] { @has_speeds_of(old self) }
 
@@ -68,26 +73,15 @@ spec fn Traffic.has_speeds_of(self, before: Traffic) -> Bool {
 
 pub fn Traffic.new() -> Traffic {
   var traffic = Traffic {
-    network: chart.first_network(),
-    currents: List.filled(chart.first_links.size, Current {}),
+    network: chart.islands_alone(),
+    currents: [],
+    ways: Ways(chart.Isle.all.size, []),
     bearings: List.filled(chart.token_count, F32(0)),
   }
 
-  traffic.find_ways_back()
+  for link in chart.first_links { traffic.open(link) }
   for _ in 0..warm_up_steps { traffic.step(1.0 / 30.0) }
   traffic
-}
-
-// A closing channel takes no tokens, so it's no way back, even while it stays for a census.
-fn Traffic.find_ways_back(edit self) {
-  var open = List<Link>()
-  for index, current in @currents {
-    if not current.is_closing { open.push(@link(index)) }
-  }
-
-  count = @network.islands.size
-  @reaches = List.filled_by(count, island => reach.reached_from(island, count, open))
-  @open_links = open
 }
 
 pub fn Traffic.touch(edit self, island: Size) { @network.touch(island) }
@@ -122,6 +116,9 @@ pub fn Traffic.set_storm(edit self, is_on: Bool) { @is_stormy = is_on }
 // Digs a channel, or keeps one open if it was closing.
 pub fn Traffic.open(edit self, link: Link) {
   require link.from != link.to
+  claim every other: Link {
+    @ways.links.has(other) == (other == link or old @ways.links.has(other))
+  }
 
   if @find(link) is some(index) {
     @currents[index].is_closing = false
@@ -130,14 +127,18 @@ pub fn Traffic.open(edit self, link: Link) {
     @currents.push(Current {})
   }
 
-  @find_ways_back()
+  @ways.open(link)
 }
 
 // A closing channel takes no more tokens, and hurries out those that it has. It still carries
 // markers until it's gone.
 pub fn Traffic.close(edit self, link: Link) {
+  claim every other: Link {
+    @ways.links.has(other) == (other != link and old @ways.links.has(other))
+  }
+
   if @find(link) is some(index) { @currents[index].is_closing = true }
-  @find_ways_back()
+  @ways.close(link)
 }
 
 fn Traffic.remove_closed_channels(edit self) {
@@ -200,7 +201,7 @@ fn Traffic.unload(edit self, index: Size) {
 // The more an island holds, the more it sends. It shares that among its open channels, in gusts.
 fn Traffic.tokens_per_second(self, index: Size) -> F32 {
   link = @link(index)
-  ways_out = @open_links.count(other => other.from == link.from)
+  ways_out = @ways.links.count(other => other.from == link.from)
   stay = chart.atolls[link.from].radius * stay_per_radius
   gust = 0.3 + 1.5 * smoothstep(0.25, 0.8, @wander(link, 0.9))
   F32(@network.islands[link.from].held.size) / stay / F32(ways_out) * gust
@@ -209,7 +210,7 @@ fn Traffic.tokens_per_second(self, index: Size) -> F32 {
 // Tokens that can never come back would drain the rest of the world, so this is how many more may
 // go. A channel that has a way back has no such limit.
 fn Traffic.room_beyond(self, link: Link) -> Size? {
-  beyond = @reaches[link.to]
+  beyond = @ways.reached[link.to]
   if beyond[link.from] { return none }
   max(chart.first_tokens_of(beyond) + most_gained - @network.stock_of(beyond), 0)
 }
