@@ -4,6 +4,7 @@
 import ./channel { Cargo, Channel, Link }
 import ./island { Island }
 import ./reach
+import ./stock
 import ./tokens { Token, copies }
 
 // `origin` is the island where the census that's under way began.
@@ -63,6 +64,10 @@ pub type Network {
   claim every method except [dispatch, deliver] {
     every index, island in old @islands { @islands[index].held == island.held }
   }
+  // A token is in a group's stock from the moment that it's dispatched there.
+  claim every method except [add_island, dispatch] {
+    every group: List<Bool> { @stock_of(group) == old @stock_of(group) }
+  }
 
 spec fn once_if_real(token: Token, token_count: Token) -> Int {
   if token < token_count { 1 } else { 0 }
@@ -75,6 +80,11 @@ spec fn carried(islands: [Island], channels: [Channel], token: Token) -> Int {
 spec fn answered_for(islands: [Island], channels: [Channel], token: Token) -> Int {
   islands.sum(island => island.answers_for(token))
     + channels.sum(channel => channel.answers_for(token))
+}
+
+// How many tokens are on a group of islands, or in the channels that lead to them.
+pub spec fn Network.stock_of(self, group: [Bool]) -> Int {
+  stock.ashore(@islands, group) + stock.afloat(@channels, group)
 }
 
 fn links_of(channels: [Channel]) -> List<Link> { channels.map(channel => channel.link) }
@@ -139,8 +149,14 @@ pub fn Network.dispatch(edit self, index: Size, most: Size) {
     @islands[number].held == island.held[if number == channel.link.from { count } else { 0 }..]
   }
 
+  claim every group: List<Bool> {
+    gain = stock.share(group, channel.link.to, count) - stock.share(group, channel.link.from, count)
+    @stock_of(group) == old @stock_of(group) + gain
+  }
+
   leaving = @islands[@channels[index].link.from].release(most)
   @channels[index].send(leaving)
+  proof stock.one_island_changes(old @islands, @islands, channel.link.from)
 }
 
 pub fn Network.advance(edit self, index: Size, distance: Size) {
@@ -196,17 +212,8 @@ pub fn Network.deliver(edit self, index: Size) -> Cargo? {
 
   cargo = @channels[index].receive(@islands[to].has_recorded())
   if cargo is :tokens(arriving) { @islands[to].admit(arriving) }
+  proof stock.one_island_changes(old @islands, @islands, to)
   cargo
-}
-
-// How many tokens are on a group of islands, or in the channels that lead to them.
-pub fn Network.stock_of(self, group: [Bool]) -> Int {
-  var total = @channels.sum(channel => if group[channel.link.to] { channel.load } else { 0 })
-  for index, island in @islands {
-    if group[index] { total += island.held.size }
-  }
-
-  total
 }
 
 // ## The census

@@ -21,7 +21,9 @@ pub spec fn reaches_all(start: Int, island_count: Int, links: [Link]) -> Bool {
 pub spec fn is_reach_of(reached: [Bool], start: Int, links: [Link]) -> Bool {
   reached.get(start) == true and has_no_way_out(reached, links) and every group: List<Bool> {
     if group.size == reached.size and group[start] and has_no_way_out(group, links) {
-      every island, is_reached in reached { if is_reached { group[island] } }
+      every island, is_reached in reached {
+        if is_reached { group[island] }
+      }
     }
   }
 }

@@ -38,7 +38,7 @@ pub fn name_of(island: Size) -> Str { Isle.all[island].title }
 
 // `group` has a Bool for each island, which says whether it's a member.
 pub fn first_tokens_of(group: [Bool]) -> Int {
-  Isle.all.sum(isle => if group[Int(isle)] { Int(isle.first_tokens) } else { 0 })
+  Isle.all.sum(isle => if group.get(Int(isle)) == true { Int(isle.first_tokens) } else { 0 })
 }
 
 pub fn Isle.label_position(self) -> Vec2 {
@@ -70,3 +70,5 @@ pub fn islands_alone() -> Network {
 }
 
 expect islands_alone().token_count == token_count
+expect first_tokens_of(Isle.all.map(_ => true)) == token_count
+expect first_tokens_of(Isle.all.map(isle => isle is :kittiwake | :lantern)) == 4000

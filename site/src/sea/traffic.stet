@@ -4,6 +4,7 @@ import math { tau }
 import shading { clamp, noise, saturate, smoothstep, vec2 }
 import ../rules/channel { Link }
 import ../rules/network { Network }
+import ../rules/stock
 import ./chart
 import ./route { Route }
 import ./ways { Ways }
@@ -62,6 +63,17 @@ pub type Traffic {
   claim every method except [open, close] { @ways.links == old @ways.links }
   // A channel keeps its speed until that's set, whichever others come and go.
   claim every method except [set_speed] { @has_speeds_of(old self) }
+  // No corner drains the world. Its stock never grows to over 3,000 more than it began with.
+  claim every method { @has_filled_no_corner_since(old self) }
+
+spec fn Traffic.has_filled_no_corner_since(self, before: Traffic) -> Bool {
+  every group: List<Bool> {
+    if before.ways.is_corner(group) {
+      @network.stock_of(group)
+        <= max(before.network.stock_of(group), chart.first_tokens_of(group) + 3000)
+    }
+  }
+}
 
 spec fn Traffic.has_speeds_of(self, before: Traffic) -> Bool {
   every index, now in @network.channels {
@@ -158,6 +170,8 @@ pub fn Traffic.spin(self) -> F32 {
 pub fn Traffic.step(edit self, seconds: F32) {
   @time += seconds
   for index in 0..@currents.size {
+    invariant @has_filled_no_corner_since(old self)
+
     if not @currents[index].is_closing { @load(index, seconds) }
     @carry(index, seconds)
     @unload(index)
@@ -212,7 +226,8 @@ fn Traffic.tokens_per_second(self, index: Size) -> F32 {
 fn Traffic.room_beyond(self, link: Link) -> Size? {
   beyond = @ways.reached[link.to]
   if beyond[link.from] { return none }
-  max(chart.first_tokens_of(beyond) + most_gained - @network.stock_of(beyond), 0)
+  gained = stock.count(@network.islands, @network.channels, beyond) - chart.first_tokens_of(beyond)
+  max(most_gained - gained, 0)
 }
 
 fn throttle(room: Size?) -> F32 { trickle * saturate(F32(room else return 1) / most_gained) }

@@ -148,6 +148,15 @@ test "they gain no more when a channel is dug to each of them from every other i
   expect stranded_on(traffic, [:kittiwake, :lantern]) == 7000
 }
 
+// Kittiwake is no corner here, since it has a way on to Lantern, so the proof doesn't cover it.
+test "an island on the way to a corner doesn't swallow the world's tokens either" {
+  var traffic = Traffic()
+  traffic.close(chart.link(:lantern, :kittiwake))
+  traffic.set_speed(chart.link(:kittiwake, :lantern), slowest)
+  run(edit traffic, 600)
+  expect stranded_on(traffic, [:kittiwake, :lantern]) <= 7000
+}
+
 test "a channel with no way back carries a trickle at first" {
   var traffic = Traffic()
   before = stranded_on(traffic, [:kittiwake, :lantern])

@@ -10,6 +10,13 @@ pub type Ways { pub readonly links: List<Link>, pub readonly reached: List<List<
     group.size == @reached.size and reach.is_reach_of(group, start, @links)
   }
 
+// A corner is a group of islands that all reach one another, and no others. Tokens can't leave it.
+pub spec fn Ways.is_corner(self, group: [Bool]) -> Bool {
+  group.size == @reached.size and every island, is_member in group {
+    if is_member { reach.is_reach_of(group, island, @links) }
+  }
+}
+
 pub fn Ways.new(island_count: Size, links: [Link]) -> Ways {
   proved require every link in links { link.from < island_count and link.to < island_count }
   claim result.links == links and result.reached.size == island_count
