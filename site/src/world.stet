@@ -1,5 +1,7 @@
 // All that goes on in the world. It has nothing on the GPU, so it outlasts the loss of one.
 import ./rules/channel { Link }
+import ./rules/network { Network }
+import ./rules/reach
 import ./sea/survey { Survey }
 import ./sea/traffic { Traffic }
 
@@ -18,6 +20,17 @@ pub type World {
 pub fn World.new() -> World { World { traffic: Traffic() } }
 
 pub fn World.touch(edit self, island: Size) {
+  require island < @traffic.network.islands.size
+  spec before = old @traffic.network
+  spec can_reach_all = reach.reaches_all(island, before.islands.size, before.links())
+
+  // A refused touch leaves the traffic and the last census as they were.
+  claim if can_reach_all and not before.islands[island].has_recorded() {
+    @rebuff is none and (before.origin is not none or @survey?.origin == island)
+  } else {
+    identical(self, World { ..old self, rebuff: @rebuff })
+  }
+
   is_first = @traffic.network.origin is none
   @traffic.touch(island) catch refusal {
     if refusal is :cannot_reach_all(reached) { @rebuff = Rebuff { island, reached } }
@@ -36,6 +49,8 @@ pub fn World.open(edit self, link: Link) {
 }
 
 pub fn World.step(edit self, seconds: F32) {
+  claim Network.touch never called
+
   @traffic.step(seconds)
   @watch(seconds)
   if edit @rebuff is some(rebuff) { rebuff.seconds_left -= seconds }

@@ -204,6 +204,14 @@ pub fn Network.deliver(edit self, index: Size) -> Cargo? {
     }
   }
 
+  // After that, it records the tokens that come by a channel ahead of that channel's marker.
+  spec is_recording = (old @islands)[channel.link.to].has_recorded() and channel.marker != :arrived
+  claim if is_recording and result is some(:tokens(landed)) {
+    @channels[index].record == channel.record + landed
+  } else {
+    @channels[index].record == channel.record
+  }
+
   if not @channels[index].has_arrival() { return none }
   to = @channels[index].link.to
   if @channels[index].parcels[0].cargo is :marker and not @islands[to].has_recorded() {
@@ -229,7 +237,11 @@ fn Network.record(edit self, island: Size) {
   }
 }
 
-pub fn Network.links(self) -> List<Link> { links_of(@channels) }
+pub fn Network.links(self) -> List<Link> {
+  claim result == @channels.map(channel => channel.link)
+
+  links_of(@channels)
+}
 
 // For each island, whether markers from this one would get there.
 pub fn Network.reached_from(self, island: Size) -> List<Bool> {
@@ -292,6 +304,15 @@ pub spec fn times_counted(entries: [Entry], token: Token) -> Int {
   entries.sum(entry => copies(entry.tokens, token))
 }
 
+pub spec fn Network.has_record(self, entry: Entry) -> Bool {
+  match entry.place {
+    :island(index) => index < @islands.size and @islands[index].record == entry.tokens
+    :channel(link) => any channel in @channels {
+      channel.link == link and channel.record == entry.tokens
+    }
+  }
+}
+
 // All that has been recorded so far.
 pub fn Network.census(self) -> List<Entry> {
   // A finished census counts every token exactly once.
@@ -300,6 +321,9 @@ pub fn Network.census(self) -> List<Entry> {
       times_counted(result, token) == once_if_real(token, @token_count)
     }
   }
+
+  // Each entry is the record of the place that it names.
+  claim every entry in result { @has_record(entry) }
 
   var entries = List<Entry>()
   for index, island in @islands {
@@ -330,6 +354,7 @@ pub fn Network.census(self) -> List<Entry> {
 // Hands over the census if it's finished, and makes ready for the next.
 pub fn Network.collect(edit self) -> List<Entry>? {
   claim (result is not none) == (old self).is_finished()
+  claim if result is none { identical(self, old self) } else { @origin is none }
   claim if result is some(entries) {
     every token: Token {
       times_counted(entries, token) == once_if_real(token, @token_count)

@@ -2,7 +2,7 @@
 // changes it. What it has seen lasts until the next census begins.
 import ../rules/audit { Audit }
 import ../rules/naive { NaiveCount }
-import ../rules/network { Entry, Network, Place }
+import ../rules/network { Entry, Network, Place, times_counted }
 import ../rules/tokens { Token }
 
 // How long the naive count's clerk takes from one island to the next.
@@ -16,6 +16,7 @@ pub table Method | title: Str {
 // The times are in seconds since the census began.
 pub type Survey {
   pub readonly origin: Size,
+  pub readonly token_count: Token,
   pub readonly age: F32 = 0,
   pub readonly recorded_at: List<F32?>,
   pub readonly finished_at: F32? = none,
@@ -24,22 +25,36 @@ pub type Survey {
   pub readonly naive: NaiveCount,
   pub readonly naive_audit: Audit = Audit {},
 }
+  // The census that the page calls finished has every token once, and it never changes after that.
+  claim if @finished_at is not none {
+    every token: Token {
+      times_counted(@census, token) == if token < @token_count { 1 } else { 0 }
+    }
+  }
+  claim every pub method {
+    if old @finished_at is not none { @finished_at is not none and @census == old @census }
+  }
 
 pub fn Survey.new(network: Network, origin: Size) -> Survey {
   Survey {
     origin,
+    token_count: network.token_count,
     recorded_at: List.filled(network.islands.size, none),
     naive: NaiveCount(network),
   }
 }
 
 pub fn Survey.watch(edit self, network: Network, seconds: F32) {
+  require network.token_count == @token_count
+
   @age += seconds
   if @finished_at is none { @watch_census(network) }
   @walk_clerk(network)
 }
 
 fn Survey.watch_census(edit self, network: Network) {
+  proved require network.token_count == @token_count and @finished_at is none
+
   for index, island in network.islands {
     if island.has_recorded() and @recorded_at[index] is none { @recorded_at[index] = @age }
   }

@@ -50,6 +50,7 @@ pub type Traffic {
   pub readonly is_stormy: Bool = false,
 }
   claim @currents.size == @network.channels.size
+  claim every method { @network.token_count == old @network.token_count }
   // The page knows a channel by its link, so no two have the same one.
   claim every index, one in @network.channels {
     every number, other in @network.channels { index == number or one.link != other.link }
@@ -65,6 +66,8 @@ pub type Traffic {
   claim every method except [set_speed] { @has_speeds_of(old self) }
   // No corner drains the world. Its stock never grows to over 3,000 more than it began with.
   claim every method { @has_filled_no_corner_since(old self) }
+  // The traffic never touches an island by itself, so no island records without a marker.
+  claim every method except [touch] { Network.touch never called }
 
 spec fn Traffic.has_filled_no_corner_since(self, before: Traffic) -> Bool {
   every group: List<Bool> {
