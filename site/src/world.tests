@@ -51,6 +51,32 @@ test "a census is exact when speeds change under it" (changes: [(u8, Notch); 12]
   expect latest(world).census_audit == Audit { total: 100_000, missed: 0, doubles: 0 }
 }
 
+// Iona's only channel is 524 long, and at its slowest a marker covers 13.75 in a second. Slow
+// motion takes 240 steps for each of those seconds, where the other tests take ten.
+test "at the page's own pace, a marker crosses the slowest channel on time, and the census ends" {
+  set_time_limit(4m)
+  var world = World()
+  steps_per_second = each(60, 240)
+  world.traffic.set_speed(chart.link(:iona, :alder), traffic.slowest)
+  for step in 0..80 * steps_per_second {
+    if step == 40 * steps_per_second { world.touch(Int(Isle.iona)) }
+    world.step(1 / F32(steps_per_second))
+  }
+
+  expect world.traffic.network.channels.any(each => each.parcels.size > 2000)
+  expect 37.8 < (latest(world).recorded_at[Int(Isle.alder)] else panic("it has crossed")) < 38.5
+  run(edit world, 30)
+  expect_exact(world)
+}
+
+test "a census ends within four minutes when every channel is at its slowest" {
+  var world = World()
+  for link in chart.first_links { world.traffic.set_speed(link, traffic.slowest) }
+  world.touch(Int(Isle.iona))
+  run(edit world, 240)
+  expect_exact(world)
+}
+
 test "a census stops no token, so each goes where it would have gone without one" {
   var counted = World(), left_alone = World()
   counted.touch(Int(Isle.fulmar))
