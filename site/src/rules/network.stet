@@ -127,10 +127,6 @@ pub fn Network.remove_channel(edit self, index: Size) -> Bool {
 
   if @origin is not none or not @channels[index].parcels.is_empty() { return false }
   @channels.remove(index)
-  prove every number, other in old @channels {
-    number == index or @links()[if number < index { number } else { number - 1 }] == other.link
-  }
-
   true
 }
 

@@ -37,6 +37,7 @@ pub fn reached_from(start: Size, island_count: Size, links: [Link]) -> List<Bool
   var reached = List.filled(island_count, false)
   reached[start] = true
   while links.first_where(link => reached[link.from] and not reached[link.to]) is some(way_out) {
+    // What has been reached so far lies inside any group that has `start` and no way out.
     invariant every group: List<Bool> {
       if group.size == island_count and group[start] and has_no_way_out(group, links) {
         every island in 0..island_count {

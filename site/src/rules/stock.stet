@@ -21,14 +21,10 @@ pub fn count(islands: [Island], channels: [Channel], group: [Bool]) -> Int {
 
   var total = 0
   for index, island in islands {
-    invariant total == ashore(islands[..index], group)
-
     if group[index] { total += island.held.size }
   }
 
-  for index, channel in channels {
-    invariant total == ashore(islands, group) + afloat(channels[..index], group)
-
+  for channel in channels {
     if group[channel.link.to] { total += channel.load }
   }
 

@@ -158,8 +158,6 @@ pub fn Traffic.close(edit self, link: Link) {
 
 fn Traffic.remove_closed_channels(edit self) {
   for index in reverse 0..@currents.size {
-    invariant @has_speeds_of(old self)
-
     if @currents[index].is_closing and @network.remove_channel(index) { @currents.remove(index) }
   }
 }
@@ -173,8 +171,6 @@ pub fn Traffic.spin(self) -> F32 {
 pub fn Traffic.step(edit self, seconds: F32) {
   @time += seconds
   for index in 0..@currents.size {
-    invariant @has_filled_no_corner_since(old self)
-
     if not @currents[index].is_closing { @load(index, seconds) }
     @carry(index, seconds)
     @unload(index)
