@@ -215,6 +215,11 @@ test "a drag between islands digs a channel, which carries tokens until it's clo
   tab.click("Close it")
   wait(3s)
   expect tab.is_visible("It closes after this census.")
+
+  // It's empty now, as a trickle is once it has dried up, and the rest of the sea is still drawn.
+  draw(tab)
+  expect sea.shows(lantern, is_green) and sea.shows(iona_to_alder.at(0.2), is_gold)
+  expect not sea.shows(dug.at(0.5), is_gold) and not sea.shows(dug.beside(0.5, 8), is_green)
   expect becomes_true(40s, () => tab.value("Channel") == "")
   expect tab.texts(css(".census strong")) == ["100,000"]
 }
