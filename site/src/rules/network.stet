@@ -49,8 +49,12 @@ pub type Network {
   claim every method except [touch, record, deliver, collect] {
     every index, island in old @islands { @islands[index].record == island.record }
   }
+  // Only a delivery adds to a channel's record.
+  claim every method except [deliver, collect, remove_channel] {
+    every index, before in old @channels { @channels[index].record == before.record }
+  }
   // A channel keeps its order. Parcels join it at the back, and only a delivery takes one off.
-  // Each method that's excepted from here on says exactly what it does instead.
+  // The methods that this claim and the next two leave out say what they do instead.
   claim every method except [deliver, remove_channel] {
     @channels.size >= old @channels.size and every index, before in old @channels {
       @channels[index].link == before.link and @channels[index].is_led_by(before.parcels)
@@ -202,10 +206,12 @@ pub fn Network.deliver(edit self, index: Size) -> Cargo? {
 
   // After that, it records the tokens that come by a channel ahead of that channel's marker.
   spec is_recording = (old @islands)[channel.link.to].has_recorded() and channel.marker != :arrived
-  claim if is_recording and result is some(:tokens(landed)) {
-    @channels[index].record == channel.record + landed
-  } else {
-    @channels[index].record == channel.record
+  claim every number, before in old @channels {
+    if number == index and is_recording and result is some(:tokens(landed)) {
+      @channels[number].record == before.record + landed
+    } else {
+      @channels[number].record == before.record
+    }
   }
 
   if not @channels[index].has_arrival() { return none }
