@@ -21,26 +21,37 @@ Tokens turn from gold to green as the wave passes, and each leaves a frozen dot 
 These are **proved** of the network in site/src/rules, for any islands and channels, and for any order in which they act. So they hold however the speeds change, and as channels are dug and closed.
 
 - Every token is always in exactly one place.
-- A finished census counts every token exactly once.
-- A channel keeps its order, and nothing is delivered until it has come the whole way.
-- An island records only when it's touched or its first marker reaches it. It records just what it then holds, and sends a marker down each channel that leaves it. It records nothing from its channels before that.
-- A touch is accepted just when the island can reach all the others and hasn't recorded yet. A refused touch leaves the network as it was.
+- A finished census counts every token exactly once, at the place that recorded it.
+- A channel keeps its order, and nothing is delivered until it has come the whole way. Tokens come to an island in no other way. Every method of the network has to keep this, even one that's added later.
+- An island records only when it's touched or its first marker reaches it. It records just what it then holds, and sends a marker down each channel that leaves it. It records nothing from its channels before that, and afterward just the tokens that come ahead of each channel's marker.
+- A touch is accepted just when the island can reach all the others and hasn't recorded yet. It moves no token, and a refused touch leaves the network as it was.
 - Until a census is finished, there's always a marker on its way.
 
-These are **only tested:**
+These are **proved** of the traffic, the survey and the world, which drive the network and watch it:
 
-- The traffic keeps every marker moving, so that a census does finish.
-- A census stops no token: each goes where it would have gone without one.
-- The page starts with 100,000 tokens, and they don't end up stranded in one corner.
+- No corner drains the world. A corner is a group of islands that reach one another by open channels, and reach no others. Its tokens, counting those in the channels into it, never grow to over 3,000 more than its islands began with. For Kittiwake and Lantern, that's 7,000. A corner that already has more when you close its last way out keeps them, and gains none.
+- A channel keeps its speed setting until you change it, whichever others are dug or removed. Only a channel that you closed is ever removed.
+- A step of the world never touches an island, and a refused touch leaves the traffic and the last census as they were.
+- The census that a survey calls finished has every token once, and never changes after that.
+
+The proofs are about calls that return. They stop short of how far a channel moves in a frame, of which control calls what, and of all that's drawn or written. Those and the rest are **only tested:**
+
+- The traffic keeps every marker moving, so that a census does finish, and the survey sees it before it's cleared away. One test runs the slowest channel at 60 frames a second, and in slow motion.
+- A channel runs at the speed that's set, unless it's closing or there's a storm.
+- A census stops no token: each goes where it would have gone without one, even while a closed channel stays for its marker.
+- The page starts with 100,000 tokens. They keep flowing, and a channel with no way back does carry a trickle at first.
+- Tokens don't pile up on an island that's only on the way to a corner. There's no limit on a slow channel that has a way back, since its tokens return.
 - The naive count's misses and doubles, and all the figures and words on the page.
 - The controls and the pictures. Those tests read pixels from a software GPU, and the page hasn't been run on a real one.
+
+These are **checked at run time,** and panic if they fail: an island or a channel that's named by its number exists, a dug channel joins two different islands, and a survey only watches a network with as many tokens as it began with.
 
 ## The code
 
 It's all in site/src. Begin with rules/network.stet.
 
 - rules/ has the algorithm and the naive count, and knows nothing of time or the map.
-- sea/ has the map, the traffic that drives the network, and the survey that watches a census. world.stet joins them.
+- sea/ has the map, the traffic that drives the network, the ways that are open to it, and the survey that watches a census. world.stet joins them.
 - picture/ draws. The tokens move on the CPU, in the proved network, and the GPU places each from its turn in a queue.
 - page/ and app.stet have the words, the controls and the pointer.
 
