@@ -323,6 +323,13 @@ test "the sea holds still as the words around it change, and the page fits its w
   expect not tab.overflows_horizontally(css("html"))
 }
 
+test "on a laptop, the key isn't written over what Heron recorded" {
+  set_time_limit(8m)
+  tab = open_world(width: 1280, height: 720)
+  tab.click("Count from Heron")
+  expect not tab.bounding_box(css(".isle small")).overlaps(tab.bounding_box(css(".stage .key")))
+}
+
 test "the guide opens and closes" {
   tab = open_tab("/")
   tab.click("How it works")
