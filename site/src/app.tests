@@ -1,8 +1,8 @@
 import shading { vec2 }
 import test_tabs { BrowserTab, becomes_true, css, open_tab, wait }
 import ./looking {
-  draw, draw_plates, is_cream, is_frost, is_gold, is_green, is_land, is_pale, is_red, is_water,
-  is_white, open_world, picture,
+  draw, draw_plates, is_cream, is_frost, is_gold, is_green, is_inside, is_land, is_pale, is_red,
+  is_water, is_white, open_world, picture,
 }
 import ./picture/swarm
 import ./sea/chart
@@ -328,6 +328,29 @@ test "on a laptop, the key isn't written over what Heron recorded" {
   tab = open_world(width: 1280, height: 720)
   tab.click("Count from Heron")
   expect not tab.bounding_box(css(".isle small")).overlaps(tab.bounding_box(css(".stage .key")))
+}
+
+test "in any window, every island's name and count is in view, with nothing over it" {
+  set_time_limit(8m)
+  tab = open_world()
+  for isle in chart.Isle.all[..10] { tab.click("Count from {isle.title}") }
+  expect becomes_true(20s, () => tab.count(css(".isle small")) == 12)
+  var spoiled = List<Text>()
+  for width in [320, 390, 600, 899, 900, 1100, 1280, 1920] {
+    for height in [390, 520, 720, 1080] {
+      tab.resize(width, height)
+      wait(100ms)
+      sea = tab.bounding_box(css("canvas.sea"))
+      things = tab.bounding_boxes(css("main :is(button, li, p, select, label)"))
+      for island, name in tab.bounding_boxes(css(".isle")) {
+        if not is_inside(name, sea) or things.count(thing => thing.overlaps(name)) != 1 {
+          spoiled.push("{chart.name_of(island)} at {width} by {height}")
+        }
+      }
+    }
+  }
+
+  expect spoiled == []
 }
 
 test "the guide opens and closes" {

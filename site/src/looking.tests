@@ -1,7 +1,7 @@
 // Helpers for tests that open the page and look at its pictures. They work out for themselves where
 // the chart is on a canvas, so that they don't share the page's mistakes.
 import shading { Vec2, vec2 }
-import test_tabs { BrowserTab, TestColor, css, open_blank_tab, wait }
+import test_tabs { BoundingBox, BrowserTab, TestColor, css, open_blank_tab, wait }
 
 // The software GPU is slow, so the tab only draws when a test asks it to, with `draw`.
 pub fn open_world(width: Int = 1100, height: Int = 660) -> BrowserTab {
@@ -99,3 +99,8 @@ pub fn is_red(color: TestColor) -> Bool {
 pub fn is_land(color: TestColor) -> Bool { 20 <= color.r < 50 and 38 <= color.g < color.b < 75 }
 
 pub fn is_water(color: TestColor) -> Bool { color.r < 20 and color.r < color.g < color.b < 70 }
+
+pub fn is_inside(box: BoundingBox, frame: BoundingBox) -> Bool {
+  frame.x <= box.x <= frame.x + frame.width - box.width
+    and frame.y <= box.y <= frame.y + frame.height - box.height
+}
