@@ -31,7 +31,8 @@ h1 { margin: 0; font-size: 26px; font-weight: 400; letter-spacing: 0; }
 .story { grid-column: 1 / -1; margin: 2px 0 0; font-size: 15px; color: #b4c7de; }
 .story.refused { color: #ff8b80; }
 
-.stage { position: relative; overflow: clip; user-select: none; }
+.stage { display: grid; grid-template: minmax(0, 1fr) auto / minmax(0, 1fr); user-select: none; }
+.waters { position: relative; overflow: clip; }
 
 .sea { position: absolute; width: 100%; height: 100%; touch-action: none; }
 
@@ -100,7 +101,10 @@ h1 { margin: 0; font-size: 26px; font-weight: 400; letter-spacing: 0; }
 .hint { line-height: 1.15; color: #8fa5bf; }
 .sea.pointing { cursor: pointer; }
 
-.stage .key { position: absolute; left: 22px; bottom: 6px; color: #b4c7de; pointer-events: none; }
+/* The key and the buttons have a strip of their own, so that they never cover an island's count. */
+.legend { display: flex; align-items: center; gap: 8px; padding: 4px 8px 4px 22px; }
+.legend > * { position: static; }
+.legend .key { flex: 1; color: #b4c7de; }
 
 .guide { width: min(40rem, 92vw); background: #0c1729; border: 1px solid #2b4466; }
 .guide h2 { font: 21px var(--font-heading); outline: none; }
@@ -118,7 +122,8 @@ h1 { margin: 0; font-size: 26px; font-weight: 400; letter-spacing: 0; }
   .story { font-size: 13px; }
   .isle { font-size: 11px; }
   .isle small { font-size: 9px; }
-  .stage .key { left: 12px; top: 6px; bottom: auto; font-size: 11px; }
+  .legend { padding-left: 12px; }
+  .legend .key { font-size: 11px; }
   .plates { grid-area: 3 / 1; grid-template: auto / repeat(2, minmax(0, 1fr)); border-left: 0; border-top: 1px solid var(--rule); }
   .plate { grid-template-rows: auto minmax(2.3rem, auto) 32vw 54px; align-content: start; }
   .plate .key { flex-flow: column; }

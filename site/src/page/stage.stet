@@ -24,7 +24,21 @@ pub fn draw() {
 }
 
 pub view Stage() {
-  <div class="stage" on.wheel.prevent={hand.turn_wheel(event)}>
+  <div class="stage">
+    <Sea/>
+    <div class="legend">
+      <guide.Key/>
+      <Buttons
+        can_zoom_in={hand.zoom.scale < hand.closest_zoom}
+        can_zoom_out={hand.zoom.scale > 1}
+        on.zoom={hand.zoom_by(value)}
+      />
+    </div>
+  </div>
+}
+
+view Sea() {
+  <div class="waters" on.wheel.prevent={hand.turn_wheel(event)}>
     <canvas
       class="sea"
       role="img"
@@ -38,12 +52,6 @@ pub view Stage() {
       on.pointerleave={hand.leave()}
     ></canvas>
     for isle in Isle.all { <Label isle={isle}/> }
-    <guide.Key/>
-    <Buttons
-      can_zoom_in={hand.zoom.scale < hand.closest_zoom}
-      can_zoom_out={hand.zoom.scale > 1}
-      on.zoom={hand.zoom_by(value)}
-    />
   </div>
 }
 

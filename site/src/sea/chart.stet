@@ -18,16 +18,16 @@ pub data Atoll { center: Vec2, radius: F32 }
 // An island's name is written where no channel runs, at `label_hour` on a clock's face.
 pub table Isle | title: Str  | x: F32 | y: F32 | radius: F32 | first_tokens: u32 | label_hour: F32 {
   alder        | "Alder"     | 190    | 230    | 58          | 10_000            | 11
-  bracken      | "Bracken"   | 550    | 140    | 52          | 8_500             | 1
+  bracken      | "Bracken"   | 550    | 140    | 52          | 8_500             | 1.4
   cairn        | "Cairn"     | 920    | 180    | 60          | 11_000            | 12
   dunlin       | "Dunlin"    | 1290   | 190    | 46          | 6_500             | 12
   eider        | "Eider"     | 1130   | 500    | 56          | 10_000            | 3
   fulmar       | "Fulmar"    | 730    | 490    | 76          | 17_000            | 4
   gannet       | "Gannet"    | 840    | 840    | 52          | 8_500             | 5
-  heron        | "Heron"     | 480    | 860    | 54          | 9_000             | 6
+  heron        | "Heron"     | 480    | 860    | 54          | 9_000             | 7
   iona         | "Iona"      | 140    | 720    | 54          | 9_000             | 6
   juniper      | "Juniper"   | 390    | 510    | 44          | 6_500             | 9
-  kittiwake    | "Kittiwake" | 1110   | 880    | 34          | 2_000             | 6
+  kittiwake    | "Kittiwake" | 1110   | 880    | 34          | 2_000             | 5
   lantern      | "Lantern"   | 1330   | 760    | 34          | 2_000             | 12
 }
 
