@@ -1,6 +1,7 @@
 // What a pointer can do on the sea, a keyboard can do too.
 import test_tabs { BrowserTab, css }
 import ./looking { is_inside, open_world }
+import ./sea/chart { Isle }
 
 with test_tabs
 
@@ -35,4 +36,54 @@ test "a keyboard can zoom in and then move to Iona" {
   }
 
   expect is_in_view(tab, "Iona")
+}
+
+fn channels_on(tab: BrowserTab) -> List<Text> { tab.texts(css(".controls option"))[1..] }
+
+test "a keyboard can dig from every island and to every island, and digs just that channel" {
+  set_time_limit(8m)
+  tab = open_world()
+  var expected = channels_on(tab)
+  for index, from in Isle.all {
+    to = Isle.all[(index + 7) % 12]
+    dig(tab, from.title, to.title)
+    title = "{from.title} → {to.title}"
+    if not expected.has(title) { expected.push(title) }
+    expect channels_on(tab) == expected.sorted() and tab.value("Channel") == title
+    expect tab.is_focused("Dig a channel")
+  }
+}
+
+test "a keyboard digs nothing from an island to itself, or when it backs out" {
+  set_time_limit(8m)
+  tab = open_world()
+  before = channels_on(tab)
+  tab.press_in("Dig a channel", "enter")
+  tab.type("From", "Iona")
+  tab.type("To", "Iona")
+  expect tab.is_disabled("Dig it")
+  tab.type("To", "Dunlin")
+  expect tab.is_enabled("Dig it")
+  if each(false, true) { tab.press("escape") } else { tab.press_in("Cancel", "enter") }
+  expect tab.count(css("dialog")) == 0 and channels_on(tab) == before
+}
+
+test "a keyboard can bring every island's name into view, however far it has zoomed in" {
+  set_time_limit(8m)
+  tab = open_world()
+  for _ in 0..each(1, 3) { tab.press_in("Zoom in", "enter") }
+  tab.focus(css(".stage"))
+  sea = tab.bounding_box(css("canvas.sea"))
+  for isle in Isle.all {
+    for _ in 0..60 {
+      name = tab.bounding_box("Count from {isle.title}")
+      if is_inside(name, sea) { break }
+      if name.x < sea.x { tab.press("left") }
+      if name.y < sea.y { tab.press("up") }
+      if name.x + name.width > sea.x + sea.width { tab.press("right") }
+      if name.y + name.height > sea.y + sea.height { tab.press("down") }
+    }
+
+    expect is_in_view(tab, isle.title)
+  }
 }
