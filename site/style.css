@@ -103,11 +103,13 @@ h1 { margin: 0; font-size: 26px; font-weight: 400; letter-spacing: 0; }
 
 /* The key and the buttons have a strip of their own, so that they never cover an island's count. */
 .legend { display: flex; align-items: center; gap: 8px; padding: 4px 8px 4px 22px; }
-.legend > * { position: static; }
+.legend > div { position: static; }
 .legend .key { flex: 1; color: #b4c7de; }
 
-.guide { width: min(40rem, 92vw); background: #0c1729; border: 1px solid #2b4466; }
-.guide h2 { font: 21px var(--font-heading); outline: none; }
+dialog { background: #0c1729; border: 1px solid #2b4466; }
+.guide { width: min(40rem, 92vw); }
+.digging { width: min(20rem, 92vw); }
+dialog h2 { font: 21px var(--font-heading); outline: none; }
 
 /* The story keeps room for a second line, so that the sea doesn't jump when it needs one. */
 @media (width < 1240px) {

@@ -4,6 +4,7 @@ import shading { Vec2, vec2 }
 import extra/zoomable/buttons { Buttons }
 import ../picture/scene { Viewpoint }
 import ../sea/chart { Isle }
+import ./digging
 import ./guide
 import ./hand
 import ./state
@@ -28,6 +29,7 @@ pub view Stage() {
     <Sea/>
     <div class="legend">
       <guide.Key/>
+      <digging.Dig/>
       <Buttons
         can_zoom_in={hand.zoom.scale < hand.closest_zoom}
         can_zoom_out={hand.zoom.scale > 1}
