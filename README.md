@@ -14,7 +14,7 @@ Tokens turn from gold to green as the wave passes, and each leaves a frozen dot 
 - **Drag along a channel** to speed it up, or against it to slow it down. *Storm* keeps changing all the speeds.
 - **Drag from one island to another** to dig a channel, or name its ends under *Dig a channel*. Choose a channel to close it. A closing channel drains first, and carries markers until no census is under way.
 - **Touch Lantern or Kittiwake** to be refused. No channel leads back from them until you dig one. A channel with no way back carries only a trickle, so that it doesn't drain the world. It dries up once the islands beyond it, with the channels into them, have 3,000 more tokens than those islands began with.
-- **Look closer.** Scroll or pinch to zoom, slow the motion, touch either small print to enlarge it, or follow one token and read what each count made of it.
+- **Look closer.** Scroll or pinch to zoom, and drag the water to move. The keys for those are +, − and the arrows. You can also slow the motion, touch either small print to enlarge it, or follow one token and read what each count made of it.
 
 ## The rules
 

@@ -32,6 +32,8 @@ h1 { margin: 0; font-size: 26px; font-weight: 400; letter-spacing: 0; }
 .story.refused { color: #ff8b80; }
 
 .stage { display: grid; grid-template: minmax(0, 1fr) auto / minmax(0, 1fr); user-select: none; }
+.stage:focus-visible { position: relative; outline: none; }
+.stage:focus-visible::after { content: ""; position: absolute; inset: 0; border: 2px solid var(--frost); pointer-events: none; }
 .waters { position: relative; overflow: clip; }
 
 .sea { position: absolute; width: 100%; height: 100%; touch-action: none; }

@@ -53,6 +53,9 @@ view Suggestions() {
     </li>
     <li>"Touch a second island while a census is under way. The two waves make one count."</li>
     <li>"Touch Lantern. Then drag from it to Eider to dig a way back, and touch it again."</li>
-    <li>"Raise a storm, or zoom in until you can see the tokens one by one."</li>
+    <li>
+      "Raise a storm, or zoom in until you can see the tokens one by one. Drag the water, or press "
+      "the arrow keys, to look around."
+    </li>
   </ul>
 }

@@ -1,4 +1,4 @@
-// What the pointer does on the sea.
+// What the pointer and the keys do on the sea.
 import shading { Vec2, vec2 }
 import extra/gestures
 import extra/zoomable/zoom { Extent, Zoom }
@@ -89,6 +89,15 @@ fn let_go() { (@grip, @draft) = (:sea, none) }
 pub fn leave() { @hovered = none }
 
 pub fn turn_wheel(event: PointerEvent) { steer(gestures.wheel(event, always_zooms: true)) }
+
+// The sea's buttons have no use for the arrows, so those move it while a button has the focus too.
+pub fn press_key(event: KeyEvent) {
+  on_sea = KeyEvent { ..event, target_is_self: true }
+  steer(gestures.key(on_sea, F64(@size.x), F64(@size.y)) else return)
+
+  // While the whole sea is in view, the arrows are left to scroll the page.
+  if @zoom.scale > 1 { event.prevent_default() }
+}
 
 // A factor of 0 goes all the way out.
 pub fn zoom_by(factor: F64) {

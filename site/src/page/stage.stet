@@ -25,7 +25,7 @@ pub fn draw() {
 }
 
 pub view Stage() {
-  <div class="stage">
+  <div class="stage" role="group" aria-label="The sea" tabindex="0" on.keydown={hand.press_key(event)}>
     <Sea/>
     <div class="legend">
       <guide.Key/>
