@@ -224,6 +224,17 @@ test "a drag between islands digs a channel, which carries tokens until it's clo
   expect tab.texts(css(".census strong")) == ["100,000"]
 }
 
+test "a dig that's given up, by dragging back to its island, leaves the last print alone" {
+  set_time_limit(8m)
+  tab = open_world()
+  sea = picture(tab)
+  sea.tap(fulmar)
+  expect becomes_true(30s, () => story_on(tab).starts_with("The census from Fulmar"))
+  before = story_on(tab)
+  sea.drag_through([iona, open_water, iona])
+  expect story_on(tab) == before and tab.texts(css(".census strong")) == ["100,000"]
+}
+
 test "zooming and panning move the picture, the names and the touch together" {
   set_time_limit(8m)
   tab = open_world()

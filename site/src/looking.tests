@@ -55,10 +55,12 @@ pub fn Picture.tap(self, point: Vec2) {
   @tab.pointer_up()
 }
 
-pub fn Picture.drag(self, from: Vec2, to: Vec2) {
-  @point_at(from)
+pub fn Picture.drag(self, from: Vec2, to: Vec2) { @drag_through([from, to]) }
+
+pub fn Picture.drag_through(self, points: [Vec2]) {
+  @point_at(points[0])
   @tab.pointer_down()
-  @point_at(to)
+  for point in points[1..] { @point_at(point) }
   @tab.pointer_up()
 }
 
