@@ -235,6 +235,25 @@ test "a dig that's given up, by dragging back to its island, leaves the last pri
   expect story_on(tab) == before and tab.texts(css(".census strong")) == ["100,000"]
 }
 
+test "a press begins a census just when it stays on one island, however it wanders" {
+  set_time_limit(8m)
+  tab = open_world()
+  sea = picture(tab)
+  stops = [iona, alder, open_water, iona_to_alder.at(0.5)]
+  for first in stops {
+    for second in stops {
+      if first == second { continue }
+      for last in stops {
+        sea.drag_through([first, second, last])
+        expect tab.count(css(".isle small")) == 0
+      }
+    }
+  }
+
+  sea.drag_through([iona, iona + vec2(50, 0), iona - vec2(0, 40)])
+  expect story_on(tab).starts_with("The wave from Iona")
+}
+
 test "zooming and panning move the picture, the names and the touch together" {
   set_time_limit(8m)
   tab = open_world()
