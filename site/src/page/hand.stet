@@ -13,8 +13,8 @@ import ./state
 
 pub const closest_zoom = 8.0
 
-// What a press took hold of.
-type Grip = sea | island(Size) | channel(link: Link, at: Vec2, notch: Notch)
+// What a press took hold of. Once it has left its island it's a dig, even if it comes back.
+type Grip = sea | island(Size) | dig(from: Size) | channel(link: Link, at: Vec2, notch: Notch)
 
 var pointers = gestures.Pointers()
 var grip = Grip.sea
@@ -57,7 +57,10 @@ pub fn move(event: PointerEvent) {
   @hovered = place_under(event)
   motion = @pointers.move(event) else return
   match @grip {
-    :island(from) => @draft = pointing.draft(from, point_of(event))
+    :island(from) | :dig(from) => {
+      @draft = pointing.draft(from, point_of(event))
+      if @draft is not none { @grip = :dig(from) }
+    }
     :channel(link, at, notch) => {
       state.choose(link)
       state.set_speed(link, pointing.dragged_speed(link, notch, at, point_of(event)))
@@ -69,8 +72,9 @@ pub fn move(event: PointerEvent) {
 pub fn lift(event: PointerEvent) {
   is_tap = @pointers.lift(event)
   match @grip {
-    :island(from) => if place_under(event) is some(:island(to)) {
-      if to == from { state.touch(from) } else { state.open(Link { from, to }) }
+    :island(island) => if place_under(event) == Place.island(island) { state.touch(island) }
+    :dig(from) => if place_under(event) is some(:island(to)) and to != from {
+      state.open(Link { from, to })
     }
     :channel(link, _, _) => state.choose(link)
     :sea => if is_tap { state.choose(none) }
