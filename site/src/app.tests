@@ -326,6 +326,29 @@ test "a census is exact through a storm and the loss of the GPU, and its print c
   expect picture(tab, selector: ".census canvas").shows(fulmar - vec2(0, 106), is_frost)
 }
 
+fn lose_the_sea(tab: BrowserTab) {
+  tab.lose_gpu(missing_for: 3s)
+  expect becomes_true(3s, () => tab.is_visible("This page needs WebGPU."))
+}
+
+fn wait_for_the_sea(tab: BrowserTab) {
+  expect becomes_true(5s, () => tab.is_visible(css("canvas.sea")))
+  wait(100ms)
+}
+
+test "an island can still be touched after the GPU was lost under a finger" {
+  set_time_limit(8m)
+  tab = open_world()
+  sea = picture(tab)
+  sea.finger_down(open_water)
+  lose_the_sea(tab)
+  tab.finger_up()
+  wait_for_the_sea(tab)
+  sea.finger_down(fulmar)
+  tab.finger_up()
+  expect story_on(tab).starts_with("The wave from Fulmar")
+}
+
 test "a pinch that begins on an island zooms, and doesn't begin a census" {
   set_time_limit(8m)
   tab = open_world()

@@ -49,6 +49,11 @@ pub fn Picture.point_at(self, point: Vec2) {
   @tab.point_at(@canvas, F64(pixel.x), F64(pixel.y))
 }
 
+pub fn Picture.finger_down(self, point: Vec2) {
+  pixel = @corner + point * @scale
+  @tab.finger_down(@canvas, F64(pixel.x), F64(pixel.y))
+}
+
 pub fn Picture.tap(self, point: Vec2) {
   @point_at(point)
   @tab.pointer_down()
