@@ -1,8 +1,8 @@
 import shading { vec2 }
 import test_tabs { BrowserTab, becomes_true, css, open_tab, wait }
 import ./looking {
-  draw, draw_plates, is_cream, is_frost, is_gold, is_green, is_inside, is_land, is_pale, is_red,
-  is_water, is_white, open_world, picture,
+  Picture, draw, draw_plates, is_cream, is_frost, is_gold, is_green, is_inside, is_land, is_pale,
+  is_red, is_water, is_white, open_world, picture,
 }
 import ./picture/swarm
 import ./sea/chart
@@ -345,6 +345,32 @@ test "an island can still be touched after the GPU was lost under a finger" {
   tab.finger_up()
   wait_for_the_sea(tab)
   sea.finger_down(fulmar)
+  tab.finger_up()
+  expect story_on(tab).starts_with("The wave from Fulmar")
+}
+
+test "whatever a press held when the sea was taken away, it holds nothing afterward" {
+  set_time_limit(8m)
+  tab = open_world()
+  sea = picture(tab)
+  tab.click("Zoom in")
+  zoomed = Picture { ..sea, corner: sea.corner - vec2(720, 510) * sea.scale, scale: sea.scale * 2 }
+  held = each(fulmar, open_water, Route.of(chart.link(:fulmar, :eider)).at(0.5))
+  zoomed.point_at(held)
+  tab.pointer_down()
+  lose_the_sea(tab)
+  tab.pointer_up()
+  wait_for_the_sea(tab)
+
+  // The mouse only passes over it now, and is let go on Juniper after a press somewhere else.
+  before = tab.bounding_box("Count from Fulmar")
+  zoomed.point_at(held + vec2(120, 20))
+  tab.hover(css("h1"))
+  tab.pointer_down()
+  zoomed.point_at(vec2(390, 510))
+  tab.pointer_up()
+  expect tab.bounding_box("Count from Fulmar") == before and tab.value("Channel") == ""
+  zoomed.finger_down(fulmar)
   tab.finger_up()
   expect story_on(tab).starts_with("The wave from Fulmar")
 }
