@@ -88,6 +88,13 @@ pub fn cancel(event: PointerEvent) {
   let_go()
 }
 
+// A canvas that's taken away never hears its pointers lift, so a new one starts with none down.
+pub fn reset() {
+  @pointers = gestures.Pointers()
+  let_go()
+  leave()
+}
+
 fn let_go() { (@grip, @draft) = (:sea, none) }
 
 pub fn leave() { @hovered = none }

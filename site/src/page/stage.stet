@@ -11,6 +11,11 @@ import ./state
 
 var screen: HTMLCanvasElement? = none
 
+fn mount(canvas: HTMLCanvasElement) {
+  @screen = canvas
+  hand.reset()
+}
+
 pub fn draw() {
   canvas = @screen else return
   hand.resize(vec2(F32(canvas.client_width), F32(canvas.client_height)))
@@ -45,7 +50,7 @@ view Sea() {
       class="sea"
       role="img"
       aria-label="Tokens streaming among twelve islands"
-      on.mount={@screen = element}
+      on.mount={mount(element)}
       class.pointing={hand.hovered is not none}
       on.pointerdown={hand.press(event)}
       on.pointermove={hand.move(event)}
