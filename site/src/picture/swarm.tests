@@ -1,4 +1,5 @@
 import ../rules/channel { Link }
+import ../sea/traffic { Notch }
 
 fn stream_of(traffic: Traffic, link: Link) -> Channel {
   traffic.network.channels.first_where(each => each.link == link) else panic("it's there")
@@ -33,4 +34,36 @@ test "the last token into a closing channel doesn't leap across the sea" {
   }
 
   expect traffic.network.islands[link.to].held.has(token)
+}
+
+type Change = close | open | speed(Notch) | storm | touch
+
+// The farthest that a channel moves in a step is 44, and a token strays about 20 to one side.
+test "a channel's tokens are drawn near where they are, whatever is done to it" (
+  choice: u8,
+  changes: [Change; 6],
+) {
+  set_time_limit(4m)
+  var traffic = Traffic()
+  link = chart.first_links[choice % chart.first_links.size]
+  for change in changes {
+    match change {
+      :close => traffic.close(link)
+      :open => traffic.open(link)
+      :speed(notch) => traffic.set_speed(link, notch)
+      :storm => traffic.set_storm(not traffic.is_stormy)
+      :touch => if traffic.network.origin is none {
+        _ = traffic.touch(link.from) catch :cannot_reach_all(_) {}
+      }
+    }
+
+    for _ in 0..4 { traffic.step(0.1) }
+    if traffic.current(link) is none { continue }
+    stream = stream_of(traffic, link)
+    for parcel in stream.parcels {
+      :tokens([.., hindmost]) = parcel.cargo else continue
+      true_place = Route.of(link).at(stream.progress_of(parcel))
+      expect (position_of(traffic, hindmost) - true_place).length() < 75
+    }
+  }
 }
