@@ -17,6 +17,10 @@ const stream_radius: F32 = 17
 // A stream is this much of its full width where it enters a lagoon.
 const narrowing: F32 = 0.65
 
+// A parcel's tokens trail at most this far behind it. It's what the fastest channel covers in the
+// longest step, so a steady stream has no gaps.
+const longest_trail: F32 = 44
+
 // Tokens that are behind the wave of markers have been counted, and change color. As `afterglow`
 // goes from 1 to 0 after a census, they all change back.
 pub fn draw(edit pass: RenderPass, lens: Lens, traffic: Traffic, afterglow: F32) {
@@ -58,8 +62,9 @@ pub fn position_of(traffic: Traffic, token: Token) -> Vec2 {
   for stream in traffic.network.channels {
     for index, parcel in stream.parcels {
       if parcel.cargo is :tokens(load) and load.find(token) is some(turn) {
-        (front, gap) = spacing(stream, index, load.size)
-        return in_stream(Route.of(stream.link), token, front - gap * F32(turn))
+        course = Route.of(stream.link)
+        (front, gap) = spacing(stream, course.length(), index, load.size)
+        return in_stream(course, token, front - gap * F32(turn))
       }
     }
   }
@@ -76,11 +81,11 @@ fn count_ahead_of_wave(stream: Channel) -> Int {
 // A channel's tokens, and how far along each is. This is most of a frame's work, so the lists are
 // made at their full size.
 fn line_up(stream: Channel) -> (gpu.Buffer<Token>, gpu.Buffer<F32>) {
-  count = stream.load
+  (count, length) = (stream.load, Route.of(stream.link).length())
   var afloat = List.filled(count, Token(0)), progress = List.filled(count, F32(0)), done = 0
   for index, parcel in stream.parcels {
     :tokens(load) = parcel.cargo else continue
-    (front, gap) = spacing(stream, index, load.size)
+    (front, gap) = spacing(stream, length, index, load.size)
     for turn, token in load {
       afloat[done + turn] = token
       progress[done + turn] = front - gap * F32(turn)
@@ -92,12 +97,13 @@ fn line_up(stream: Channel) -> (gpu.Buffer<Token>, gpu.Buffer<F32>) {
   (gpu.Buffer.of(afloat), gpu.Buffer.of(progress))
 }
 
-// How far along a parcel's first token is, and the gap to each of the next. They're strung out as
-// far as the parcel behind, so that a stream has no stripes.
-fn spacing(stream: Channel, index: Size, count: Size) -> (F32, F32) {
+// How far along a parcel's first token is, and the gap to each of the next. They're strung out
+// toward the parcel behind, so that a stream has no stripes, and close up as they land together.
+fn spacing(stream: Channel, length: F32, index: Size, count: Size) -> (F32, F32) {
   front = stream.progress_of(stream.parcels[index])
   back = if stream.parcels.get(index + 1) is some(next) { stream.progress_of(next) } else { 0 }
-  (front, (front - back) / F32(max(count, 1)))
+  trail = min(front - back, min(longest_trail / length, 1 - front))
+  (front, trail / F32(max(count, 1)))
 }
 
 // A token spirals inward as its turn to leave comes nearer. `wait` is 1 for the last in line.
