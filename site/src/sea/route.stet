@@ -9,6 +9,10 @@ pub const landing: F32 = 0.76
 
 // Angles between a route and the straight line, from the most graceful to the least.
 const bends: [F32; _] = [0.4, 0.15, 0.7, -0.55, 1.0, -0.85]
+
+// The longest routes have no wide way round. These bends thread them between the islands.
+const threading_bends: [F32; _] = [-0.4, -0.2, 0.025, 0.275, 0.55]
+
 const samples = 32
 
 // How much water a route tries to leave between itself and an island that it passes.
@@ -37,11 +41,13 @@ const routes: List<List<Route>> = List.filled_by(
 
 pub fn Route.of(link: Link) -> Route { routes[link.from][link.to] }
 
-// The first route that keeps clear of the other islands, if any does.
+// The most graceful route that keeps clear of the other islands, or else the one with most room.
 fn plot(link: Link) -> Route {
   (from, to) = (chart.atolls[link.from], chart.atolls[link.to])
-  bend = bends.first_where(each => Route.between(from, to, bend: each).is_clear(link)) else bends[0]
-  Route.between(from, to, bend: bend)
+  graceful = bends.map(bend => Route.between(from, to, bend: bend))
+  if graceful.first_where(route => route.is_clear(link)) is some(route) { return route }
+  threading = threading_bends.map(bend => Route.between(from, to, bend: bend))
+  threading.max_by(route => route.clearance(link).to_int_clamped()) else panic("there are some")
 }
 
 // `progress` is 0 at the start and 1 at the end.
@@ -82,12 +88,20 @@ pub fn Route.nearest(self, point: Vec2) -> F32 {
 
 pub fn Route.distance_to(self, point: Vec2) -> F32 { (@at(@nearest(point)) - point).length() }
 
-fn Route.is_clear(self, link: Link) -> Bool {
+// How near the route comes to the lagoon of an island that it passes.
+fn Route.clearance(self, link: Link) -> F32 {
+  var least = chart.size.x
   for island, atoll in chart.atolls {
     is_an_end = island == link.from or island == link.to
-    if not is_an_end and @distance_to(atoll.center) < atoll.radius + berth { return false }
+    if not is_an_end {
+      least = min(least, @distance_to(atoll.center) - atoll.radius)
+    }
   }
 
+  least
+}
+
+fn Route.is_clear(self, link: Link) -> Bool {
   middle = @at(0.5)
-  0 < middle.x < chart.size.x and 0 < middle.y < chart.size.y
+  @clearance(link) >= berth and 0 < middle.x < chart.size.x and 0 < middle.y < chart.size.y
 }
