@@ -3,7 +3,7 @@ import ./rules/channel { Link }
 import ./rules/network { Network }
 import ./rules/reach
 import ./sea/survey { Survey }
-import ./sea/traffic { Traffic }
+import ./sea/traffic { Notch, Traffic }
 
 const rebuff_seconds: F32 = 7
 
@@ -12,9 +12,25 @@ pub data Rebuff { island: Size, reached: List<Bool>, seconds_left: F32 = rebuff_
 
 // `survey` is the latest census, which may be finished.
 pub type World {
-  pub traffic: Traffic,
+  pub readonly traffic: Traffic,
   pub readonly survey: Survey? = none,
   pub readonly rebuff: Rebuff? = none,
+}
+  // No census goes unwatched, or is cleared away before its survey has seen it finish.
+  claim @is_surveying() == (@traffic.network.origin is not none)
+  // Only a touch replaces the survey, so a finished census lasts until the next one begins.
+  claim every method except [touch] { @has_survey_of(old self) }
+
+spec fn World.is_surveying(self) -> Bool { @survey is some(latest) and latest.finished_at is none }
+
+spec fn World.has_survey_of(self, before: World) -> Bool {
+  if before.survey is some(was) {
+    @survey is some(now)
+      and now.origin == was.origin
+      and if was.finished_at is not none {
+        now.finished_at is not none and now.census == was.census
+      }
+  }
 }
 
 pub fn World.new() -> World { World { traffic: Traffic() } }
@@ -30,6 +46,9 @@ pub fn World.touch(edit self, island: Size) {
   } else {
     identical(self, World { ..old self, rebuff: @rebuff })
   }
+
+  // A second source joins the census that's under way, and doesn't begin another.
+  claim if before.origin is not none { @has_survey_of(old self) }
 
   is_first = @traffic.network.origin is none
   @traffic.touch(island) catch refusal {
@@ -47,6 +66,12 @@ pub fn World.open(edit self, link: Link) {
   @traffic.open(link)
   @rebuff = none
 }
+
+pub fn World.close(edit self, link: Link) { @traffic.close(link) }
+
+pub fn World.set_speed(edit self, link: Link, notch: Notch) { @traffic.set_speed(link, notch) }
+
+pub fn World.set_storm(edit self, is_on: Bool) { @traffic.set_storm(is_on) }
 
 pub fn World.step(edit self, seconds: F32) {
   claim Network.touch never called

@@ -40,10 +40,10 @@ test "the census has one sighting of a token that the clerk missed, or saw again
 test "a census is exact when speeds change under it" (changes: [(u8, Notch); 12], is_stormy: Bool) {
   set_time_limit(4m)
   var world = World()
-  world.traffic.set_storm(is_stormy)
+  world.set_storm(is_stormy)
   world.touch(Int(Isle.fulmar))
   for (choice, notch) in changes {
-    world.traffic.set_speed(chart.first_links[choice % chart.first_links.size], notch)
+    world.set_speed(chart.first_links[choice % chart.first_links.size], notch)
     run(edit world, 1)
   }
 
@@ -57,7 +57,7 @@ test "at the page's own pace, a marker crosses the slowest channel on time, and 
   set_time_limit(4m)
   var world = World()
   steps_per_second = each(60, 240)
-  world.traffic.set_speed(chart.link(:iona, :alder), traffic.slowest)
+  world.set_speed(chart.link(:iona, :alder), traffic.slowest)
   for step in 0..80 * steps_per_second {
     if step == 40 * steps_per_second { world.touch(Int(Isle.iona)) }
     world.step(1 / F32(steps_per_second))
@@ -71,7 +71,7 @@ test "at the page's own pace, a marker crosses the slowest channel on time, and 
 
 test "a census ends within four minutes when every channel is at its slowest" {
   var world = World()
-  for link in chart.first_links { world.traffic.set_speed(link, traffic.slowest) }
+  for link in chart.first_links { world.set_speed(link, traffic.slowest) }
   world.touch(Int(Isle.iona))
   run(edit world, 240)
   expect_exact(world)
@@ -93,8 +93,8 @@ test "a closed channel that stays for a census changes no token's journey" {
   var counted = World(), left_alone = World()
   closed = each(chart.link(:fulmar, :heron), chart.link(:dunlin, :eider))
   counted.touch(Int(Isle.fulmar))
-  counted.traffic.close(closed)
-  left_alone.traffic.close(closed)
+  counted.close(closed)
+  left_alone.close(closed)
   for _ in 0..20 {
     run(edit counted, 1)
     run(edit left_alone, 1)
@@ -129,11 +129,11 @@ test "a touch on Lantern is rebuffed for a while, and leaves the last census as 
 test "a census can begin from Lantern once a channel leads back, and not once that's closed" {
   var world = World()
   way_back = chart.link(:lantern, :eider)
-  world.traffic.open(way_back)
+  world.open(way_back)
   world.touch(Int(Isle.lantern))
   run(edit world, 40)
   expect_exact(world)
-  world.traffic.close(way_back)
+  world.close(way_back)
   run(edit world, 2)
   world.touch(Int(Isle.lantern))
   expect world.rebuff is not none
@@ -143,7 +143,7 @@ test "a channel that's closed during a census stays until its marker has got thr
   var world = World()
   only_way_in = chart.link(:eider, :kittiwake)
   world.touch(Int(Isle.alder))
-  world.traffic.close(only_way_in)
+  world.close(only_way_in)
   run(edit world, 5)
   expect world.traffic.current(only_way_in) is not none
   run(edit world, 35)
@@ -158,11 +158,7 @@ test "a census is exact when channels are dug and closed under it" (works: [(Isl
   var world = World()
   world.touch(Int(Isle.fulmar))
   for (from, to) in works {
-    if from == to {
-      world.traffic.close(chart.first_links[from])
-    } else {
-      world.traffic.open(Link { from, to })
-    }
+    if from == to { world.close(chart.first_links[from]) } else { world.open(Link { from, to }) }
 
     run(edit world, 1)
   }

@@ -30,7 +30,13 @@ pub fn draw() {
 }
 
 pub view Stage() {
-  <div class="stage" role="group" aria-label="The sea" tabindex="0" on.keydown={hand.press_key(event)}>
+  <div
+    class="stage"
+    role="group"
+    aria-label="The sea"
+    tabindex="0"
+    on.keydown={hand.press_key(event)}
+  >
     <Sea/>
     <div class="legend">
       <guide.Key/>

@@ -49,16 +49,16 @@ pub fn toggle_enlarged(method: Method) {
 
 pub fn choose(link: Link?) { @chosen = link }
 
-pub fn set_speed(link: Link, notch: Notch) { @world.traffic.set_speed(link, notch) }
+pub fn set_speed(link: Link, notch: Notch) { @world.set_speed(link, notch) }
 
 pub fn open(link: Link) {
   @world.open(link)
   @chosen = link
 }
 
-pub fn close(link: Link) { @world.traffic.close(link) }
+pub fn close(link: Link) { @world.close(link) }
 
-pub fn set_storm(is_on: Bool) { @world.traffic.set_storm(is_on) }
+pub fn set_storm(is_on: Bool) { @world.set_storm(is_on) }
 
 pub fn set_slow(is_on: Bool) { @is_slow = is_on }
 

@@ -45,6 +45,8 @@ pub type Network {
     every island in @islands { not island.has_recorded() }
   }
   claim every method except [add_island] { @token_count == old @token_count }
+  // Only a touch begins a census, and only collecting ends one.
+  claim every method except [touch, record, collect] { @origin == old @origin }
   // Only a touch or a delivery makes an island record, and only collecting makes it forget.
   claim every method except [touch, record, deliver, collect] {
     every index, island in old @islands { @islands[index].record == island.record }

@@ -66,6 +66,10 @@ pub type Traffic {
   claim every method except [set_speed] { @has_speeds_of(old self) }
   // No corner drains the world. Its stock never grows to over 3,000 more than it began with.
   claim every method { @has_filled_no_corner_since(old self) }
+  // The traffic neither begins a census nor ends one by itself.
+  claim every method except [touch, clear_finished_census] {
+    @network.origin == old @network.origin
+  }
   // The traffic never touches an island by itself, so no island records without a marker.
   claim every method except [touch] { Network.touch never called }
 
@@ -87,6 +91,8 @@ spec fn Traffic.has_speeds_of(self, before: Traffic) -> Bool {
 }
 
 pub fn Traffic.new() -> Traffic {
+  claim result.network.origin is none
+
   var traffic = Traffic {
     network: chart.islands_alone(),
     currents: [],
