@@ -8,6 +8,15 @@ Tokens turn from gold to green as the wave passes, and each leaves a frozen dot 
     stet test    # runs the tests, some of them in Chromium
     stet prove   # proves the claims
 
+## Questions for the owner
+
+The spec doesn't speak of closing channels, or of keeping anything. None of these makes a census inexact.
+
+- **Should a channel that's closing still count as a way to reach the others?** It does, since it still carries markers. So for the few seconds that Lantern's only way back takes to drain, a census can begin from Lantern, and the channel then stays until that's over. The alternative is to refuse the touch as soon as the channel is closed.
+- **Should you be able to shut most of the tokens in?** You can. Dig Lantern a way back, slow the channels between it and Kittiwake for two minutes, and close the way back: those two keep about 42,000 tokens until you dig again. With slow channels dug to Kittiwake from everywhere, it's 87,000. The alternative is to keep a last way out open until the excess has left.
+- **Should a channel with no way back dry up for good?** It does, and that can still a good part of the sea. Closing Iona → Alder empties four more channels. An island also goes on saving a share of its traffic for a dry channel, so closing Gannet's two ways out leaves about 16,000 tokens on Eider, in place of 5,000. The alternative is to let tokens drain away, as they would in a real network.
+- **Should a reload keep your channels, their speeds and the last print?** It keeps nothing.
+
 ## What you can do
 
 - **Touch an island,** or its name, to begin a census. Touch another meanwhile, and it joins in as a second source of the same wave.
@@ -29,20 +38,21 @@ These are **proved** of the network in site/src/rules, for any islands and chann
 
 These are **proved** of the traffic, the survey and the world, which drive the network and watch it:
 
-- No corner drains the world. A corner is a group of islands that reach one another by open channels, and reach no others. Its tokens, counting those in the channels into it, never grow to over 3,000 more than its islands began with. For Kittiwake and Lantern, that's 7,000. A corner that already has more when you close its last way out keeps them, and gains none.
+- A corner stops drawing tokens from the rest. A corner is a group of islands that reach one another by open channels, and reach no others. Its tokens, counting those in the channels into it, never grow to over 3,000 more than its islands began with. For Kittiwake and Lantern, that's 7,000. A corner that already has more when you close its last way out keeps them, however many they are, and gains none.
 - A channel keeps its speed setting until you change it, whichever others are dug or removed. Only a channel that you closed is ever removed.
 - A step of the world never touches an island, and a refused touch leaves the traffic and the last census as they were.
 - The census that a survey calls finished has every token once, and never changes after that.
+- A census is never cleared away before its survey has seen it finish. That survey stays until a touch is accepted with no census under way.
 
 The proofs are about calls that return. They stop short of how far a channel moves in a frame, of which control calls what, and of all that's drawn or written. Those and the rest are **only tested:**
 
-- The traffic keeps every marker moving, so that a census does finish, and the survey sees it before it's cleared away. One test runs the slowest channel at 60 frames a second, and in slow motion.
+- The traffic keeps every marker moving, so that a census does finish. One test runs the slowest channel at 60 frames a second, and in slow motion.
 - A channel runs at the speed that's set, unless it's closing or there's a storm.
 - A census stops no token: each goes where it would have gone without one, even while a closed channel stays for its marker.
-- The page starts with 100,000 tokens. They keep flowing, and a channel with no way back does carry a trickle at first.
-- Tokens don't pile up on an island that's only on the way to a corner. There's no limit on a slow channel that has a way back, since its tokens return.
+- The page starts with 100,000 tokens. They keep flowing in the channels that have a way back, and a channel with no way back does carry a trickle at first.
+- A channel with no way back also dries up when it leads to an island that's only on the way to a corner. Such an island keeps whatever was already coming to it. There's no limit on a slow channel that has a way back, since its tokens return, and one can hold a third of them.
 - The naive count's misses and doubles, and all the figures and words on the page.
-- The controls and the pictures. Those tests read pixels from a software GPU, and the page hasn't been run on a real one.
+- The controls, by pointer and by keyboard, and the pictures. Those tests read pixels from a software GPU, and the page hasn't been run on a real one.
 
 These are **checked at run time,** and panic if they fail: an island or a channel that's named by its number exists, a dug channel joins two different islands, and a survey only watches a network with as many tokens as it began with.
 
@@ -55,4 +65,4 @@ It's all in site/src. Begin with rules/network.stet.
 - picture/ draws. The tokens move on the CPU, in the proved network, and the GPU places each from its turn in a queue.
 - page/ and app.stet have the words, the controls and the pointer.
 
-Of Stet's own parts, it uses the look, icons, the dialog, extra/gestures, and extra/zoomable's rules and buttons. It leaves out the `Zoomable` view, since the canvas is drawn afresh at each zoom and a drag may mean something else. It leaves out toasts, since a refusal belongs in the line that tells the story, and tooltips and shortcuts, since there are few controls and they're all in view. The channel picker is a plain select and not a combobox, since a channel is usually chosen on the map.
+Of Stet's own parts, it uses the look, icons, the dialog, extra/gestures, and extra/zoomable's rules and buttons. It leaves out the `Zoomable` view, since the canvas is drawn afresh at each zoom and a drag may mean something else. It leaves out toasts, since a refusal belongs in the line that tells the story, and tooltips and shortcuts, since there are few controls and they're all in view. The channel picker is a plain select and not a combobox, since a channel is usually chosen on the map. The two that name a new channel's ends are plain too, since they have only twelve choices.

@@ -64,7 +64,8 @@ pub type Traffic {
   claim every method except [open, close] { @ways.links == old @ways.links }
   // A channel keeps its speed until that's set, whichever others come and go.
   claim every method except [set_speed] { @has_speeds_of(old self) }
-  // No corner drains the world. Its stock never grows to over 3,000 more than it began with.
+  // A corner's stock never grows to over 3,000 more than it began with. It keeps any more that it
+  // had when its last way out was closed.
   claim every method { @has_filled_no_corner_since(old self) }
   // The traffic neither begins a census nor ends one by itself.
   claim every method except [touch, clear_finished_census] {
