@@ -8,15 +8,6 @@ Tokens turn from gold to green as the wave passes, and each leaves a frozen dot 
     stet test    # runs the tests, some of them in Chromium
     stet prove   # proves the claims
 
-## Questions for the owner
-
-The spec doesn't speak of closing channels, or of keeping anything. None of these makes a census inexact.
-
-- **Should a channel that's closing still count as a way to reach the others?** It does, since it still carries markers. So for the few seconds that Lantern's only way back takes to drain, a census can begin from Lantern, and the channel then stays until that's over. The alternative is to refuse the touch as soon as the channel is closed.
-- **Should you be able to shut most of the tokens in?** You can. Dig Lantern a way back, slow the channels between it and Kittiwake for two minutes, and close the way back: those two keep about 42,000 tokens until you dig again. With slow channels dug to Kittiwake from everywhere, it's 87,000. The alternative is to keep a last way out open until the excess has left.
-- **Should a channel with no way back dry up for good?** It does, and that can still a good part of the sea. Closing Iona → Alder empties four more channels. An island also goes on saving a share of its traffic for a dry channel, so closing Gannet's two ways out leaves about 16,000 tokens on Eider, in place of 5,000. The alternative is to let tokens drain away, as they would in a real network.
-- **Should a reload keep your channels, their speeds and the last print?** It keeps nothing.
-
 ## What you can do
 
 - **Touch an island,** or its name, to begin a census. Touch another meanwhile, and it joins in as a second source of the same wave.
@@ -26,6 +17,13 @@ The spec doesn't speak of closing channels, or of keeping anything. None of thes
 - **Look closer.** Scroll or pinch to zoom, and drag the water to move. The keys for those are +, − and the arrows. You can also slow the motion, touch either small print to enlarge it, or follow one token and read what each count made of it.
 
 ## The rules
+
+The spec doesn't speak of closing channels, or of keeping anything, so the owner has settled these:
+
+- A closing channel counts as a way to reach the others for as long as it carries markers. So a census can begin from Lantern while its only way back drains, and that channel then stays until the census is over.
+- A corner gains 3,000 tokens at most. One that already has more when its last way out is closed keeps them, however many, and gains none.
+- A channel with no way back may dry up, and its island may go on saving it a share. It still carries markers.
+- A reload keeps nothing.
 
 These are **proved** of the network in site/src/rules, for any islands and channels, and for any order in which they act. So they hold however the speeds change, and as channels are dug and closed.
 
@@ -51,6 +49,7 @@ The proofs are about calls that return. They stop short of how far a channel mov
 - A census stops no token: each goes where it would have gone without one, even while a closed channel stays for its marker.
 - The page starts with 100,000 tokens. They keep flowing in the channels that have a way back, and a channel with no way back does carry a trickle at first.
 - A channel with no way back also dries up when it leads to an island that's only on the way to a corner. Such an island keeps whatever was already coming to it. There's no limit on a slow channel that has a way back, since its tokens return, and one can hold a third of them.
+- A census can begin by way of a closing channel, a dry channel carries its marker, and a reload starts afresh.
 - The naive count's misses and doubles, and all the figures and words on the page.
 - The controls, by pointer and by keyboard, and the pictures. Those tests read pixels from a software GPU, and the page hasn't been run on a real one.
 

@@ -2,7 +2,7 @@ import shading { vec2 }
 import test_tabs { BrowserTab, becomes_true, css, open_tab, wait }
 import ./looking {
   Picture, draw, draw_plates, is_cream, is_frost, is_gold, is_green, is_inside, is_land, is_pale,
-  is_red, is_water, is_white, open_world, picture,
+  is_red, is_water, is_white, open_world, picture, story_on,
 }
 import ./picture/swarm
 import ./sea/chart
@@ -22,8 +22,6 @@ const open_water = vec2(520, 330)
 
 // This channel is 524 long, and at the usual speed a marker covers 110 in a second.
 const iona_to_alder = Route.of(chart.link(:iona, :alder))
-
-fn story_on(tab: BrowserTab) -> Text { tab.texts(css(".story")).join("") }
 
 fn numbers_in(text: Str) -> List<Int> {
   text.replace(",", "").words().list().filter_map(word => word.to_int())
@@ -222,6 +220,38 @@ test "a drag between islands digs a channel, which carries tokens until it's clo
   expect not sea.shows(dug.at(0.5), is_gold) and not sea.shows(dug.beside(0.5, 8), is_green)
   expect becomes_true(40s, () => tab.value("Channel") == "")
   expect tab.texts(css(".census strong")) == ["100,000"]
+}
+
+test "a closing channel is a way back from Lantern until it's gone" {
+  set_time_limit(8m)
+  tab = open_world()
+  picture(tab).drag(lantern, vec2(1130, 500))
+  tab.click("Count from Fulmar")
+  expect tab.value("Channel") == "Lantern → Eider"
+  tab.click("Close it")
+  wait(1s)
+  tab.click("Count from Lantern")
+  expect story_on(tab).starts_with("The wave from Fulmar has reached 2 of 12 islands")
+  wait(30s)
+  expect tab.texts(css(".census li")) == ["100,000 found", "0 doubles", "0 missed"]
+  expect not tab.texts(css(".controls option")).has("Lantern → Eider")
+  tab.click("Count from Lantern")
+  expect story_on(tab).starts_with("A census can't begin from Lantern.")
+}
+
+test "a reload keeps no channel, speed or print" {
+  set_time_limit(8m)
+  tab = open_world()
+  fresh = tab.screen()
+  picture(tab).drag(lantern, dunlin)
+  tab.type("Channel", "Iona → Alder")
+  tab.type("Speed", "4")
+  tab.click("Count from Fulmar")
+  tab.reload()
+  wait(200ms)
+  expect tab.screen() == fresh and not tab.texts(css(".controls option")).has("Lantern → Dunlin")
+  tab.type("Channel", "Iona → Alder")
+  expect tab.texts(css("output")) == ["1.00×"]
 }
 
 test "a dig that's given up, by dragging back to its island, leaves the last print alone" {

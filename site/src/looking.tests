@@ -29,6 +29,8 @@ pub fn draw_plates(tab: BrowserTab) {
   draw(tab)
 }
 
+pub fn story_on(tab: BrowserTab) -> Text { tab.texts(css(".story")).join("") }
+
 // A canvas that shows the whole chart.
 pub data Picture { tab: BrowserTab, canvas: Text, corner: Vec2, scale: F32 }
 

@@ -151,6 +151,17 @@ test "a channel that's closed during a census stays until its marker has got thr
   expect world.traffic.current(only_way_in) is none
 }
 
+test "a channel that has dried up still carries its marker" {
+  var world = World()
+  world.close(chart.link(:iona, :alder))
+  run(edit world, 120)
+  dry = chart.link(:alder, :bracken)
+  expect world.traffic.network.channels.any(each => each.link == dry and each.load == 0)
+  world.touch(Int(Isle.alder))
+  run(edit world, 40)
+  expect_exact(world)
+}
+
 type Island = Int where 0 <= it < 12
 
 test "a census is exact when channels are dug and closed under it" (works: [(Island, Island); 8]) {
