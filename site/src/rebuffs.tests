@@ -1,0 +1,35 @@
+// What the story line says of a touch that's refused, and for how long.
+import test_tabs { BrowserTab, wait }
+import ./looking { open_world, story_on }
+
+with test_tabs
+
+fn refuses_lantern(tab: BrowserTab) -> Bool {
+  story_on(tab).starts_with("A census can't begin from Lantern.")
+}
+
+test "in slow motion, a refusal gives way to the news of the wave after seven seconds" {
+  set_time_limit(8m)
+  tab = open_world()
+  tab.click("Slow motion")
+  tab.click("Count from Fulmar")
+  wait(1s)
+  tab.click("Count from Lantern")
+  wait(6s)
+  expect refuses_lantern(tab)
+  wait(2s)
+  expect story_on(tab)
+    == "The wave from Fulmar has reached 1 of 12 islands, with 3 markers under way."
+}
+
+test "a refusal lasts seven seconds when slow motion is turned on meanwhile" {
+  set_time_limit(8m)
+  tab = open_world()
+  tab.click("Count from Lantern")
+  wait(3s)
+  tab.click("Slow motion")
+  wait(3s)
+  expect refuses_lantern(tab)
+  wait(2s)
+  expect story_on(tab) == "100,000 tokens are on the move. Touch an island to count them."
+}
