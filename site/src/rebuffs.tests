@@ -33,3 +33,38 @@ test "a refusal lasts seven seconds when slow motion is turned on meanwhile" {
   wait(2s)
   expect story_on(tab) == "100,000 tokens are on the move. Touch an island to count them."
 }
+
+// The world's clock falls behind the viewer's in slow motion, when frames are scarce, and while the
+// tab is hidden and has none.
+type Pause = plain | switching_slow_motion | hidden
+
+fn sit_through(tab: BrowserTab, pause: Pause, time: Duration) {
+  if pause == :switching_slow_motion { tab.click("Slow motion") }
+  if pause == :hidden { tab.hide() }
+  wait(time)
+  if pause == :hidden { tab.show() }
+}
+
+test "a refusal lasts seven seconds by the viewer's clock, whatever the world's clock does" {
+  set_time_limit(8m)
+  tab = open_world()
+  var mistimed = List<Text>()
+  for frames_a_second in [10, 4] {
+    tab.set_frame_rate(frames_a_second)
+    for before in Pause.all {
+      for during in Pause.all {
+        sit_through(tab, before, 1s)
+        tab.click("Count from Lantern")
+        sit_through(tab, during, 6.5s)
+        wait(400ms)
+        has_stayed = refuses_lantern(tab)
+        wait(400ms)
+        if not has_stayed or refuses_lantern(tab) {
+          mistimed.push("{before.name}, then {during.name}, at {frames_a_second}")
+        }
+      }
+    }
+  }
+
+  expect mistimed == []
+}
