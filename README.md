@@ -50,6 +50,7 @@ The proofs are about calls that return. They stop short of how far a channel mov
 - The page starts with 100,000 tokens. They keep flowing in the channels that have a way back, and a channel with no way back does carry a trickle at first.
 - A channel with no way back also dries up when it leads to an island that's only on the way to a corner. Such an island keeps whatever was already coming to it. There's no limit on a slow channel that has a way back, since its tokens return, and one can hold a third of them.
 - A census can begin by way of a closing channel, a dry channel carries its marker, and a reload starts afresh.
+- A refusal shows for seven seconds by the viewer's clock, even in slow motion, at a low frame rate or across a spell in a hidden tab. An accepted touch or a dig ends it at once.
 - The naive count's misses and doubles, and all the figures and words on the page.
 - The controls, by pointer and by keyboard, and the pictures. Those tests read pixels from a software GPU, and the page hasn't been run on a real one.
 

@@ -68,3 +68,17 @@ test "a refusal lasts seven seconds by the viewer's clock, whatever the world's 
 
   expect mistimed == []
 }
+
+test "an accepted touch or a dig ends a refusal at once" {
+  set_time_limit(8m)
+  tab = open_world()
+  tab.click("Count from Lantern")
+  expect refuses_lantern(tab)
+  tab.click("Count from Fulmar")
+  expect story_on(tab).starts_with("The wave from Fulmar")
+  tab.click("Count from Lantern")
+  expect refuses_lantern(tab)
+  tab.click("Dig a channel")
+  tab.click("Dig it")
+  expect story_on(tab).starts_with("The wave from Fulmar")
+}

@@ -5,6 +5,7 @@ import ./rules/reach
 import ./sea/survey { Survey }
 import ./sea/traffic { Notch, Traffic }
 
+// These are the viewer's seconds, which slow motion doesn't stretch.
 const rebuff_seconds: F32 = 7
 
 // An island was touched that can't reach all the others. It's shown for a while.
@@ -78,7 +79,16 @@ pub fn World.step(edit self, seconds: F32) {
 
   @traffic.step(seconds)
   @watch(seconds)
-  if edit @rebuff is some(rebuff) { rebuff.seconds_left -= seconds }
+}
+
+// A rebuff always answers the latest touch, so it's as old as that is.
+pub fn World.age_rebuff(edit self, since_touch: Duration) {
+  claim identical(self, World { ..old self, rebuff: @rebuff })
+
+  if edit @rebuff is some(rebuff) {
+    rebuff.seconds_left = rebuff_seconds - F32(since_touch.float_seconds())
+  }
+
   if @rebuff is some(rebuff) and rebuff.seconds_left <= 0 { @rebuff = none }
 }
 

@@ -123,6 +123,7 @@ test "a touch on Lantern is rebuffed for a while, and leaves the last census as 
   world.touch(Int(Isle.lantern))
   expect world.rebuff?.island == Int(Isle.lantern) and world.traffic.network.origin is none
   run(edit world, 8)
+  world.age_rebuff(8s)
   expect world.rebuff is none and latest(world).census == before
 }
 

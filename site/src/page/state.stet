@@ -20,6 +20,9 @@ pub var enlarged: Method? = none
 // The token that's picked out from the crowd.
 pub var followed: Token? = none
 
+// When an island was last touched, by the viewer's clock.
+var touched_at = Clock.monotonic()
+
 // A browser may take its GPU away, as after a long sleep, and then have none for a while.
 task find_gpu {
   loop {
@@ -35,11 +38,13 @@ task find_gpu {
 
 pub fn step(seconds: F32) {
   @world.step(if @is_slow { seconds * slow_motion } else { seconds })
+  @world.age_rebuff(Clock.monotonic() - @touched_at)
   if @chosen is some(link) and @world.traffic.current(link) is none { @chosen = none }
 }
 
 pub fn touch(island: Size) {
   @world.touch(island)
+  @touched_at = Clock.monotonic()
   @enlarged = none
 }
 
