@@ -94,11 +94,11 @@ h1 { margin: 0; font-size: 26px; font-weight: 400; letter-spacing: 0; }
 }
 
 .controls .row { --gap: 14px; }
-.controls select { flex: none; width: 12.5em; background-color: #0c1729; border-color: #2b4466; }
-.controls [type=range] { flex: 1; width: 0; min-width: 0; }
+.controls select { flex: none; width: auto; min-width: 12.5em; background-color: #0c1729; border-color: #2b4466; }
+.controls [type=range] { flex: 1; width: auto; min-width: 120px; }
 
 /* This has one size whatever is in it, so that choosing a channel doesn't move the sea. */
-.controls .channel { flex: 0 1 460px; flex-wrap: nowrap; min-width: 0; }
+.controls .channel { flex: 0 1 460px; flex-wrap: nowrap; gap: 8px; min-width: 0; }
 
 .hint { line-height: 1.15; color: #8fa5bf; }
 .sea.pointing { cursor: pointer; }
@@ -134,6 +134,12 @@ dialog h2 { font: 21px var(--font-heading); outline: none; }
   .plate + .plate { border-top: 0; border-left: 1px solid var(--rule); }
   .plate h2, .plate strong { font-size: 16px; }
   .plate p, .plate .key { font-size: 11px; }
-  .controls select { width: 10.5em; }
   .controls .row { --gap: 9px; }
+}
+
+/* On a phone the picker has a line to itself. The next is as tall, whatever is in it. */
+@media (width < 500px) {
+  .controls .channel { flex-basis: 100%; display: grid; grid-template: 1fr 1fr / minmax(0, 1fr) auto auto; }
+  .controls select { grid-column: 1 / -1; }
+  .controls .hint { grid-column: span 2; }
 }
