@@ -163,3 +163,20 @@ test "a channel with no way back carries a trickle at first" {
   run(edit traffic, 10)
   expect 100 < stranded_on(traffic, [:kittiwake, :lantern]) - before < 1000
 }
+
+test "the marker from Iona to Dunlin takes 95.1 seconds at its slowest, on any screen" {
+  set_time_limit(8m)
+  (frames_a_second, slowdown) = (each(60, 144, 240), each(1, 4))
+  var traffic = Traffic(), frames = 0
+  link = chart.link(:iona, :dunlin)
+  traffic.open(link)
+  traffic.set_speed(link, slowest)
+  traffic.touch(link.from)
+  dug = traffic.find(link) else panic("it has been dug")
+  while traffic.network.channels[dug].marker != :arrived {
+    traffic.step(1 / F32(frames_a_second * slowdown))
+    frames += 1
+  }
+
+  expect 94.1 < F64(frames) / F64(frames_a_second * slowdown) < 96.1
+}
