@@ -180,3 +180,33 @@ test "the marker from Iona to Dunlin takes 95.1 seconds at its slowest, on any s
 
   expect 94.1 < F64(frames) / F64(frames_a_second * slowdown) < 96.1
 }
+
+type FrameRate = Int where 10 <= it <= 240
+
+test "any crossing takes its proper time, give or take 1% and a frame" (
+  from: chart.Isle,
+  to: chart.Isle,
+  notch: Notch,
+  frames_a_second: FrameRate,
+  is_slow_motion: Bool,
+) {
+  set_time_limit(8m)
+  if from == to { return }
+  var traffic = Traffic(), frames = 0
+  link = chart.link(from, to)
+
+  // This way back lets a census begin anywhere.
+  traffic.open(chart.link(:lantern, :eider))
+  traffic.open(link)
+  traffic.set_speed(link, notch)
+  traffic.touch(link.from)
+  frame = (if is_slow_motion { 0.25 } else { 1.0 }) / F64(frames_a_second)
+  crossed = traffic.find(link) else panic("it has been dug")
+  while traffic.network.channels[crossed].marker != :arrived {
+    traffic.step(F32(frame))
+    frames += 1
+  }
+
+  proper = F64(Route.of(link).length()) / (110 * F64(2).sqrt().pow(F64(notch)))
+  expect (F64(frames) * frame - proper).abs() <= proper / 100 + frame
+}
