@@ -36,8 +36,9 @@ const storm_notches: F32 = 5
 const trickle: F32 = 0.07
 const most_gained = 3000
 
-// How one channel runs. `owed` is the fraction of a token that it's still due to take.
-pub data Current { notch: Notch = 0, owed: F32 = 0, is_closing: Bool = false }
+// How one channel runs. `owed` is the fraction of a token that it's still due to take, and `lag`
+// is the fraction of a unit of distance that it's still due to move.
+pub data Current { notch: Notch = 0, owed: F32 = 0, lag: F32 = 0, is_closing: Bool = false }
 
 // There's a current for each of the network's channels, in the same order. A token's bearing is
 // where it entered its lagoon, measured from `spin()` so that it's carried round from there.
@@ -196,9 +197,12 @@ fn Traffic.load(edit self, index: Size, seconds: F32) {
   if count > 0 { @network.dispatch(index, min(count, room else count)) }
 }
 
+// A slow channel may move only ten units in a frame, so the fraction that's left over counts.
 fn Traffic.carry(edit self, index: Size, seconds: F32) {
   progress = @speed(index) * seconds / Route.of(@link(index)).length()
-  @network.advance(index, (progress * channel.length).to_int_clamped(1, channel.length))
+  due = @currents[index].lag + progress * channel.length
+  @currents[index].lag = due - due.floor()
+  @network.advance(index, due.floor().to_int_clamped(0, channel.length))
 }
 
 fn Traffic.speed(self, index: Size) -> F32 {
