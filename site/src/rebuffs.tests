@@ -1,5 +1,5 @@
 // What the story line says of a touch that's refused, and for how long.
-import test_tabs { BrowserTab, wait }
+import test_tabs { BrowserTab, css, wait }
 import ./looking { open_world, story_on }
 
 with test_tabs
@@ -81,4 +81,43 @@ test "an accepted touch or a dig ends a refusal at once" {
   tab.click("Dig a channel")
   tab.click("Dig it")
   expect story_on(tab).starts_with("The wave from Fulmar")
+}
+
+fn figures_on(tab: BrowserTab) -> List<Text> {
+  tab.texts(css(".story, .isle, .plate :is(strong, li)"))
+}
+
+test "a second touch on Fulmar gets a reply for a while, and changes no figure" {
+  set_time_limit(8m)
+  tab = open_world()
+  tab.click("Count from Fulmar")
+  wait(1s)
+  tab.click("Count from Fulmar")
+  expect story_on(tab) == "Fulmar has already recorded. It records only once in a census."
+  wait(6.8s)
+  expect tab.is_visible(css(".story.refused", text: "Fulmar has already recorded."))
+  wait(1.2s)
+  expect story_on(tab).starts_with("The wave from Fulmar")
+  wait(9s)
+  expect story_on(tab).starts_with("The census from Fulmar")
+  touched_twice = figures_on(tab)
+  tab.close()
+  touched_once = open_world()
+  touched_once.click("Count from Fulmar")
+  wait(18s)
+  expect figures_on(touched_once) == touched_twice
+}
+
+test "Lantern says that it has recorded too, until the census finishes" {
+  set_time_limit(8m)
+  tab = open_world()
+  tab.click("Count from Fulmar")
+  wait(14s)
+  tab.click("Count from Lantern")
+  reply = "Lantern has already recorded. It records only once in a census."
+  expect story_on(tab) == reply
+  wait(2s)
+  expect story_on(tab) == reply
+  wait(1s)
+  expect story_on(tab).starts_with("The census from Fulmar found")
 }
