@@ -48,6 +48,11 @@ pub fn World.touch(edit self, island: Size) {
     identical(self, World { ..old self, rebuff: @rebuff })
   }
 
+  // No touch goes unanswered. A refused one gets a rebuff of its own, with all its time to run.
+  claim if not can_reach_all or before.islands[island].has_recorded() {
+    @rebuff is some(rebuff) and rebuff.island == island and rebuff.seconds_left == 7
+  }
+
   // A second source joins the census that's under way, and doesn't begin another.
   claim if before.origin is not none { @has_survey_of(old self) }
 
