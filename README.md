@@ -10,7 +10,7 @@ Tokens turn from gold to green as the wave passes, and each leaves a frozen dot 
 
 ## What you can do
 
-- **Touch an island,** or its name, to begin a census. Touch another meanwhile, and it joins in as a second source of the same wave.
+- **Touch an island,** or its name, to begin a census. Touch another meanwhile, and it joins in as a second source of the same wave. One that has already recorded says so instead.
 - **Drag along a channel** to speed it up, or against it to slow it down. *Storm* keeps changing all the speeds.
 - **Drag from one island to another** to dig a channel, or name its ends under *Dig a channel*. Choose a channel to close it. A closing channel drains first, and carries markers until no census is under way.
 - **Touch Lantern or Kittiwake** to be refused. No channel leads back from them until you dig one. A channel with no way back carries only a trickle, so that it doesn't drain the world. It dries up once the islands beyond it, with the channels into them, have 3,000 more tokens than those islands began with.
@@ -39,6 +39,7 @@ These are **proved** of the traffic, the survey and the world, which drive the n
 - A corner stops drawing tokens from the rest. A corner is a group of islands that reach one another by open channels, and reach no others. Its tokens, counting those in the channels into it, never grow to over 3,000 more than its islands began with. For Kittiwake and Lantern, that's 7,000. A corner that already has more when you close its last way out keeps them, however many they are, and gains none.
 - A channel keeps its speed setting until you change it, whichever others are dug or removed. Only a channel that you closed is ever removed.
 - A step of the world never touches an island, and a refused touch leaves the traffic and the last census as they were.
+- A refused touch always gets an answer, which replaces any earlier one. It names that island, and is the reply that it has already recorded just when it has. Such a reply never outlasts the census.
 - The census that a survey calls finished has every token once, and never changes after that.
 - A census is never cleared away before its survey has seen it finish. That survey stays until a touch is accepted with no census under way.
 
@@ -50,7 +51,7 @@ The proofs are about calls that return. They stop short of how far a channel mov
 - The page starts with 100,000 tokens. They keep flowing in the channels that have a way back, and a channel with no way back does carry a trickle at first.
 - A channel with no way back also dries up when it leads to an island that's only on the way to a corner. Such an island keeps whatever was already coming to it. There's no limit on a slow channel that has a way back, since its tokens return, and one can hold a third of them.
 - A census can begin by way of a closing channel, a dry channel carries its marker, and a reload starts afresh.
-- A refusal shows for seven seconds by the viewer's clock, even in slow motion, at a low frame rate or across a spell in a hidden tab. An accepted touch or a dig ends it at once.
+- A refusal, or a reply that an island has recorded, shows for seven seconds by the viewer's clock, even in slow motion, at a low frame rate or across a spell in a hidden tab. An accepted touch or a dig ends it at once. Only a refusal rings the islands that are cut off.
 - The naive count's misses and doubles, and all the figures and words on the page.
 - In windows from 320 wide, the channel picker shows its whole text, the speed slider is at least 120 pixels long, and choosing a channel doesn't move the sea. Nothing covers or cuts off an island's name or count when the whole sea is shown.
 - The controls, by pointer and by keyboard, and the pictures. Those tests read pixels from a software GPU, and the page hasn't been run on a real one.

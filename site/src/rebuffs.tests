@@ -1,6 +1,7 @@
 // What the story line says of a touch that's refused, and for how long.
+import shading { vec2 }
 import test_tabs { BrowserTab, css, wait }
-import ./looking { open_world, story_on }
+import ./looking { draw, is_red, open_world, picture, story_on }
 
 with test_tabs
 
@@ -93,9 +94,10 @@ test "a second touch on Fulmar gets a reply for a while, and changes no figure" 
   tab.click("Count from Fulmar")
   wait(1s)
   tab.click("Count from Fulmar")
-  expect story_on(tab) == "Fulmar has already recorded. It records only once in a census."
+  reply = "Fulmar has already recorded. It records only once in a census."
+  expect story_on(tab) == reply
   wait(6.8s)
-  expect tab.is_visible(css(".story.refused", text: "Fulmar has already recorded."))
+  expect tab.texts(css(".story.refused")) == [reply]
   wait(1.2s)
   expect story_on(tab).starts_with("The wave from Fulmar")
   wait(9s)
@@ -120,4 +122,25 @@ test "Lantern says that it has recorded too, until the census finishes" {
   expect story_on(tab) == reply
   wait(1s)
   expect story_on(tab).starts_with("The census from Fulmar found")
+}
+
+test "the newest reply or refusal replaces the last, and only a refusal rings any island" {
+  set_time_limit(8m)
+  tab = open_world()
+  (sea, around_dunlin) = (picture(tab), vec2(1290 + 46 + 36, 190))
+  tab.click("Count from Fulmar")
+  tab.click("Count from Fulmar")
+  wait(3s)
+  tab.click("Count from Lantern")
+  draw(tab)
+  expect refuses_lantern(tab) and sea.shows(around_dunlin, is_red)
+  wait(5s)
+  expect refuses_lantern(tab)
+  tab.click("Count from Fulmar")
+  draw(tab)
+  expect story_on(tab).starts_with("Fulmar has already") and not sea.shows(around_dunlin, is_red)
+  wait(5s)
+  expect story_on(tab).starts_with("Fulmar has already")
+  tab.click("Count from Kittiwake")
+  expect story_on(tab).starts_with("Kittiwake has already recorded.")
 }

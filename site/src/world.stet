@@ -1,6 +1,6 @@
 // All that goes on in the world. It has nothing on the GPU, so it outlasts the loss of one.
 import ./rules/channel { Link }
-import ./rules/network { Network }
+import ./rules/network { Network, Refusal }
 import ./rules/reach
 import ./sea/survey { Survey }
 import ./sea/traffic { Notch, Traffic }
@@ -8,8 +8,8 @@ import ./sea/traffic { Notch, Traffic }
 // These are the viewer's seconds, which slow motion doesn't stretch.
 const rebuff_seconds: F32 = 7
 
-// An island was touched that can't reach all the others. It's shown for a while.
-pub data Rebuff { island: Size, reached: List<Bool>, seconds_left: F32 = rebuff_seconds }
+// A touch on an island was refused. It's shown for a while.
+pub data Rebuff { island: Size, reason: Refusal, seconds_left: F32 = rebuff_seconds }
 
 // `survey` is the latest census, which may be finished.
 pub type World {
@@ -21,6 +21,8 @@ pub type World {
   claim @is_surveying() == (@traffic.network.origin is not none)
   // Only a touch replaces the survey, so a finished census lasts until the next one begins.
   claim every method except [touch] { @has_survey_of(old self) }
+  // An island is only said to have recorded while that census is under way.
+  claim if @rebuff is some(rebuff) and rebuff.reason is :already_recorded { @is_surveying() }
 
 spec fn World.is_surveying(self) -> Bool { @survey is some(latest) and latest.finished_at is none }
 
@@ -50,15 +52,18 @@ pub fn World.touch(edit self, island: Size) {
 
   // No touch goes unanswered. A refused one gets a rebuff of its own, with all its time to run.
   claim if not can_reach_all or before.islands[island].has_recorded() {
-    @rebuff is some(rebuff) and rebuff.island == island and rebuff.seconds_left == 7
+    @rebuff is some(rebuff)
+      and rebuff.island == island
+      and rebuff.seconds_left == 7
+      and (rebuff.reason is :already_recorded) == before.islands[island].has_recorded()
   }
 
   // A second source joins the census that's under way, and doesn't begin another.
   claim if before.origin is not none { @has_survey_of(old self) }
 
   is_first = @traffic.network.origin is none
-  @traffic.touch(island) catch refusal {
-    if refusal is :cannot_reach_all(reached) { @rebuff = Rebuff { island, reached } }
+  @traffic.touch(island) catch reason {
+    @rebuff = Rebuff { island, reason }
     return
   }
 
@@ -101,4 +106,6 @@ pub fn World.age_rebuff(edit self, since_touch: Duration) {
 fn World.watch(edit self, seconds: F32) {
   if edit @survey is some(latest) { latest.watch(@traffic.network, seconds) }
   @traffic.clear_finished_census()
+  is_over = @traffic.network.origin is none
+  if is_over and @rebuff?.reason == Refusal.already_recorded { @rebuff = none }
 }

@@ -127,6 +127,19 @@ test "a touch on Lantern is rebuffed for a while, and leaves the last census as 
   expect world.rebuff is none and latest(world).census == before
 }
 
+test "a census's finish ends a reply that an island has recorded, but not a refusal" {
+  var world = World()
+  world.touch(Int(Isle.fulmar))
+  touched = each(Isle.fulmar, Isle.lantern)
+  world.touch(Int(touched))
+  while latest(world).finished_at is none {
+    expect world.rebuff?.island == Int(touched)
+    world.step(0.1)
+  }
+
+  expect (world.rebuff is none) == (touched == :fulmar)
+}
+
 test "a census can begin from Lantern once a channel leads back, and not once that's closed" {
   var world = World()
   way_back = chart.link(:lantern, :eider)

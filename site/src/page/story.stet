@@ -15,9 +15,15 @@ pub fn tell(world: World, enlarged: Method?) -> Text {
 }
 
 fn of_rebuff(rebuff: Rebuff) -> Text {
-  cut_off = rebuff.reached.count(is_reached => not is_reached).with_noun("island", "islands")
-  "A census can't begin from {name_of(rebuff.island)}. Its markers would never reach {cut_off}. "
-    + "Drag from it to dig a channel."
+  name = name_of(rebuff.island)
+  match rebuff.reason {
+    :already_recorded => "{name} has already recorded. It records only once in a census."
+    :cannot_reach_all(reached) => {
+      cut_off = reached.count(is_reached => not is_reached).with_noun("island", "islands")
+      "A census can't begin from {name}. Its markers would never reach {cut_off}. "
+        + "Drag from it to dig a channel."
+    }
+  }
 }
 
 fn of_wave(latest: Survey, network: Network) -> Text {

@@ -48,8 +48,9 @@ pub fn around_token(center: Vec2) -> List<Ring> {
 }
 
 pub fn warnings(rebuff: Rebuff) -> List<Ring> {
+  :cannot_reach_all(reached) = rebuff.reason else return []
   var rings = List<Ring>()
-  for island, is_reached in rebuff.reached {
+  for island, is_reached in reached {
     if not is_reached {
       rings.push(around(island, 36, colors.missed.with_alpha(saturate(rebuff.seconds_left))))
     }
