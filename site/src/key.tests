@@ -1,0 +1,26 @@
+// The key below the sea explains the picture that's there.
+import test_tabs { BrowserTab, css, wait }
+import ./looking { open_world }
+
+with test_tabs
+
+const traffic_key: List<Text> = ["not yet counted", "marker", "counted", "its frozen record"]
+const naive_key: List<Text> = ["found", "doubles", "missed"]
+
+fn key_on(tab: BrowserTab) -> List<Text> { tab.texts(css(".stage .key li")) }
+
+test "the key explains the naive count's print, until that's put away" {
+  set_time_limit(8m)
+  tab = open_world()
+  tab.click("Count from Fulmar")
+  wait(20s)
+  tab.click("Enlarge the naive count's print")
+  expect key_on(tab) == naive_key
+
+  // These classes give the swatches their blue, cream and red.
+  expect tab.texts(css(".stage .key .frozen")) == ["found"]
+  expect tab.texts(css(".stage .key .doubled")) == ["doubles"]
+  expect tab.texts(css(".stage .key .missed")) == ["missed"]
+  tab.click("Count from Alder")
+  expect key_on(tab) == traffic_key
+}
