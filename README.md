@@ -54,6 +54,7 @@ The proofs are about calls that return. They stop short of how far a channel mov
 - A refusal, or a reply that an island has recorded, shows for seven seconds by the viewer's clock, even in slow motion, at a low frame rate or across a spell in a hidden tab. An accepted touch or a dig ends it at once. Only a refusal rings the islands that are cut off.
 - The naive count's misses and doubles, and all the figures and words on the page.
 - In windows from 320 wide, the channel picker shows its whole text, the speed slider is at least 120 pixels long, and choosing a channel doesn't move the sea. Nothing covers or cuts off an island's name or count when the whole sea is shown.
+- The key below the sea explains the naive count's colors just while that print is enlarged. Any touch on an island puts an enlarged print away, even one that's refused.
 - The controls, by pointer and by keyboard, and the pictures. Those tests read pixels from a software GPU, and the page hasn't been run on a real one.
 
 These are **checked at run time,** and panic if they fail: an island or a channel that's named by its number exists, a dug channel joins two different islands, and a survey only watches a network with as many tokens as it began with.

@@ -106,7 +106,9 @@ h1 { margin: 0; font-size: 26px; font-weight: 400; letter-spacing: 0; }
 /* The key and the buttons have a strip of their own, so that they never cover an island's count. */
 .legend { display: flex; align-items: center; gap: 8px; padding: 4px 8px 4px 22px; }
 .legend > div { position: static; }
-.legend .key { flex: 1; color: #b4c7de; }
+.keys { flex: 1; display: grid; align-items: center; }
+.legend .key { grid-area: 1 / 1; color: #b4c7de; }
+.key.unseen { visibility: hidden; }
 
 dialog { background: #0c1729; border: 1px solid #2b4466; }
 .guide { width: min(40rem, 92vw); }

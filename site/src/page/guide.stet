@@ -1,13 +1,23 @@
 // The key to the colors, and a page that explains the census.
 import widgets/dialog
 
-pub view Key() {
-  <ul class="key" aria-label="Key">
-    <li class="uncounted">"not yet counted"</li>
-    <li class="marker">"marker"</li>
-    <li class="counted">"counted"</li>
-    <li class="frozen">"its frozen record"</li>
-  </ul>
+// The longer key keeps its room while the naive count's is shown, so that the sea doesn't jump.
+pub view Key(is_naive: Bool) {
+  <div class="keys">
+    <ul class="key" class.unseen={is_naive} aria-label="Key">
+      <li class="uncounted">"not yet counted"</li>
+      <li class="marker">"marker"</li>
+      <li class="counted">"counted"</li>
+      <li class="frozen">"its frozen record"</li>
+    </ul>
+    if is_naive {
+      <ul class="key" aria-label="Key">
+        <li class="frozen">"found"</li>
+        <li class="doubled">"doubles"</li>
+        <li class="missed">"missed"</li>
+      </ul>
+    }
+  </div>
 }
 
 pub view Help() {

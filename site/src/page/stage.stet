@@ -4,6 +4,7 @@ import shading { Vec2, vec2 }
 import extra/zoomable/buttons { Buttons }
 import ../picture/scene { Viewpoint }
 import ../sea/chart { Isle }
+import ../sea/survey { Method }
 import ./digging
 import ./guide
 import ./hand
@@ -39,7 +40,7 @@ pub view Stage() {
   >
     <Sea/>
     <div class="legend">
-      <guide.Key/>
+      <guide.Key is_naive={state.enlarged == Method.naive}/>
       <digging.Dig/>
       <Buttons
         can_zoom_in={hand.zoom.scale < hand.closest_zoom}
