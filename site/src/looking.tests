@@ -4,7 +4,11 @@ import shading { Vec2, vec2 }
 import test_tabs { BoundingBox, BrowserTab, TestColor, css, open_blank_tab, wait }
 
 // The software GPU is slow, so the tab only draws when a test asks it to, with `draw`.
-pub fn open_world(width: Int = 1100, height: Int = 660, has_touch_screen: Bool = false) -> BrowserTab {
+pub fn open_world(
+  width: Int = 1100,
+  height: Int = 660,
+  has_touch_screen: Bool = false,
+) -> BrowserTab {
   tab = open_blank_tab()
   tab.add_gpu()
   if has_touch_screen { tab.add_touch_screen() }
