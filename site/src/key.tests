@@ -41,6 +41,7 @@ test "the key follows the picture through any two presses, and never resizes the
         for press in [first, second] {
           tab.click(press)
           is_naive = tab.attribute(naive, "aria-pressed") == "true"
+          if press == "Count from Fulmar" { expect not is_naive }
           expect key_on(tab) == if is_naive { naive_key } else { traffic_key }
           now = tab.bounding_box(css("canvas.sea"))
           expect (now.width, now.height) == (sea.width, sea.height)
