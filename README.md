@@ -14,16 +14,33 @@ Tokens turn from gold to green as the wave passes, and each leaves a frozen dot 
 - **Drag along a channel** to speed it up, or against it to slow it down. *Storm* keeps changing all the speeds.
 - **Drag from one island to another** to dig a channel, or name its ends under *Dig a channel*. Choose a channel to close it. A closing channel drains first, and carries markers until no census is under way.
 - **Touch Lantern or Kittiwake** to be refused. No channel leads back from them until you dig one. A channel with no way back carries only a trickle, so that it doesn't drain the world. It dries up once the islands beyond it, with the channels into them, have 3,000 more tokens than those islands began with.
+- **Open the timeline** to see your census as a space-time diagram, with a ledger of its times and counts. Choose a channel to pick out its row, arrow and band. Enlarge the naive count's print to see the clerk's cut instead.
 - **Look closer.** Scroll or pinch to zoom, and drag the water to move. The keys for those are +, − and the arrows. You can also slow the motion, touch either small print to enlarge it, or follow one token and read what each count made of it.
 
 ## The rules
 
-The spec doesn't speak of closing channels, or of keeping anything, so the owner has settled these:
+The spec leaves some things open, and the owner has settled these:
 
 - A closing channel counts as a way to reach the others for as long as it carries markers. So a census can begin from Lantern while its only way back drains, and that channel then stays until the census is over.
 - A corner gains 3,000 tokens at most. One that already has more when its last way out is closed keeps them, however many, and gains none.
 - A channel with no way back may dry up, and its island may go on saving it a share. It still carries markers.
 - A reload keeps nothing.
+- Any touch on an island puts an enlarged print away, even one that's refused.
+
+The timeline has these rules:
+
+- It only watches. It's the same however late it's opened, and lasts as long as the print.
+- A channel's Sent is how many tokens had gone in when the island at its start recorded, including those in it when the census began. Its Received is how many had come out, since the census began, when the island at its end recorded. In a finished census Received is never more than Sent, and the difference is what the channel recorded.
+- An island's row says that it was touched, or names the marker that made it record, even if others came in the same frame.
+- A channel that's dug during a census gets a row, and one that's removed afterward keeps it.
+- The clerk's cut has a row for every channel that was there during the round, with the tokens that came out of it between the visits to its two ends. They're gained if its start was visited first, and otherwise lost. 100,000 plus the gained, less the lost, is exactly the naive count's total.
+
+Where the ticket for the timeline was silent, we chose these:
+
+- Recorded is a dash until the channel's marker arrives, though its band grows meanwhile, as its fern does.
+- Islands whose times read the same, to a tenth of a second, go by name. Those that haven't recorded come last.
+- In the clerk's cut, an island's row has two counts: what was on the island, as on the sea, and that together with the channels that leave it. The second kind add up to the naive count's total.
+- A channel that's removed and dug again during the clerk's round has one row.
 
 These are **proved** of the network in site/src/rules, for any islands and channels, and for any order in which they act. So they hold however the speeds change, and as channels are dug and closed.
 
@@ -54,7 +71,7 @@ The proofs are about calls that return. They stop short of how far a channel mov
 - A refusal, or a reply that an island has recorded, shows for seven seconds by the viewer's clock, even in slow motion, at a low frame rate or across a spell in a hidden tab. An accepted touch or a dig ends it at once. Only a refusal rings the islands that are cut off.
 - The naive count's misses and doubles, and all the figures and words on the page.
 - In windows from 320 wide, the channel picker shows its whole text, the speed slider is at least 120 pixels long, and choosing a channel doesn't move the sea. Nothing covers or cuts off an island's name or count when the whole sea is shown.
-- The key below the sea explains the naive count's colors just while that print is enlarged. Any touch on an island puts an enlarged print away, even one that's refused.
+- The key below the sea explains the naive count's colors just while that print is enlarged. Any touch puts an enlarged print away.
 - The controls, by pointer and by keyboard, and the pictures. Those tests read pixels from a software GPU, and the page hasn't been run on a real one.
 
 These are **checked at run time,** and panic if they fail: an island or a channel that's named by its number exists, a dug channel joins two different islands, and a survey only watches a network with as many tokens as it began with.
