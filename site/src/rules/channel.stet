@@ -16,7 +16,8 @@ pub data Parcel { cargo: Cargo, sent_at: Int }
 pub type MarkerStage = unsent | under_way | arrived
 
 // The oldest parcel is first, and `load` is how many tokens they have in all. `record` has the
-// tokens that a census has found in this channel.
+// tokens that a census has found in this channel. `sent` and `received` count the traffic itself,
+// as it goes in and comes out, and each stops when the island at its end of the channel records.
 pub type Channel {
   pub readonly link: Link,
   pub readonly parcels: List<Parcel> = [],
@@ -24,9 +25,14 @@ pub type Channel {
   pub readonly odometer: Int = 0,
   pub readonly marker: MarkerStage = :unsent,
   pub readonly record: List<Token> = [],
+  pub readonly sent: Int = 0,
+  pub readonly received: Int = 0,
 }
   claim markers_in(@parcels) == if @marker == :under_way { 1 } else { 0 }
   claim @load == @parcels.sum(parcel => parcel.cargo.size())
+  // What has been sent and not received is in the record, or else is still ahead of the marker.
+  claim @sent - @received
+    == @record.size + if @marker == :arrived { 0 } else { load_ahead_of_marker(@parcels) }
 
 pub fn Cargo.size(self) -> Size {
   if self is :tokens(tokens) { tokens.size } else { 0 }
@@ -51,6 +57,14 @@ spec fn copies_ahead_of_marker(parcels: [Parcel], token: Token) -> Int {
   first = parcels.first() else return 0
   if first.cargo is :marker { return 0 }
   first.cargo.copies(token) + copies_ahead_of_marker(parcels[1..], token)
+}
+
+spec fn load_ahead_of_marker(parcels: [Parcel]) -> Int {
+  claim if markers_in(parcels) == 0 { result == parcels.sum(parcel => parcel.cargo.size()) }
+
+  first = parcels.first() else return 0
+  if first.cargo is :marker { return 0 }
+  first.cargo.size() + load_ahead_of_marker(parcels[1..])
 }
 
 // How many copies of a token are in the channel.
@@ -114,6 +128,7 @@ pub fn Channel.send(edit self, take tokens: List<Token>) {
   parcel = Parcel { cargo: :tokens(tokens), sent_at: @odometer }
   proof joins_the_back(@parcels, parcel)
   @load += parcel.cargo.size()
+  if @marker == :unsent { @sent += parcel.cargo.size() }
   @parcels.push(parcel)
 }
 
@@ -134,6 +149,7 @@ pub fn Channel.send_marker(edit self) {
 // that come before the marker go in the channel's record.
 pub fn Channel.receive(edit self, island_has_recorded: Bool) -> Cargo {
   proved require not @parcels.is_empty()
+  proved require island_has_recorded or @marker != :arrived
   spec is_ahead = old @marker != :arrived
   claim result == (old @parcels)[0].cargo and @parcels == (old @parcels)[1..]
   claim @link == old @link
@@ -154,6 +170,7 @@ pub fn Channel.receive(edit self, island_has_recorded: Bool) -> Cargo {
 
   cargo = @parcels.remove(0).cargo
   @load -= cargo.size()
+  if not island_has_recorded { @received += cargo.size() }
   match cargo {
     :marker => @marker = :arrived
     :tokens(tokens) => if island_has_recorded and @marker != :arrived { @record.extend(tokens) }
@@ -173,6 +190,15 @@ pub fn Channel.forget(edit self) {
 
   @marker = :unsent
   @record = []
+  (@sent, @received) = (@load, 0)
+}
+
+// A census counts the traffic from when it begins, with the tokens that are in the channel as sent.
+pub fn Channel.restart_counts(edit self) {
+  proved require @marker == :unsent and @record.is_empty()
+  claim identical(self, Channel { ..old self, sent: @load, received: 0 })
+
+  (@sent, @received) = (@load, 0)
 }
 
 // A parcel that joins the back is ahead of the marker only if there isn't one.
@@ -182,6 +208,9 @@ proof fn joins_the_back(parcels: [Parcel], last: Parcel) {
     copies_ahead_of_marker(parcels + [last], token)
       == copies_ahead_of_marker(parcels, token) + added
   }
+
+  claim load_ahead_of_marker(parcels + [last])
+    == load_ahead_of_marker(parcels) + if markers_in(parcels) == 0 { last.cargo.size() } else { 0 }
 
   if parcels.size > 0 { joins_the_back(parcels[1..], last) }
 }

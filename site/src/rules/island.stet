@@ -1,8 +1,15 @@
 // An island holds tokens for a while, and lets them go in the order that they came.
 import ./tokens { Token, copies }
 
+// What made an island record.
+pub type Cause = touch | marker(from: Size)
+
 // `record` is what the island held when it joined the census that's under way, if it has.
-pub type Island { pub readonly held: List<Token>, pub readonly record: List<Token>? = none }
+pub type Island {
+  pub readonly held: List<Token>,
+  pub readonly record: List<Token>? = none,
+  pub readonly cause: Cause? = none,
+}
 
 pub fn Island.new(take held: List<Token>) -> Island { Island { held } }
 
@@ -32,6 +39,6 @@ pub fn Island.release(edit self, most: Size) -> List<Token> {
   leaving
 }
 
-pub fn Island.record_holdings(edit self) { @record = copy @held }
+pub fn Island.record_holdings(edit self, cause: Cause) { (@record, @cause) = (copy @held, cause) }
 
-pub fn Island.forget(edit self) { @record = none }
+pub fn Island.forget(edit self) { (@record, @cause) = (none, none) }

@@ -2,7 +2,7 @@
 // algorithm. Nothing here knows of time or speed. The caller chooses what moves next and how far,
 // so the claims hold for any speeds, and for any changes to them.
 import ./channel { Cargo, Channel, Link }
-import ./island { Island }
+import ./island { Cause, Island }
 import ./reach
 import ./stock
 import ./tokens { Token, copies }
@@ -219,10 +219,11 @@ pub fn Network.deliver(edit self, index: Size) -> Cargo? {
   if not @channels[index].has_arrival() { return none }
   to = @channels[index].link.to
   if @channels[index].parcels[0].cargo is :marker and not @islands[to].has_recorded() {
-    @record(to)
+    @record(to, :marker(@channels[index].link.from))
   }
 
   cargo = @channels[index].receive(@islands[to].has_recorded())
+  if @origin is none { @channels[index].restart_counts() }
   if cargo is :tokens(arriving) { @islands[to].admit(arriving) }
   proof stock.one_island_changes(old @islands, @islands, to)
   cargo
@@ -230,12 +231,12 @@ pub fn Network.deliver(edit self, index: Size) -> Cargo? {
 
 // ## The census
 
-fn Network.record(edit self, island: Size) {
+fn Network.record(edit self, island: Size, cause: Cause) {
   proved require island < @islands.size and not @islands[island].has_recorded()
   proved require @origin is not none or reach.reaches_all(island, @islands.size, @links())
 
   @origin = @origin else island
-  @islands[island].record_holdings()
+  @islands[island].record_holdings(cause)
   for edit channel in @channels {
     if channel.link.from == island { channel.send_marker() }
   }
@@ -275,7 +276,7 @@ pub fn Network.touch(edit self, island: Size) {
   if @islands[island].has_recorded() { fail Refusal.already_recorded }
   reached = @reached_from(island)
   if not reached.all(is_reached => is_reached) { fail Refusal.cannot_reach_all(reached) }
-  @record(island)
+  @record(island, :touch)
 }
 
 pub fn Network.is_finished(self) -> Bool {

@@ -13,6 +13,17 @@ test "an island records when a marker reaches it, and not a step before" {
   expect recorded(network) == [true, true, false, false]
 }
 
+test "an island keeps the cause of its record, whichever markers come after the first" {
+  var network = ring_with_a_dead_end()
+  network.touch(0)
+  flush(edit network, 0)
+  (first, second, from) = each((1, 3, 1), (3, 1, 0))
+  flush(edit network, first)
+  flush(edit network, second)
+  flush(edit network, 2)
+  expect network.islands.map(each => each.cause) == [:touch, :marker(0), :marker(from), none]
+}
+
 test "tokens in flight toward an island that has recorded are counted in their channel" {
   var network = ring_with_a_dead_end()
   network.dispatch(2, 2)
