@@ -76,6 +76,7 @@ pub fn World.touch(edit self, island: Size) {
 pub fn World.open(edit self, link: Link) {
   @traffic.open(link)
   @rebuff = none
+  @watch(0)
 }
 
 pub fn World.close(edit self, link: Link) { @traffic.close(link) }

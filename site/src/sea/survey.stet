@@ -1,9 +1,12 @@
 // One census, and the naive count that sets out with it. This watches the network, and never
 // changes it. What it has seen lasts until the next census begins.
+import ../rules/account { Account, accounts_of }
 import ../rules/audit { Audit }
+import ../rules/island { Cause }
 import ../rules/naive { NaiveCount }
 import ../rules/network { Entry, Network, Place, times_counted }
 import ../rules/tokens { Token }
+import ./passage { Passage }
 
 // How long the naive count's clerk takes from one island to the next.
 const seconds_per_visit: F32 = 0.75
@@ -13,12 +16,16 @@ pub table Method | title: Str {
   naive          | "Naive count"
 }
 
-// The times are in seconds since the census began.
+// The times are in seconds since the census began. There's an account and a passage for each
+// channel that has been there during the census, in the same order.
 pub type Survey {
   pub readonly origin: Size,
   pub readonly token_count: Token,
   pub readonly age: F32 = 0,
   pub readonly recorded_at: List<F32?>,
+  pub readonly causes: List<Cause?>,
+  pub readonly accounts: List<Account> = [],
+  pub readonly passages: List<Passage> = [],
   pub readonly finished_at: F32? = none,
   pub readonly census: List<Entry> = [],
   pub readonly census_audit: Audit = Audit {},
@@ -40,6 +47,7 @@ pub fn Survey.new(network: Network, origin: Size) -> Survey {
     origin,
     token_count: network.token_count,
     recorded_at: List.filled(network.islands.size, none),
+    causes: List.filled(network.islands.size, none),
     naive: NaiveCount(network),
   }
 }
@@ -59,6 +67,14 @@ fn Survey.watch_census(edit self, network: Network) {
     if island.has_recorded() and @recorded_at[index] is none { @recorded_at[index] = @age }
   }
 
+  // No channel is removed during a census, and a new one goes last.
+  for index, channel in network.channels {
+    if index == @passages.size { @passages.push(Passage(channel, @age)) }
+    @passages[index].watch(channel, @age)
+  }
+
+  @causes = network.islands.map(island => island.cause)
+  @accounts = accounts_of(network)
   @census = network.census()
   if network.is_finished() {
     @finished_at = @age

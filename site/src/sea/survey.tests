@@ -1,0 +1,101 @@
+import ../rules/channel { Link }
+import ../world { World }
+import ./chart { Isle }
+import ./traffic { Notch }
+
+fn run(edit world: World, seconds: F32, frames_a_second: Int = 10) {
+  for _ in 0..(seconds * F32(frames_a_second)).round().to_int_clamped() {
+    world.step(1 / F32(frames_a_second))
+  }
+}
+
+fn latest(world: World) -> Survey { world.survey else panic("a census has begun") }
+
+fn Survey.passage(self, from: Isle, to: Isle) -> Passage {
+  @passages[
+    @accounts.find_where(each => each.link == chart.link(from, to)) else panic("it's there")
+  ]
+}
+
+fn is_about(time: F32?, wanted: F32) -> Bool {
+  time is some(known) and (known - wanted).abs() < 0.2
+}
+
+test "a passage follows its marker and its first recorded token, at any frame rate" {
+  var world = World()
+  rate = each(10, 60, 240)
+  world.touch(Int(Isle.fulmar))
+  run(edit world, 5, frames_a_second: rate)
+  early = latest(world).passage(:cairn, :fulmar)
+  expect early.left_at is none and early.arrived_at is none and early.progress == 0
+  expect is_about(early.first_token?.left_at, -3.6) and is_about(early.first_token?.arrived_at, 0)
+  run(edit world, 4.3, frames_a_second: rate)
+  midway = latest(world).passage(:cairn, :fulmar)
+  expect is_about(midway.left_at, 7.5)
+    and midway.arrived_at is none
+    and 0.45 < midway.progress < 0.55
+  run(edit world, 10, frames_a_second: rate)
+  done = latest(world).passage(:cairn, :fulmar)
+  expect done.left_at == midway.left_at and is_about(done.arrived_at, 11.1) and done.progress == 1
+  expect done.first_token == early.first_token
+  expect latest(world).passage(:fulmar, :bracken).first_token is none
+}
+
+test "a channel that's dug during a census is in its survey at once, and a later one never is" {
+  var world = World()
+  world.touch(Int(Isle.fulmar))
+  run(edit world, 1)
+  world.open(chart.link(:fulmar, :dunlin))
+  expect latest(world).passage(:fulmar, :dunlin).left_at == latest(world).age
+  world.close(chart.link(:cairn, :fulmar))
+  while latest(world).finished_at is none { world.step(0.1) }
+  done = latest(world)
+  run(edit world, 2)
+  world.open(chart.link(:lantern, :eider))
+  world.open(chart.link(:cairn, :fulmar))
+  run(edit world, 2)
+  expect done.accounts.size == 22 and latest(world).accounts == done.accounts
+  expect latest(world).passages == done.passages
+}
+
+type IslandIndex = Int where 0 <= it < 12
+type Work = dig(IslandIndex, IslandIndex) | close(u8) | speed(u8, Notch) | touch(IslandIndex)
+
+fn Work.do(self, edit world: World) {
+  links = world.traffic.network.links()
+  match self {
+    :dig(from, to) => if from != to { world.open(Link { from, to }) }
+    :close(choice) => world.close(links[choice % links.size])
+    :speed(choice, notch) => world.set_speed(links[choice % links.size], notch)
+    :touch(island) => world.touch(island)
+  }
+}
+
+test "a finished census's accounts balance, and an island's first marker closes an empty one" (
+  works: [Work; 10],
+  is_stormy: Bool,
+) {
+  set_time_limit(4m)
+  var world = World()
+  world.set_storm(is_stormy)
+  world.touch(Int(Isle.fulmar))
+  for work in works {
+    work.do(edit world)
+    run(edit world, 0.7)
+  }
+
+  while latest(world).finished_at is none { run(edit world, 1) }
+  done = latest(world)
+  for index, account in done.accounts {
+    Account { link, sent: some(sent), received: some(received), recorded } =
+      account else panic("all is known")
+    expect 0 <= received <= sent and recorded == sent - received
+    expect recorded == done.count_at(:census, :channel(link))
+    passage = done.passages[index]
+    expect passage.arrived_at is not none and (passage.first_token is none) == (recorded == 0)
+    if chart.first_links.has(link) { expect passage.left_at == done.recorded_at[link.from] }
+    if done.causes[link.to] == Cause.marker(link.from) {
+      expect recorded == 0 and passage.arrived_at == done.recorded_at[link.to]
+    }
+  }
+}
