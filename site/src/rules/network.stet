@@ -5,14 +5,17 @@ import ./channel { Cargo, Channel, Link }
 import ./island { Cause, Island }
 import ./reach
 import ./stock
+import ./tally { Tally }
 import ./tokens { Token, copies }
 
-// `origin` is the island where the census that's under way began.
+// `origin` is the island where the census that's under way began. `delivered` has all the tokens
+// that have ever come out of each channel.
 pub type Network {
   pub readonly token_count: Token,
   pub readonly islands: List<Island>,
   pub readonly channels: List<Channel>,
   pub readonly origin: Size? = none,
+  pub readonly delivered: Tally = Tally(),
 }
   claim every channel in @channels {
     channel.link.from < @islands.size and channel.link.to < @islands.size
@@ -225,6 +228,7 @@ pub fn Network.deliver(edit self, index: Size) -> Cargo? {
   cargo = @channels[index].receive(@islands[to].has_recorded())
   if @origin is none { @channels[index].restart_counts() }
   if cargo is :tokens(arriving) { @islands[to].admit(arriving) }
+  @delivered.add(@channels[index].link, cargo.size())
   proof stock.one_island_changes(old @islands, @islands, to)
   cargo
 }

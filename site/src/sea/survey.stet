@@ -9,7 +9,7 @@ import ../rules/tokens { Token }
 import ./passage { Passage }
 
 // How long the naive count's clerk takes from one island to the next.
-const seconds_per_visit: F32 = 0.75
+pub const seconds_per_visit: F32 = 0.75
 
 pub table Method | title: Str {
   census         | "Census"
@@ -30,6 +30,7 @@ pub type Survey {
   pub readonly census: List<Entry> = [],
   pub readonly census_audit: Audit = Audit {},
   pub readonly naive: NaiveCount,
+  pub readonly visited_at: List<F32?>,
   pub readonly naive_audit: Audit = Audit {},
 }
   // The census that the page calls finished has every token once, and it never changes after that.
@@ -49,6 +50,7 @@ pub fn Survey.new(network: Network, origin: Size) -> Survey {
     recorded_at: List.filled(network.islands.size, none),
     causes: List.filled(network.islands.size, none),
     naive: NaiveCount(network),
+    visited_at: List.filled(network.islands.size, none),
   }
 }
 
@@ -86,8 +88,12 @@ fn Survey.watch_census(edit self, network: Network) {
 }
 
 fn Survey.walk_clerk(edit self, network: Network) {
-  if @naive.is_finished() or @age < F32(@naive.visits) * seconds_per_visit { return }
-  @naive.visit(network, (@origin + @naive.visits) % network.islands.size)
+  if @naive.is_finished() { return }
+  @naive.note_channels(network)
+  if @age < F32(@naive.visits) * seconds_per_visit { return }
+  island = (@origin + @naive.visits) % network.islands.size
+  @naive.visit(network, island)
+  @visited_at[island] = @age
   @naive_audit = Audit.of(@naive.firsts + @naive.doubles, network.token_count)
 }
 

@@ -99,3 +99,73 @@ test "a finished census's accounts balance, and an island's first marker closes 
     }
   }
 }
+
+fn expect_the_clerks_sum(done: Survey) {
+  var gained = 0, lost = 0
+  for link in done.naive.links {
+    crossing = done.naive.crossing(link) else panic("the round is over")
+    expect crossing.tokens >= 0
+    if crossing.is_gained { gained += crossing.tokens } else { lost += crossing.tokens }
+  }
+
+  expect done.naive.gained_and_lost() == (gained, lost)
+  expect 100_000 + gained - lost == done.naive_audit.total
+  expect done.naive.stops.sum(stop => stop?.count else 0) == done.naive_audit.total
+}
+
+// Channels are only removed once the census is over, which at these speeds is halfway through the
+// clerk's round.
+fn hurried_census() -> World {
+  var world = World()
+  for link in chart.first_links { world.set_speed(link, traffic.fastest) }
+  world.touch(Int(Isle.fulmar))
+  world
+}
+
+test "the clerk's sum has a channel's last tokens, though it's removed in the same step" {
+  var world = hurried_census()
+  (closed, fleeting, late) =
+    (chart.link(:juniper, :fulmar), chart.link(:dunlin, :iona), chart.link(:lantern, :eider))
+  world.close(chart.link(:eider, :cairn))
+  while latest(world).finished_at is none { world.step(0.1) }
+  world.close(closed)
+  world.close(chart.link(:cairn, :fulmar))
+  world.open(fleeting)
+  world.close(fleeting)
+  run(edit world, 1.5)
+  expect world.traffic.network.channels.size == 18 and not latest(world).is_finished(:naive)
+  world.open(chart.link(:cairn, :fulmar))
+  run(edit world, 4)
+  world.open(late)
+  expect latest(world).naive.links == Set.of(chart.first_links + [fleeting])
+  expect_the_clerks_sum(latest(world))
+}
+
+// The model finds what came out of a channel in a step by looking for the token that's now first.
+test "the clerk's crossings match the tokens' moves, as channels are dug, closed and sped up" (
+  works: [Work; 21],
+  is_hurried: Bool,
+) {
+  set_time_limit(4m)
+  var world = if is_hurried { hurried_census() } else { World() }
+  if not is_hurried { world.touch(Int(Isle.cairn)) }
+  var moves = Map<Link, Int>(), step = 0
+  while not latest(world).is_finished(:naive) {
+    if step % 4 == 0 and works[step / 4] is not :touch(_) { works[step / 4].do(edit world) }
+    (before, visited) = (world.traffic.network, latest(world).visited_at)
+    world.step(0.1)
+    step += 1
+    for was in before.channels {
+      now = world.traffic.network.channels.first_where(each => each.link == was.link)
+      oldest = now.map(each => each.tokens().first()) else none
+      left = was.tokens().find_where(token => token == oldest) else was.tokens().size
+      is_between = (visited[was.link.from] is none) != (visited[was.link.to] is none)
+      moves.get_or_insert(was.link, 0) += if is_between { left } else { 0 }
+    }
+  }
+
+  done = latest(world)
+  expect done.naive.links == Set.of(moves.keys())
+  for link, tokens in moves { expect done.naive.crossing(link)?.tokens == tokens }
+  expect_the_clerks_sum(done)
+}
