@@ -28,6 +28,8 @@ body, .world { background: var(--water); font-variant-numeric: tabular-nums; }
 }
 
 h1 { margin: 0; font-size: 26px; font-weight: 400; letter-spacing: 0; }
+.buttons { display: flex; flex-wrap: wrap; justify-content: end; }
+.buttons [aria-expanded=true] { background: #16304f; }
 .story { grid-column: 1 / -1; margin: 2px 0 0; font-size: 15px; color: #b4c7de; }
 .story.refused { color: #ff8b80; }
 
@@ -53,12 +55,8 @@ h1 { margin: 0; font-size: 26px; font-weight: 400; letter-spacing: 0; }
 .isle:hover { color: white; }
 .isle small { font: 11px/1.2 var(--font-sans); color: #8dbcff; }
 
-.plates {
-  grid-area: 1 / 2 / -1;
-  display: grid;
-  grid-auto-rows: minmax(0, 1fr);
-  border-left: 1px solid var(--rule);
-}
+.counts { grid-area: 1 / 2 / -1; display: grid; grid-template: minmax(0, 1fr) / minmax(0, 1fr); border-left: 1px solid var(--rule); }
+.plates { display: grid; grid-auto-rows: minmax(0, 1fr); }
 
 .plate { display: grid; grid-template: auto auto minmax(0, 1fr) auto / minmax(0, 1fr); padding: 14px 16px; }
 .plate + .plate { border-top: 1px solid var(--rule); }
@@ -110,6 +108,16 @@ h1 { margin: 0; font-size: 26px; font-weight: 400; letter-spacing: 0; }
 .legend .key { grid-area: 1 / 1; color: #b4c7de; }
 .key.unseen { visibility: hidden; }
 
+.timeline { display: grid; gap: 6px; padding: 10px 16px; border-top: 1px solid var(--rule); }
+.timeline h2 { margin: 0; font: 20px var(--font-heading); }
+.timeline .sum { margin: 0; text-align: center; font-size: 16px; font-weight: 300; }
+
+.ledger { display: flex; flex-wrap: wrap; align-items: start; gap: 12px 16px; padding: 0 16px 10px; border-top: 1px solid var(--rule); }
+.ledger > * { flex: auto; }
+.ledger table { font-size: 11px; }
+.ledger :is(th, td) { height: auto; padding: 4px; font-size: inherit; text-align: right; }
+.ledger :is(th, td):first-child { text-align: left; }
+
 dialog { background: #0c1729; border: 1px solid #2b4466; }
 .guide { width: min(40rem, 92vw); }
 .digging { width: min(20rem, 92vw); }
@@ -120,9 +128,20 @@ dialog h2 { font: 21px var(--font-heading); outline: none; }
   .story { min-height: 2lh; font-size: 14px; line-height: 1.3; }
 }
 
+/* The timeline takes half of a large window, and the two prints shrink to a strip above it. */
+@media (width >= 900px) and (height >= 520px) {
+  .with-timeline { grid-template-columns: minmax(520px, 1fr) minmax(0, 1fr); }
+  .with-timeline .counts { grid-template-rows: auto auto minmax(110px, 1fr); overflow-y: auto; }
+  .with-timeline .plates { grid-template: auto / repeat(2, minmax(0, 1fr)); }
+  .with-timeline .plate { grid-template: auto auto 1fr / auto minmax(0, 1fr); padding: 6px 16px; }
+  .with-timeline .plate + .plate { border-top: 0; border-left: 1px solid var(--rule); }
+  .with-timeline .plate p:not(.fate) { display: none; }
+  .ledger { overflow-y: auto; }
+}
+
 /* A small window scrolls, with the two prints below the sea. */
 @media (width < 900px) or (height < 520px) {
-  .world { height: auto; min-height: 100dvh; grid-template: auto minmax(min(92vw, 88dvh), 1fr) auto auto / minmax(0, 1fr); }
+  .world { height: auto; min-height: 100dvh; grid-template: auto minmax(min(92vw, 88dvh), 1fr) / minmax(0, 1fr); }
   .world > header, .controls, .plate { padding: 10px 12px; }
   h1 { font-size: 19px; }
   .story { font-size: 13px; }
@@ -130,7 +149,11 @@ dialog h2 { font: 21px var(--font-heading); outline: none; }
   .isle small { font-size: 9px; }
   .legend { padding-left: 12px; }
   .legend .key { font-size: 11px; }
-  .plates { grid-area: 3 / 1; grid-template: auto / repeat(2, minmax(0, 1fr)); border-left: 0; border-top: 1px solid var(--rule); }
+  .counts { display: contents; }
+  .plates { order: 1; }
+  .controls { order: 2; }
+  .ledger { order: 3; }
+  .plates { grid-template: auto / repeat(2, minmax(0, 1fr)); border-top: 1px solid var(--rule); }
   .plate { grid-template-rows: auto minmax(2.3rem, auto) 32vw 54px; align-content: start; }
   .plate .key { flex-flow: column; }
   .plate + .plate { border-top: 0; border-left: 1px solid var(--rule); }

@@ -5,6 +5,7 @@ import ./page/plates
 import ./page/stage
 import ./page/state
 import ./page/story
+import ./page/timeline
 
 // A hidden tab gets no frames, so a step is limited to this many seconds.
 const longest_step = 0.1
@@ -22,10 +23,13 @@ task play {
 view Page() {
   live news = story.tell(state.world, state.enlarged)
 
-  <main class="world dark">
+  <main class="world dark" class.with-timeline={timeline.is_open}>
     <header>
       <h1>"Count Them While They Move"</h1>
-      <guide.Help/>
+      <div class="buttons">
+        <timeline.Toggle/>
+        <guide.Help/>
+      </div>
       <p class="story" class.refused={state.world.rebuff is not none} role="status">{@news}</p>
     </header>
     if state.has_gpu == false {
@@ -34,6 +38,9 @@ view Page() {
       <stage.Stage/>
     }
     <controls.Controls/>
-    <plates.Plates/>
+    <div class="counts">
+      <plates.Plates/>
+      if timeline.is_open { <timeline.Timeline/> }
+    </div>
   </main>
 }

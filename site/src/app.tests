@@ -2,7 +2,7 @@ import shading { vec2 }
 import test_tabs { BrowserTab, becomes_true, css, open_tab, wait }
 import ./looking {
   Picture, draw, draw_plates, is_cream, is_frost, is_gold, is_green, is_inside, is_land, is_pale,
-  is_red, is_water, is_white, open_world, picture, story_on,
+  is_red, is_water, is_white, numbers_in, open_world, picture, story_on,
 }
 import ./picture/swarm
 import ./sea/chart
@@ -22,10 +22,6 @@ const open_water = vec2(520, 330)
 
 // This channel is 524 long, and at the usual speed a marker covers 110 in a second.
 const iona_to_alder = Route.of(chart.link(:iona, :alder))
-
-fn numbers_in(text: Str) -> List<Int> {
-  text.replace(",", "").words().list().filter_map(word => word.to_int())
-}
 
 test "the picture has water, land, and tokens in lagoons and channels" {
   set_time_limit(8m)

@@ -1,16 +1,9 @@
 // What a pointer can do on the sea, a keyboard can do too.
 import test_tabs { BrowserTab, css }
-import ./looking { is_inside, open_world }
+import ./looking { dig, is_inside, open_world }
 import ./sea/chart { Isle }
 
 with test_tabs
-
-fn dig(tab: BrowserTab, from: Str, to: Str) {
-  tab.press_in("Dig a channel", "enter")
-  tab.type("From", from)
-  tab.type("To", to)
-  tab.press_in("Dig it", "enter")
-}
 
 fn is_in_view(tab: BrowserTab, island: Str) -> Bool {
   is_inside(tab.bounding_box("Count from {island}"), tab.bounding_box(css("canvas.sea")))

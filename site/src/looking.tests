@@ -34,7 +34,19 @@ pub fn draw_plates(tab: BrowserTab) {
   draw(tab)
 }
 
+// Digs a channel by keyboard.
+pub fn dig(tab: BrowserTab, from: Str, to: Str) {
+  tab.press_in("Dig a channel", "enter")
+  tab.type("From", from)
+  tab.type("To", to)
+  tab.press_in("Dig it", "enter")
+}
+
 pub fn story_on(tab: BrowserTab) -> Text { tab.texts(css(".story")).join("") }
+
+pub fn numbers_in(text: Str) -> List<Int> {
+  text.replace(",", "").words().list().filter_map(word => word.to_int())
+}
 
 // A canvas that shows the whole chart.
 pub data Picture { tab: BrowserTab, canvas: Text, corner: Vec2, scale: F32 }

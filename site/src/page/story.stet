@@ -34,8 +34,7 @@ fn of_wave(latest: Survey, network: Network) -> Text {
 }
 
 fn of_finish(latest: Survey) -> Text {
-  ashore = latest.census.sum(entry => if entry.place is :island(_) { entry.tokens.size } else { 0 })
-  afloat = latest.census_audit.total - ashore
+  (ashore, afloat) = latest.ashore_and_afloat()
   "The census from {name_of(latest.origin)} found {ashore.with_commas()} tokens on islands "
     + "and {afloat.with_commas()} in channels."
 }

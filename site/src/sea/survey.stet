@@ -119,6 +119,12 @@ pub fn Survey.count_at(self, method: Method, place: Place) -> Int? {
   }
 }
 
+// How many tokens the census has found on islands, and how many in channels.
+pub fn Survey.ashore_and_afloat(self) -> (Int, Int) {
+  ashore = @census.sum(entry => if entry.place is :island(_) { entry.tokens.size } else { 0 })
+  (ashore, @census_audit.total - ashore)
+}
+
 // Each place where a token has been counted.
 pub fn Survey.sightings(self, method: Method, token: Token) -> List<Place> {
   match method {

@@ -1,0 +1,68 @@
+// The timeline's ledger, as words and figures.
+import fields
+import ../page/story { title_of }
+import ../rules/island { Cause }
+import ../sea/chart { name_of }
+import ../sea/survey { Survey }
+
+const unknown = "–"
+
+// A row has a cell for each of its sheet's headings. The first is its name.
+pub data Row { cells: List<Text> }
+pub Row is fields.Fields
+
+pub data Sheet { headings: List<Text>, rows: List<Row> }
+
+pub data Ledger { islands: Sheet, channels: Sheet, sum: Text? }
+
+pub fn Ledger.of_census(survey: Survey) -> Ledger {
+  islands = in_order_of(survey.recorded_at).map(island => {
+    (time, count) = (survey.recorded_at[island], survey.count_at(:census, :island(island)))
+    Row { cells: [name_of(island), seconds(time), figure(count), words_for(survey.causes[island])] }
+  })
+
+  channels = List.filled_by(survey.accounts.size, index => {
+    (account, passage) = (survey.accounts[index], survey.passages[index])
+    times = [passage.left_at, passage.arrived_at].map(seconds)
+    counts = [account.sent, account.received, account.recorded].map(figure)
+    Row { cells: [title_of(account.link)] + times + counts }
+  })
+
+  Ledger {
+    islands: Sheet { headings: ["Island", "Time", "Tokens", "Cause"], rows: islands },
+    channels: Sheet {
+      headings: ["Channel", "Left", "Arrived", "Sent", "Received", "Recorded"],
+      rows: channels.sorted_by(row => row.cells[0]),
+    },
+    sum: sum_of_census(survey),
+  }
+}
+
+fn sum_of_census(survey: Survey) -> Text? {
+  if not survey.is_finished(:census) { return none }
+  (ashore, afloat) = survey.ashore_and_afloat()
+  "{figure(ashore)} on islands + {figure(afloat)} in channels = {figure(ashore + afloat)}"
+}
+
+// The islands by their times, as those are written, and then by name. Those with none come last.
+fn in_order_of(times: [F32?]) -> List<Size> {
+  List
+    .filled_by(times.size, island => Size(island))
+    .sorted_by(island => (times[island] is none, tenths(times[island] else 0), name_of(island)))
+}
+
+fn words_for(cause: Cause?) -> Text {
+  match cause else return unknown {
+    :touch => "touched"
+    :marker(from) => "marker from {name_of(from)}"
+  }
+}
+
+fn tenths(time: F32) -> Int { (time * 10).round().to_int_clamped() }
+
+fn seconds(time: F32?) -> Text { (F64(tenths(time else return unknown)) / 10).to_fixed(1) }
+
+fn figure(count: Int?) -> Text { count?.with_commas() else unknown }
+
+expect [seconds(none), seconds(0), seconds(5.25), seconds(9.96)] == ["–", "0.0", "5.3", "10.0"]
+expect in_order_of([none, 10, 7.54, 7.46, none, 0]) == [5, 2, 3, 1, 0, 4]
