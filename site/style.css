@@ -11,6 +11,7 @@
   --frost: #62a4ff;
   --missed: #ff5546;
   --doubled: #fff3c8;
+  --cut: #dba8ff;
   --font-size: 14px;
   --font-heading: "Iowan Old Style", "Palatino Linotype", Palatino, Georgia, serif;
 }
@@ -81,6 +82,7 @@ h1 { margin: 0; font-size: 26px; font-weight: 400; letter-spacing: 0; }
 .frozen { --swatch: var(--frost); }
 .doubled { --swatch: var(--doubled); }
 .missed { --swatch: var(--missed); }
+.cutting { --swatch: var(--cut); }
 
 .controls {
   display: flex;
@@ -110,13 +112,42 @@ h1 { margin: 0; font-size: 26px; font-weight: 400; letter-spacing: 0; }
 
 .timeline { display: grid; gap: 6px; padding: 10px 16px; border-top: 1px solid var(--rule); }
 .timeline h2 { margin: 0; font: 20px var(--font-heading); }
-.timeline .sum { margin: 0; text-align: center; font-size: 16px; font-weight: 300; }
+.timeline header { display: flex; flex-wrap: wrap; justify-content: space-between; align-items: baseline; gap: 2px 16px; }
+.timeline .key { color: #b4c7de; }
+.timeline .sum { min-height: 1lh; margin: 0; text-align: center; font-size: 16px; font-weight: 300; }
+
+.diagram { display: grid; grid-template: clamp(204px, 38dvh, 460px) 1lh / auto minmax(0, 1fr); column-gap: 8px; color: #8fa5bf; }
+.names { display: grid; grid-auto-rows: 1fr; margin: 0; padding: 0; list-style: none; font: italic 13px/1 var(--font-heading); color: #c3d3e6; }
+.names li { margin: 0; place-self: center end; }
+.names .waiting { color: #8fa5bf; }
+.unit { text-align: right; }
+.axis { position: relative; }
+.axis small { position: absolute; translate: -50%; }
+
+.plot { width: 100%; height: 100%; border-radius: 6px; background: radial-gradient(farthest-corner, #0b2238, #07101f); stroke-linecap: round; }
+.tick, .track { stroke: var(--rule); }
+.before { stroke: var(--uncounted); stroke-width: 1.5; opacity: 0.85; }
+.after { stroke: var(--counted); stroke-width: 1.5; opacity: 0.85; }
+.band, .cut path { vector-effect: non-scaling-stroke; }
+.band { fill: url(#recorded-wash); stroke: var(--frost); stroke-width: 0.6; opacity: calc(0.14 + 0.9 * var(--strength)); }
+#recorded-wash stop { stop-color: #2f7dff; }
+.arrow { stroke: white; opacity: 0.6; marker-end: url(#head); }
+.arrow.bold { stroke-width: 2.25; opacity: 1; marker-end: url(#bold-head); }
+.arrow.unfinished { stroke-dasharray: 3 4; opacity: 0.85; }
+.plot marker { fill: white; }
+.cut { fill: none; stroke: var(--cut); stroke-width: 2; }
+.cut .pending { stroke-width: 1; opacity: 0.35; }
+.dot { fill: var(--water); stroke: var(--cut); stroke-width: 2; filter: drop-shadow(0 0 4px var(--cut)); }
 
 .ledger { display: flex; flex-wrap: wrap; align-items: start; gap: 12px 16px; padding: 0 16px 10px; border-top: 1px solid var(--rule); }
-.ledger > * { flex: auto; }
-.ledger table { font-size: 11px; }
-.ledger :is(th, td) { height: auto; padding: 4px; font-size: inherit; text-align: right; }
+.ledger > * { flex: 3 1 270px; overflow: visible; background: none; }
+.ledger > :last-child { flex: 4 1 350px; }
+.ledger table { font-size: 12px; background: none; }
+.ledger :is(th, td) { height: auto; padding: 3px; font-size: inherit; line-height: 16px; text-align: right; border-color: var(--rule); }
+.ledger th { padding-top: 8px; font-size: 11px; color: #8fa5bf; background: var(--water); }
+.ledger td { color: #dbe6f3; background: none; }
 .ledger :is(th, td):first-child { text-align: left; }
+.ledger td:first-child { font: italic 13px/16px var(--font-heading); }
 
 dialog { background: #0c1729; border: 1px solid #2b4466; }
 .guide { width: min(40rem, 92vw); }
@@ -133,16 +164,25 @@ dialog h2 { font: 21px var(--font-heading); outline: none; }
   .with-timeline { grid-template-columns: minmax(520px, 1fr) minmax(0, 1fr); }
   .with-timeline .counts { grid-template-rows: auto auto minmax(110px, 1fr); overflow-y: auto; }
   .with-timeline .plates { grid-template: auto / repeat(2, minmax(0, 1fr)); }
-  .with-timeline .plate { grid-template: auto auto 1fr / auto minmax(0, 1fr); padding: 6px 16px; }
+  .with-timeline .plate { grid-template: auto 54px auto / auto minmax(0, 1fr); column-gap: 12px; padding: 6px 16px; }
+  .with-timeline .plate header { grid-area: 1 / 1; gap: 0 10px; }
+  .with-timeline .plate :is(h2, strong) { font-size: 17px; line-height: 26px; }
+  .with-timeline .plate .key { grid-area: 2 / 1; flex-flow: column; gap: 0; }
+  .with-timeline .plate button { grid-area: 1 / 2 / 3; }
+  .with-timeline .plate .fate { grid-area: 3 / 1 / auto / -1; }
   .with-timeline .plate + .plate { border-top: 0; border-left: 1px solid var(--rule); }
   .with-timeline .plate p:not(.fate) { display: none; }
-  .ledger { overflow-y: auto; }
+  .ledger { overflow-y: auto; scrollbar-width: thin; }
 }
 
 /* A small window scrolls, with the two prints below the sea. */
 @media (width < 900px) or (height < 520px) {
   .world { height: auto; min-height: 100dvh; grid-template: auto minmax(min(92vw, 88dvh), 1fr) / minmax(0, 1fr); }
-  .world > header, .controls, .plate { padding: 10px 12px; }
+  .world > header, .controls, .plate, .timeline { padding: 10px 12px; }
+  .ledger { padding-inline: 9px; }
+  .timeline h2 { font-size: 16px; }
+  .timeline .sum { font-size: 12px; }
+  .timeline .key { font-size: 11px; }
   h1 { font-size: 19px; }
   .story { font-size: 13px; }
   .isle { font-size: 11px; }
@@ -167,4 +207,7 @@ dialog h2 { font: 21px var(--font-heading); outline: none; }
   .controls .channel { flex-basis: 100%; display: grid; grid-template: 1fr 1fr / minmax(0, 1fr) auto auto; }
   .controls select { grid-column: 1 / -1; }
   .controls .hint { grid-column: span 2; }
+  .buttons button { padding-inline: 5px; }
+  .ledger table { font-size: 11px; }
+  .ledger td:first-child { font-size: 12px; white-space: normal; }
 }

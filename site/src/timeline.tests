@@ -1,6 +1,6 @@
 // The timeline, read back from the page.
-import test_tabs { BrowserTab, css, wait }
-import ./looking { dig, numbers_in, open_world, story_on }
+import test_tabs { BoundingBox, BrowserTab, css, wait }
+import ./looking { dig, is_inside, numbers_in, open_world, story_on }
 import ./sea/chart
 
 with test_tabs
@@ -12,7 +12,29 @@ fn table_on(tab: BrowserTab, label: Str) -> Map<Text, List<Text>> {
   Map.of(rows, cells => (cells[0], cells[1..].map(cell => Text(cell))))
 }
 
-fn sum_on(tab: BrowserTab) -> List<Text> { tab.texts(css(".timeline .sum")) }
+fn sum_on(tab: BrowserTab) -> List<Text> { tab.texts(css(".timeline .sum:not(:empty)")) }
+
+// A channel's arrow or band.
+fn mark(kind: Str, channel: Str) -> Text { css(".plot {kind}[data-channel='{channel}']") }
+
+fn middle_of(box: BoundingBox) -> (F64, F64) { (box.x + box.width / 2, box.y + box.height / 2) }
+
+// Reads each dot off the axis and the names, and each line's colors off its two ends.
+fn expect_dots_at_the_ledgers_times(tab: BrowserTab) {
+  expect tab.texts(css(".names li")) == chart.Isle.all.map(isle => Text(isle.title))
+  (ticks, names) = (tab.bounding_boxes(css(".axis *")), tab.bounding_boxes(css(".names li")))
+  zero = middle_of(ticks[0]).0
+  second = (middle_of(ticks[1]).0 - zero) / F64(number(tab.texts(css(".axis *"))[1]))
+  (golds, greens) = (tab.bounding_boxes(css(".before")), tab.bounding_boxes(css(".after")))
+  (dots, rows) = (tab.bounding_boxes(css(".dot")), table_on(tab, "Islands"))
+  for island, isle in chart.Isle.all {
+    (x, y) = middle_of(dots[island])
+    expect second > 0 and is_about(rows[isle.title][0], (x - zero) / second)
+    expect (y - middle_of(names[island]).1).abs() < 1
+    expect (golds[island].x + golds[island].width - x).abs() < 2
+    expect (greens[island].x - x).abs() < 2 and golds[island].x < zero
+  }
+}
 
 fn number(cell: Str) -> Int { numbers_in(cell).first() else panic("{cell} is no number") }
 
@@ -42,20 +64,27 @@ fn expect_balanced(tab: BrowserTab) {
   ashore = islands.values().sum(row => number(row[1]))
   afloat = channels.values().sum(row => number(row[4]))
   expect channels.keys() == channels.keys().sorted() and ashore + afloat == 100_000
+  for name, row in channels {
+    expect tab.count(mark(".arrow", name)) == 1
+    expect tab.count(mark(".band", name)) == if row[4] == "0" { 0 } else { 1 }
+  }
+
+  expect tab.count(css(".arrow")) == channels.size and tab.count(css(".unfinished, .pending")) == 0
   expect sum_on(tab)
     == ["{ashore.with_commas()} on islands + {afloat.with_commas()} in channels = 100,000"]
   expect numbers_in(story_on(tab)) == [ashore, afloat]
 }
 
-fn open_timeline() -> BrowserTab {
-  tab = open_world()
+// The software GPU paints a growing diagram slowly, so most tests open it afterward.
+fn open_timeline_after(tab: BrowserTab, time: Duration) {
+  wait(time)
   tab.click("Timeline")
-  tab
 }
 
 test "the timeline invites a touch, grows with the census, and ignores a refused touch" {
   set_time_limit(8m)
-  tab = open_timeline()
+  tab = open_world()
+  tab.click("Timeline")
   expect tab.texts(css(".timeline")) == ["Touch an island to draw its timeline."]
   tab.click("Count from Fulmar")
   wait(5s)
@@ -64,6 +93,9 @@ test "the timeline invites a touch, grows with the census, and ignores a refused
   expect islands.values()[4..] == List.filled(8, ["–", "–", "–"]) and sum_on(tab) == []
   expect channels["Cairn → Fulmar"] == ["–", "–", "–", "0", "–"]
   expect channels["Bracken → Cairn"].map(cell => cell == "–") == [false, true, false, true, true]
+  expect [".dot", ".arrow", ".arrow.bold", ".arrow.unfinished"].map(kind => tab.count(css(kind)))
+    == [4, 9, 3, 6]
+  expect tab.texts(css(".names :not(.waiting)")) == ["Bracken", "Eider", "Fulmar", "Heron"]
   before = tab.texts(css(".timeline, .ledger"))
   tab.click("Count from Lantern")
   expect story_on(tab).starts_with("A census can't begin from Lantern.")
@@ -85,8 +117,7 @@ test "a timeline that's opened late has the whole census, in the world's seconds
   is_slow = each(false, true)
   if is_slow { tab.click("Slow motion") }
   tab.click("Count from Fulmar")
-  wait(if is_slow { 80s } else { 20s })
-  tab.click("Timeline")
+  open_timeline_after(tab, if is_slow { 80s } else { 20s })
   expect tab.texts(css(".ledger th")) == [
     "Island", "Time", "Tokens", "Cause", "Channel", "Left", "Arrived", "Sent", "Received",
     "Recorded",
@@ -97,6 +128,7 @@ test "a timeline that's opened late has the whole census, in the world's seconds
     expect_island(tab, name, seconds, "marker from {from}")
     first = channels["{from} → {name}"]
     expect first[2] == first[3] and first[4] == "0"
+    expect tab.count(mark(".arrow.bold", "{from} → {name}")) == 1
   }
 
   expect islands.keys()
@@ -105,48 +137,53 @@ test "a timeline that's opened late has the whole census, in the world's seconds
     == chart.Isle.all.map(isle => "{isle.title} {islands[isle.title][1]}")
   (sent, received, recorded) = expect_marker(tab, "Cairn → Fulmar", 7.5, 11.1)
   expect channels.size == 21 and received == 0 and sent == recorded > 10_000
+  expect tab.count(css(".arrow.bold")) == 11
+  expect_dots_at_the_ledgers_times(tab)
   expect_balanced(tab)
 }
 
 test "an island names the marker that came first, when a slowed one comes later" {
   set_time_limit(8m)
-  tab = open_timeline()
+  tab = open_world()
   tab.type("Channel", "Fulmar → Eider")
   tab.type("Speed", "-6")
   tab.click("Count from Fulmar")
-  wait(35s)
+  open_timeline_after(tab, 35s)
   expect_island(tab, "Eider", 14.5, "marker from Dunlin")
   expect expect_marker(tab, "Fulmar → Eider", 0, 31.2).2 > 0
+  slow = tab.bounding_box(mark(".arrow:not(.bold)", "Fulmar → Eider"))
+  expect is_inside(slow, tab.bounding_box(css(".plot")))
   expect table_on(tab, "Channels")["Dunlin → Eider"][4] == "0"
   expect_balanced(tab)
 }
 
 test "two touched islands share a timeline, and the next census starts afresh" {
   set_time_limit(8m)
-  tab = open_timeline()
+  tab = open_world()
   tab.click("Count from Fulmar")
   wait(1s)
   tab.click("Count from Alder")
-  wait(20s)
+  open_timeline_after(tab, 20s)
   expect_island(tab, "Fulmar", 0, "touched")
   expect_island(tab, "Alder", 1, "touched")
   expect_island(tab, "Juniper", 4.4, "marker from Alder")
   expect_island(tab, "Iona", 7.6, "marker from Juniper")
   expect expect_marker(tab, "Iona → Alder", 7.6, 12.3).2 > 0
+  expect tab.count(css(".arrow.bold")) == 10
   expect_balanced(tab)
   tab.click("Count from Heron")
   expect_island(tab, "Heron", 0, "touched")
   expect table_on(tab, "Islands").values()[1..] == List.filled(11, ["–", "–", "–"])
-  expect sum_on(tab) == []
+  expect sum_on(tab) == [] and tab.count(css(".dot")) == 1 and tab.count(css(".arrow")) == 2
 }
 
 test "a channel that's dug during the census gets a row, and one that's dug later doesn't" {
   set_time_limit(8m)
-  tab = open_timeline()
+  tab = open_world()
   tab.click("Count from Fulmar")
   wait(1s)
   dig(tab, "Fulmar", "Dunlin")
-  wait(20s)
+  open_timeline_after(tab, 20s)
   expect expect_marker(tab, "Fulmar → Dunlin", 1, 7.1) == (0, 0, 0)
   expect_island(tab, "Dunlin", 7.1, "marker from Fulmar")
   expect number(table_on(tab, "Channels")["Cairn → Dunlin"][4]) > 0
@@ -159,13 +196,39 @@ test "a channel that's dug during the census gets a row, and one that's dug late
 
 test "a channel that's removed after the census stays in its timeline" {
   set_time_limit(8m)
-  tab = open_timeline()
+  tab = open_world()
   tab.click("Count from Fulmar")
   tab.type("Channel", "Cairn → Fulmar")
   tab.click("Close it")
-  wait(20s)
+  open_timeline_after(tab, 20s)
   expect not tab.texts(css(".controls option")).has("Cairn → Fulmar")
   (sent, received, recorded) = expect_marker(tab, "Cairn → Fulmar", 7.5, 8.4)
   expect received == 0 and sent == recorded > 0
   expect_balanced(tab)
+}
+
+// All the words on the page, and where each of the diagram's marks is.
+fn all_of(tab: BrowserTab) -> (Text, List<BoundingBox>) {
+  (tab.screen(), tab.bounding_boxes(css(".plot :is(line, polygon, circle, .cut path)")))
+}
+
+test "the timeline only watches, and is the same however late it's opened" {
+  set_time_limit(8m)
+  var seen = List<(Text, List<BoundingBox>)>()
+  for is_early in [true, false] {
+    tab = open_world()
+    if is_early { tab.click("Timeline") }
+    tab.click("Storm")
+    tab.click("Count from Fulmar")
+    wait(5s)
+    if not is_early { tab.click("Timeline") }
+    seen.push(all_of(tab))
+    tab.click("Timeline")
+    open_timeline_after(tab, 40s)
+    expect_balanced(tab)
+    seen.push(all_of(tab))
+    tab.close()
+  }
+
+  expect seen[..2] == seen[2..] and seen[0] != seen[1]
 }

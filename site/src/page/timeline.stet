@@ -1,7 +1,8 @@
 // The latest count as a space-time diagram, with its ledger.
 import extra/data_table { Query }
-import ../sea/survey { Survey }
+import ../timeline/diagram { Diagram }
 import ../timeline/ledger { Ledger, Sheet }
+import ./drawing { Drawing }
 import ./state
 
 pub var is_open = false
@@ -14,11 +15,16 @@ pub view Toggle() {
 
 pub view Timeline() {
   live ledger = state.world.survey.map(latest => Ledger.of_census(latest))
+  live diagram = state.world.survey.map(latest => Diagram.of_census(latest))
 
   <section class="timeline" aria-label="The timeline">
-    if @ledger is some(ledger) {
-      <h2>"The census's cut"</h2>
-      if ledger.sum is some(sum) { <p class="sum">{sum}</p> }
+    if @diagram is some(diagram) {
+      <header>
+        <h2>"The census's cut"</h2>
+        <Key/>
+      </header>
+      <Drawing diagram={diagram}/>
+      <p class="sum">{@ledger?.sum else ""}</p>
     } else {
       <p class="empty">"Touch an island to draw its timeline."</p>
     }
@@ -29,6 +35,16 @@ pub view Timeline() {
       <Table label="Channels" sheet={ledger.channels}/>
     </section>
   }
+}
+
+view Key() {
+  <ul class="key" aria-label="The timeline's key">
+    <li class="uncounted">"before"</li>
+    <li class="cutting">"the cut"</li>
+    <li class="counted">"after"</li>
+    <li class="marker">"marker"</li>
+    <li class="frozen">"recorded in a channel"</li>
+  </ul>
 }
 
 view Table(label: Str, sheet: Sheet) {
