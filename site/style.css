@@ -134,6 +134,10 @@ h1 { margin: 0; font-size: 26px; font-weight: 400; letter-spacing: 0; }
 .arrow { stroke: white; opacity: 0.6; marker-end: url(#head); }
 .arrow.bold { stroke-width: 2.25; opacity: 1; marker-end: url(#bold-head); }
 .arrow.unfinished { stroke-dasharray: 3 4; opacity: 0.85; }
+.has-choice :is(.band, .arrow):not(.chosen) { filter: opacity(0.3); }
+.band.chosen { stroke: white; stroke-width: 1; opacity: 1; }
+.arrow.chosen { opacity: 1; filter: drop-shadow(0 0 3px white); }
+.arrow.chosen:not(.bold) { stroke-width: 1.5; }
 .plot marker { fill: white; }
 .cut { fill: none; stroke: var(--cut); stroke-width: 2; }
 .cut .pending { stroke-width: 1; opacity: 0.35; }
@@ -147,6 +151,9 @@ h1 { margin: 0; font-size: 26px; font-weight: 400; letter-spacing: 0; }
 .ledger th { padding-top: 8px; font-size: 11px; color: #8fa5bf; background: var(--water); }
 .ledger td { color: #dbe6f3; background: none; }
 .ledger :is(th, td):first-child { text-align: left; }
+.ledger .row-link { display: inline; min-height: 0; font: inherit; color: inherit; text-align: left; white-space: inherit; scroll-margin: 32px 0 6px; }
+.ledger tr:has(.row-link:hover) td { background: #0f1f38; }
+.ledger tr:has([aria-current]) td { color: white; background: #1b4178; }
 .ledger td:first-child { font: italic 13px/16px var(--font-heading); }
 
 dialog { background: #0c1729; border: 1px solid #2b4466; }

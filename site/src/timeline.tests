@@ -1,7 +1,8 @@
 // The timeline, read back from the page.
 import test_tabs { BoundingBox, BrowserTab, css, wait }
-import ./looking { dig, is_inside, numbers_in, open_world, story_on }
+import ./looking { dig, draw, is_inside, is_pale, numbers_in, open_world, picture, story_on }
 import ./sea/chart
+import ./sea/route { Route }
 
 with test_tabs
 
@@ -73,6 +74,13 @@ fn expect_balanced(tab: BrowserTab) {
   expect sum_on(tab)
     == ["{ashore.with_commas()} on islands + {afloat.with_commas()} in channels = 100,000"]
   expect numbers_in(story_on(tab)) == [ashore, afloat]
+}
+
+// The channel's row, arrow and band are picked out, and nothing else is.
+fn expect_picked_out(tab: BrowserTab, channel: Str) {
+  expect tab.texts(css(".ledger [aria-current]")) == [channel] and tab.count(css(".chosen")) == 2
+  expect tab.count(mark(".arrow.chosen", channel)) == 1
+  expect tab.count(mark(".band.chosen", channel)) == 1
 }
 
 // The software GPU paints a growing diagram slowly, so most tests open it afterward.
@@ -189,6 +197,7 @@ test "a channel that's dug during the census gets a row, and one that's dug late
   expect number(table_on(tab, "Channels")["Cairn → Dunlin"][4]) > 0
   dig(tab, "Lantern", "Eider")
   wait(1s)
+  expect tab.value("Channel") == "Lantern → Eider" and tab.count(css(".has-choice")) == 0
   expect table_on(tab, "Channels").size == 22
     and not table_on(tab, "Channels").has("Lantern → Eider")
   expect_balanced(tab)
@@ -205,6 +214,14 @@ test "a channel that's removed after the census stays in its timeline" {
   (sent, received, recorded) = expect_marker(tab, "Cairn → Fulmar", 7.5, 8.4)
   expect received == 0 and sent == recorded > 0
   expect_balanced(tab)
+  expect tab.count(css(".chosen")) == 0
+  tab.type("Channel", "Iona → Alder")
+  tab.click("Cairn → Fulmar")
+  wait(1s)
+  expect_picked_out(tab, "Cairn → Fulmar")
+  expect tab.value("Channel") == "" and not tab.is_visible("Speed")
+  tab.press("escape")
+  expect tab.count(css(".chosen, .has-choice, .ledger [aria-current]")) == 0
 }
 
 // All the words on the page, and where each of the diagram's marks is.
@@ -231,4 +248,36 @@ test "the timeline only watches, and is the same however late it's opened" {
   }
 
   expect seen[..2] == seen[2..] and seen[0] != seen[1]
+}
+
+test "a channel is picked out everywhere, by the keyboard, its row, the picker or the sea" {
+  set_time_limit(8m)
+  tab = open_world(width: 1366, height: 768)
+  tab.click("Count from Fulmar")
+  wait(20s)
+  tab.press_in("Timeline", "enter")
+  for _ in 0..40 {
+    if not tab.is_focused("Cairn → Fulmar") { tab.press("tab") }
+  }
+
+  tab.press("enter")
+  expect_picked_out(tab, "Cairn → Fulmar")
+  expect tab.value("Channel") == "Cairn → Fulmar"
+  draw(tab)
+  sea = picture(tab)
+  expect sea.shows(Route.of(chart.link(:cairn, :fulmar)).beside(0.3, 23), is_pale)
+
+  // Any part of a row will do.
+  tab.point_at(css(".ledger tbody tr:first-child:has(button)"), 300.0, 10.0)
+  tab.pointer_down()
+  tab.pointer_up()
+  expect_picked_out(tab, "Alder → Bracken")
+
+  // This is the last row, so the ledger has to scroll to it.
+  tab.type("Channel", "Lantern → Kittiwake")
+  expect_picked_out(tab, "Lantern → Kittiwake")
+  expect is_inside(tab.bounding_box("Lantern → Kittiwake"), tab.bounding_box(css(".ledger")))
+  sea.tap(Route.of(chart.link(:alder, :juniper)).at(0.5))
+  expect_picked_out(tab, "Alder → Juniper")
+  expect is_inside(tab.bounding_box("Alder → Juniper"), tab.bounding_box(css(".ledger")))
 }

@@ -11,7 +11,7 @@ pub view Controls() {
     <div class="row channel">
       <select
         aria-label="Channel"
-        value={state.chosen.map(title_of) else ""}
+        value={state.chosen_on_the_sea().map(title_of) else ""}
         on.change={state.choose(@links.first_where(link => title_of(link) == value))}
       >
         <option value="">"Choose a channel"</option>

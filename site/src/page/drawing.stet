@@ -1,11 +1,12 @@
 // Draws the timeline's diagram. Its lines and dots are placed by percentages, and its shapes in a
 // picture that's stretched to match, so it fits any box.
 import shading { Vec2, vec2 }
+import ../rules/channel { Link }
 import ../timeline/diagram { Arrow, Diagram, Line }
 import ./story { title_of }
 
-pub view Drawing(diagram: Diagram) {
-  <div class="diagram">
+pub view Drawing(diagram: Diagram, chosen: Link?) {
+  <div class="diagram" class.has-choice={chosen is not none}>
     <ol class="names">
       for line in diagram.lines key line.name {
         <li class.waiting={not line.has_dot}>{line.name}</li>
@@ -20,6 +21,7 @@ pub view Drawing(diagram: Diagram) {
         for band in diagram.bands key band.link {
           <polygon
             class="band"
+            class.chosen={band.link == chosen}
             data-channel={title_of(band.link)}
             points={path_through(band.corners)}
             style.--strength="{band.strength}"
@@ -28,7 +30,9 @@ pub view Drawing(diagram: Diagram) {
       </svg>
       for line in diagram.lines key line.name { <Lifeline line={line} now={diagram.now}/> }
       <Cut lines={diagram.lines}/>
-      for arrow in diagram.arrows key arrow.link { <Flight arrow={arrow}/> }
+      for arrow in diagram.arrows key arrow.link {
+        <Flight arrow={arrow} is_chosen={arrow.link == chosen}/>
+      }
       for line in diagram.lines key line.name {
         if line.has_dot {
           <circle class="dot" cx="{line.cut.x}%" cy="{line.cut.y}%" r="3.5"/>
@@ -58,9 +62,10 @@ view Lifeline(line: Line, now: F32) {
   }
 }
 
-view Flight(arrow: Arrow) {
+view Flight(arrow: Arrow, is_chosen: Bool) {
   <Stroke
     class="arrow"
+    class.chosen={is_chosen}
     class.bold={arrow.is_first}
     class.unfinished={not arrow.has_arrived}
     data-channel={title_of(arrow.link)}

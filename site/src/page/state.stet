@@ -10,7 +10,10 @@ import ../world { World }
 const slow_motion: F32 = 0.25
 
 pub var world = World()
+
+// The timeline can choose a channel that's gone from the sea.
 pub var chosen: Link? = none
+
 pub var is_slow = false
 pub var has_gpu: Bool? = none
 
@@ -36,10 +39,15 @@ task find_gpu {
   }
 }
 
+pub fn chosen_on_the_sea() -> Link? {
+  if @chosen is some(link) and @world.traffic.current(link) is not none { link } else { none }
+}
+
 pub fn step(seconds: F32) {
+  was_on_the_sea = chosen_on_the_sea() is not none
   @world.step(if @is_slow { seconds * slow_motion } else { seconds })
   @world.age_rebuff(Clock.monotonic() - @touched_at)
-  if @chosen is some(link) and @world.traffic.current(link) is none { @chosen = none }
+  if was_on_the_sea and chosen_on_the_sea() is none { @chosen = none }
 }
 
 pub fn touch(island: Size) {

@@ -1,5 +1,7 @@
 // The latest count as a space-time diagram, with its ledger.
+import page
 import extra/data_table { Query }
+import ../rules/channel { Link }
 import ../timeline/diagram { Diagram }
 import ../timeline/ledger { Ledger, Sheet }
 import ./drawing { Drawing }
@@ -16,6 +18,23 @@ pub view Toggle() {
 pub view Timeline() {
   live ledger = state.world.survey.map(latest => Ledger.of_census(latest))
   live diagram = state.world.survey.map(latest => Diagram.of_census(latest))
+  live chosen = if @ledger?.channels.rows.any(row => row.link == state.chosen) == true {
+    state.chosen
+  } else {
+    none
+  }
+
+  // In a small window it's the page that scrolls, and that stays where the person has put it.
+  task reveal_chosen_row {
+    restart on @chosen
+
+    await next_draw()
+    box = page.rect(".ledger") else return
+    row = page.rect("#chosen-row") else return
+    if row.y - row.height < box.y or row.y + row.height > box.y + box.height {
+      Window.scroll_into_view("chosen-row")
+    }
+  }
 
   <section class="timeline" aria-label="The timeline">
     if @diagram is some(diagram) {
@@ -23,14 +42,14 @@ pub view Timeline() {
         <h2>"The census's cut"</h2>
         <Key/>
       </header>
-      <Drawing diagram={diagram}/>
+      <Drawing diagram={diagram} chosen={@chosen}/>
       <p class="sum">{@ledger?.sum else ""}</p>
     } else {
       <p class="empty">"Touch an island to draw its timeline."</p>
     }
   </section>
   if @ledger is some(ledger) {
-    <section class="ledger" aria-label="The ledger">
+    <section class="ledger" aria-label="The ledger" on.keydown.escape={state.choose(none)}>
       <Table label="Islands" sheet={ledger.islands}/>
       <Table label="Channels" sheet={ledger.channels}/>
     </section>
@@ -55,7 +74,25 @@ view Table(label: Str, sheet: Sheet) {
 
   <data_table.Table table={@table} label={label} cards={false}>
     view cell(row, heading) {
-      {row.cells[@headings.find(heading) else panic("a column is named by its heading")]}
+      column = @headings.find(heading) else panic("a column is named by its heading")
+      if column == 0 and row.link is some(link) {
+        <Chooser link={link} name={row.cells[0]}/>
+      } else {
+        {row.cells[column]}
+      }
     }
   </data_table.Table>
+}
+
+view Chooser(link: Link, name: Str) {
+  live is_chosen = state.chosen == link
+
+  <button
+    class="plain row-link"
+    id={if @is_chosen { "chosen-row" } else { none }}
+    aria-current={if @is_chosen { "true" } else { none }}
+    on.click={state.choose(link)}
+  >
+    {name}
+  </button>
 }

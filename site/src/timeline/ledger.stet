@@ -1,14 +1,16 @@
 // The timeline's ledger, as words and figures.
 import fields
 import ../page/story { title_of }
+import ../rules/channel { Link }
 import ../rules/island { Cause }
 import ../sea/chart { name_of }
 import ../sea/survey { Survey }
 
 const unknown = "–"
 
-// A row has a cell for each of its sheet's headings. The first is its name.
-pub data Row { cells: List<Text> }
+// A row has a cell for each of its sheet's headings. The first is its name. `link` is for a
+// channel's row.
+pub data Row { cells: List<Text>, link: Link? = none }
 pub Row is fields.Fields
 
 pub data Sheet { headings: List<Text>, rows: List<Row> }
@@ -25,7 +27,7 @@ pub fn Ledger.of_census(survey: Survey) -> Ledger {
     (account, passage) = (survey.accounts[index], survey.passages[index])
     times = [passage.left_at, passage.arrived_at].map(seconds)
     counts = [account.sent, account.received, account.recorded].map(figure)
-    Row { cells: [title_of(account.link)] + times + counts }
+    Row { cells: [title_of(account.link)] + times + counts, link: account.link }
   })
 
   Ledger {
