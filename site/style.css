@@ -129,8 +129,11 @@ h1 { margin: 0; font-size: 26px; font-weight: 400; letter-spacing: 0; }
 .before { stroke: var(--uncounted); stroke-width: 1.5; opacity: 0.85; }
 .after { stroke: var(--counted); stroke-width: 1.5; opacity: 0.85; }
 .band, .cut path { vector-effect: non-scaling-stroke; }
-.band { fill: url(#recorded-wash); stroke: var(--frost); stroke-width: 0.6; opacity: calc(0.14 + 0.9 * var(--strength)); }
-#recorded-wash stop { stop-color: #2f7dff; }
+.recorded { fill: url(#wash); stroke: var(--frost); stroke-width: 0.6; opacity: calc(0.14 + 0.9 * var(--strength)); }
+#wash stop { stop-color: #2f7dff; }
+.gained { fill: var(--doubled); }
+.lost { fill: var(--missed); }
+.gained, .lost { opacity: calc(0.5 + 0.5 * var(--strength)); }
 .arrow { stroke: white; opacity: 0.6; marker-end: url(#head); }
 .arrow.bold { stroke-width: 2.25; opacity: 1; marker-end: url(#bold-head); }
 .arrow.unfinished { stroke-dasharray: 3 4; opacity: 0.85; }

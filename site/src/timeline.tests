@@ -281,3 +281,65 @@ test "a channel is picked out everywhere, by the keyboard, its row, the picker o
   expect_picked_out(tab, "Alder → Juniper")
   expect is_inside(tab.bounding_box("Alder → Juniper"), tab.bounding_box(css(".ledger")))
 }
+
+const against_the_clerk: List<Text> = [
+  "Alder → Juniper", "Cairn → Fulmar", "Eider → Cairn", "Eider → Gannet", "Eider → Kittiwake",
+  "Gannet → Fulmar", "Juniper → Fulmar", "Juniper → Iona", "Lantern → Kittiwake",
+]
+
+test "the timeline shows the clerk's cut while the naive count's print is enlarged" {
+  set_time_limit(8m)
+  tab = open_world()
+  tab.click("Count from Fulmar")
+  open_timeline_after(tab, 20s)
+  census = all_of(tab)
+  tab.click("Enlarge the naive count's print")
+  expect tab.texts(css(".timeline :is(h2, .key li)"))
+    == ["The clerk's cut", "before", "the cut", "after", "gained", "lost"]
+  (islands, channels) = (table_on(tab, "Islands"), table_on(tab, "Channels"))
+  for turn, name in islands.keys() {
+    expect name == chart.name_of((turn + 5) % 12) and is_about(islands[name][0], F64(turn) * 0.75)
+    expect tab.texts(css(".isle")).has("{name} {islands[name][1]}")
+  }
+
+  var gained = 0, lost = 0
+  for name, row in channels {
+    expect row[..2] == name.split_text(" → ").list().map(end => islands[end][0])
+    (tokens, is_lost) = (number(row[2]), against_the_clerk.has(name))
+    fate = if is_lost { "lost" } else { "gained" }
+    expect row[2] == "{tokens.with_commas()} {fate}" and tab.count(mark(".band.{fate}", name)) == 1
+    if is_lost { lost += tokens } else { gained += tokens }
+  }
+
+  total = number(tab.texts(css(".naive strong"))[0])
+  expect channels.size == 21 and channels.keys() == channels.keys().sorted()
+  expect 100_000 + gained - lost == total == islands.values().sum(row => number(row[2]))
+  expect sum_on(tab) == [
+    "100,000 + {gained.with_commas()} gained − {lost.with_commas()} lost = {total.with_commas()}",
+  ]
+  expect tab.count(css(".arrow")) == 0
+  expect_dots_at_the_ledgers_times(tab)
+  tab.click("Enlarge the naive count's print")
+  expect all_of(tab) == census
+  tab.click("Enlarge the census's print")
+  expect tab.texts(css(".timeline h2")) == ["The census's cut"]
+}
+
+test "the clerk's cut has dashes for the visits to come, and no sum until the last" {
+  set_time_limit(8m)
+  tab = open_world()
+  tab.click("Count from Fulmar")
+  tab.click("Enlarge the naive count's print")
+  open_timeline_after(tab, 1s)
+  channels = table_on(tab, "Channels")
+  expect table_on(tab, "Islands").values()[2..] == List.filled(10, ["–", "–", "–"])
+  expect channels["Fulmar → Eider"] == ["0.0", "–", "–"]
+  expect channels["Gannet → Fulmar"][2].ends_with(" lost") and sum_on(tab) == []
+  expect tab.count(css(".dot")) == 2 and tab.count(css(".band")) == 1
+  tab.click("Gannet → Fulmar")
+  expect tab.count(mark(".band.chosen", "Gannet → Fulmar")) == 1
+
+  // This touch is refused, and still puts the print away.
+  tab.click("Count from Lantern")
+  expect tab.texts(css(".timeline h2")) == ["The census's cut"] and tab.count(css(".dot")) == 1
+}

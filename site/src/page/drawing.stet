@@ -20,7 +20,7 @@ pub view Drawing(diagram: Diagram, chosen: Link?) {
       <svg class="bands" viewBox="0 0 100 100" preserveAspectRatio="none">
         for band in diagram.bands key band.link {
           <polygon
-            class="band"
+            class="band {band.fate.name}"
             class.chosen={band.link == chosen}
             data-channel={title_of(band.link)}
             points={path_through(band.corners)}
@@ -89,13 +89,16 @@ view Cut(lines: List<Line>) {
   </svg>
 }
 
-// The style sheet gives each arrow a head, and each band a wash. A bold head stops short of the dot
-// that it made.
+// The style sheet uses these. A bold head stops short of the dot that it made. The wash deepens
+// toward a band's marker, so that bands which overlap can be told apart.
 view Definitions() {
   <defs>
     <Head id="head" size={8} gap={0}/>
     <Head id="bold-head" size={11} gap={3}/>
-    <Wash id="recorded-wash"/>
+    <linearGradient id="wash">
+      <stop offset="0" stop-opacity="0.1"/>
+      <stop offset="1"/>
+    </linearGradient>
   </defs>
 }
 
@@ -112,12 +115,4 @@ view Head(id: Literal, size: Int, gap: Int) {
   >
     <path d="M0 1 10 5 0 9 2.5 5Z"/>
   </marker>
-}
-
-// A band deepens toward its end, so that those which overlap can be told apart.
-view Wash(id: Literal) {
-  <linearGradient id={id}>
-    <stop offset="0" stop-opacity="0.1"/>
-    <stop offset="1"/>
-  </linearGradient>
 }

@@ -2,6 +2,7 @@
 import page
 import extra/data_table { Query }
 import ../rules/channel { Link }
+import ../sea/survey { Method }
 import ../timeline/diagram { Diagram }
 import ../timeline/ledger { Ledger, Sheet }
 import ./drawing { Drawing }
@@ -15,9 +16,15 @@ pub view Toggle() {
   </button>
 }
 
+table heading(method: Method) -> Str {
+  :census => "The census's cut"
+  :naive  => "The clerk's cut"
+}
+
 pub view Timeline() {
-  live ledger = state.world.survey.map(latest => Ledger.of_census(latest))
-  live diagram = state.world.survey.map(latest => Diagram.of_census(latest))
+  live method = state.enlarged else :census
+  live ledger = state.world.survey.map(latest => Ledger.of(latest, @method))
+  live diagram = state.world.survey.map(latest => Diagram.of(latest, @method))
   live chosen = if @ledger?.channels.rows.any(row => row.link == state.chosen) == true {
     state.chosen
   } else {
@@ -26,7 +33,7 @@ pub view Timeline() {
 
   // In a small window it's the page that scrolls, and that stays where the person has put it.
   task reveal_chosen_row {
-    restart on @chosen
+    restart on @chosen, @method
 
     await next_draw()
     box = page.rect(".ledger") else return
@@ -39,8 +46,8 @@ pub view Timeline() {
   <section class="timeline" aria-label="The timeline">
     if @diagram is some(diagram) {
       <header>
-        <h2>"The census's cut"</h2>
-        <Key/>
+        <h2>{heading(@method)}</h2>
+        <Key method={@method}/>
       </header>
       <Drawing diagram={diagram} chosen={@chosen}/>
       <p class="sum">{@ledger?.sum else ""}</p>
@@ -56,25 +63,33 @@ pub view Timeline() {
   }
 }
 
-view Key() {
+view Key(method: Method) {
   <ul class="key" aria-label="The timeline's key">
     <li class="uncounted">"before"</li>
     <li class="cutting">"the cut"</li>
     <li class="counted">"after"</li>
-    <li class="marker">"marker"</li>
-    <li class="frozen">"recorded in a channel"</li>
+    match method {
+      :census => {
+        <li class="marker">"marker"</li>
+        <li class="frozen">"recorded in a channel"</li>
+      }
+      :naive => {
+        <li class="doubled">"gained"</li>
+        <li class="missed">"lost"</li>
+      }
+    }
   </ul>
 }
 
 view Table(label: Str, sheet: Sheet) {
   live headings = sheet.headings
-  live columns = @headings.map(heading => data_table.column(heading, heading, has_data: false))
+  live columns = @headings.map(text => data_table.column(text, text, has_data: false))
   live one_page = Query { page_size: sheet.rows.size }
   live table = data_table.table(sheet.rows, row => row.cells[0], @columns, @one_page)
 
   <data_table.Table table={@table} label={label} cards={false}>
-    view cell(row, heading) {
-      column = @headings.find(heading) else panic("a column is named by its heading")
+    view cell(row, field) {
+      column = @headings.find(field) else panic("a column is named by its heading")
       if column == 0 and row.link is some(link) {
         <Chooser link={link} name={row.cells[0]}/>
       } else {

@@ -5,7 +5,7 @@ import ../rules/channel { Link }
 import ../rules/island { Cause }
 import ../sea/chart { Isle }
 import ../sea/passage { Passage }
-import ../sea/survey { Survey }
+import ../sea/survey { Method, Survey, seconds_per_visit }
 
 // Time begins a little way in, so that even the first island's line has a part before the cut.
 const first_x: F32 = 5
@@ -22,8 +22,11 @@ pub data Line { name: Text, cut: Vec2, has_dot: Bool }
 
 pub data Arrow { link: Link, tail: Vec2, tip: Vec2, has_arrived: Bool, is_first: Bool }
 
+// What became of a band's tokens.
+pub type Fate = recorded | gained | lost
+
 // `strength` runs from 0 to 1.
-pub data Band { link: Link, corners: List<Vec2>, strength: F32 }
+pub data Band { link: Link, fate: Fate, corners: List<Vec2>, strength: F32 }
 
 pub data Tick { seconds: Int, x: F32 }
 
@@ -39,7 +42,14 @@ pub data Diagram {
 // The diagram has room for `span` seconds, of which `now` have passed.
 data Scale { now: F32, span: F32 }
 
-pub fn Diagram.of_census(survey: Survey) -> Diagram {
+pub fn Diagram.of(survey: Survey, method: Method) -> Diagram {
+  match method {
+    :census => of_census(survey)
+    :naive => of_naive_count(survey)
+  }
+}
+
+fn of_census(survey: Survey) -> Diagram {
   scale = Scale {
     now: survey.finished_at else survey.age,
     span: survey.finished_at else max(survey.age, least_span),
@@ -62,7 +72,34 @@ pub fn Diagram.of_census(survey: Survey) -> Diagram {
       scale.at(first.arrived_at, link.to),
     ]
     tokens = survey.count_at(:census, :channel(link)) else panic("each channel is in the census")
-    diagram.bands.push(Band { link, corners, strength: strength_of(tokens) })
+    diagram.bands.push(Band { link, fate: :recorded, corners, strength: strength_of(tokens) })
+  }
+
+  diagram
+}
+
+// The clerk counts a channel with the island at its start. So a token goes from one island's count
+// to the other's at the moment that it comes out, and the bands are upright. Each stands midway
+// between its two visits and widens toward its end, since cream and red muddy where they overlap.
+fn of_naive_count(survey: Survey) -> Diagram {
+  last_visit = survey.visited_at.filter_map(time => time).max() else 0
+  now = if survey.is_finished(:naive) { last_visit } else { survey.age }
+  scale = Scale { now, span: max(now, F32(Isle.all.size - 1) * seconds_per_visit) }
+  var diagram = scale.lines_cut_at(survey.visited_at)
+  for link in survey.naive.links {
+    crossing = survey.naive.crossing(link) else continue
+    if crossing.tokens == 0 { continue }
+    (start, end) = (diagram.lines[link.from].cut, diagram.lines[link.to].cut)
+    (middle, strength) = ((start.x + end.x) / 2, strength_of(crossing.tokens))
+    half_width = mix(0.15, 0.45, strength) * (scale.x(seconds_per_visit) - first_x)
+    corners: List<Vec2> = [
+      vec2(middle - half_width / 3, start.y),
+      vec2(middle + half_width / 3, start.y),
+      vec2(middle + half_width, end.y),
+      vec2(middle - half_width, end.y),
+    ]
+    fate = if crossing.is_gained { Fate.gained } else { Fate.lost }
+    diagram.bands.push(Band { link, fate, corners, strength })
   }
 
   diagram

@@ -3,7 +3,7 @@ import ../sea/traffic
 import ../world { World }
 
 fn diagram_of(world: World) -> Diagram {
-  Diagram.of_census(world.survey else panic("a census has begun"))
+  Diagram.of(world.survey else panic("a census has begun"), :census)
 }
 
 fn is_within(at: Vec2) -> Bool { 0 < at.x < 100 and 0 < at.y < 100 }
@@ -53,4 +53,19 @@ fn ticks_for(span: F32) -> List<Int> { Scale { now: 0, span }.ticks().map(tick =
 test "the axis has round numbers, however long a census takes" {
   expect ticks_for(4.2) == [0, 1, 2, 3, 4] and ticks_for(8.25) == [0, 2, 4, 6, 8]
   expect ticks_for(31.2) == [0, 5, 10, 15, 20, 25, 30] and ticks_for(240) == [0, 50, 100, 150, 200]
+}
+
+test "each of the clerk's bands lies between its two visits, and so crosses the cut" {
+  var world = World()
+  world.touch(each(0..10))
+  for _ in 0..90 { world.step(0.1) }
+  diagram = Diagram.of(world.survey else panic("a census has begun"), :naive)
+  expect diagram.bands.size == 21 and diagram.arrows.is_empty()
+  for band in diagram.bands {
+    (start, end) = (diagram.lines[band.link.from].cut, diagram.lines[band.link.to].cut)
+    expect band.corners.map(at => at.y) == [start.y, start.y, end.y, end.y]
+    for at in band.corners {
+      expect if band.fate == :gained { start.x < at.x < end.x } else { end.x < at.x < start.x }
+    }
+  }
 }

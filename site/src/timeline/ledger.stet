@@ -3,8 +3,9 @@ import fields
 import ../page/story { title_of }
 import ../rules/channel { Link }
 import ../rules/island { Cause }
+import ../rules/naive { Crossing }
 import ../sea/chart { name_of }
-import ../sea/survey { Survey }
+import ../sea/survey { Method, Survey }
 
 const unknown = "–"
 
@@ -17,7 +18,14 @@ pub data Sheet { headings: List<Text>, rows: List<Row> }
 
 pub data Ledger { islands: Sheet, channels: Sheet, sum: Text? }
 
-pub fn Ledger.of_census(survey: Survey) -> Ledger {
+pub fn Ledger.of(survey: Survey, method: Method) -> Ledger {
+  match method {
+    :census => of_census(survey)
+    :naive => of_naive_count(survey)
+  }
+}
+
+fn of_census(survey: Survey) -> Ledger {
   islands = in_order_of(survey.recorded_at).map(island => {
     (time, count) = (survey.recorded_at[island], survey.count_at(:census, :island(island)))
     Row { cells: [name_of(island), seconds(time), figure(count), words_for(survey.causes[island])] }
@@ -44,6 +52,41 @@ fn sum_of_census(survey: Survey) -> Text? {
   if not survey.is_finished(:census) { return none }
   (ashore, afloat) = survey.ashore_and_afloat()
   "{figure(ashore)} on islands + {figure(afloat)} in channels = {figure(ashore + afloat)}"
+}
+
+fn of_naive_count(survey: Survey) -> Ledger {
+  islands = in_order_of(survey.visited_at).map(island => {
+    counts = [survey.count_at(:naive, :island(island)), survey.naive.stops[island]?.count]
+    Row { cells: [name_of(island), seconds(survey.visited_at[island])] + counts.map(figure) }
+  })
+
+  channels = survey.naive.links.keys().map(link => {
+    times = [survey.visited_at[link.from], survey.visited_at[link.to]].map(seconds)
+    Row { cells: [title_of(link)] + times + [outcome(survey.naive.crossing(link))], link }
+  })
+
+  Ledger {
+    islands: Sheet {
+      headings: ["Island", "Visited", "Tokens", "With its channels"],
+      rows: islands,
+    },
+    channels: Sheet {
+      headings: ["Channel", "Start visited", "End visited", "Came out between"],
+      rows: channels.sorted_by(row => row.cells[0]),
+    },
+    sum: sum_of_naive_count(survey),
+  }
+}
+
+fn outcome(crossing: Crossing?) -> Text {
+  known = crossing else return unknown
+  "{figure(known.tokens)} {if known.is_gained { "gained" } else { "lost" }}"
+}
+
+fn sum_of_naive_count(survey: Survey) -> Text? {
+  (gained, lost) = try survey.naive.gained_and_lost()
+  "{figure(Int(survey.token_count))} + {figure(gained)} gained − {figure(lost)} lost = "
+    + figure(survey.naive_audit.total)
 }
 
 // The islands by their times, as those are written, and then by name. Those with none come last.
