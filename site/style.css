@@ -152,11 +152,12 @@ h1 { margin: 0; font-size: 26px; font-weight: 400; letter-spacing: 0; }
 .ledger table { font-size: 12px; background: none; }
 .ledger :is(th, td) { height: auto; padding: 3px; font-size: inherit; line-height: 16px; text-align: right; border-color: var(--rule); }
 .ledger th { padding-top: 8px; font-size: 11px; color: #8fa5bf; background: var(--water); }
-.ledger td { color: #dbe6f3; background: none; }
+.ledger tr { --row-background: var(--water); }
+.ledger td { color: #dbe6f3; }
 .ledger :is(th, td):first-child { text-align: left; }
 .ledger .row-link { display: inline; min-height: 0; font: inherit; color: inherit; text-align: left; white-space: inherit; scroll-margin: 32px 0 6px; }
-.ledger tr:has(.row-link:hover) td { background: #0f1f38; }
-.ledger tr:has([aria-current]) td { color: white; background: #1b4178; }
+.ledger tr:has(.row-link):hover { --row-background: #0f1f38; }
+.ledger tbody tr:has(.row-link[aria-current]) { --row-background: #1b4178; }
 .ledger td:first-child { font: italic 13px/16px var(--font-heading); }
 
 dialog { background: #0c1729; border: 1px solid #2b4466; }
@@ -182,14 +183,22 @@ dialog h2 { font: 21px var(--font-heading); outline: none; }
   .with-timeline .plate .fate { grid-area: 3 / 1 / auto / -1; }
   .with-timeline .plate + .plate { border-top: 0; border-left: 1px solid var(--rule); }
   .with-timeline .plate p:not(.fate) { display: none; }
-  .ledger { overflow-y: auto; scrollbar-width: thin; }
+  .ledger { overflow-y: auto; overflow-anchor: none; scrollbar-width: thin; }
 }
 
-/* A small window scrolls, with the two prints below the sea. */
+@media (900px <= width < 1200px) and (height >= 520px) {
+  .with-timeline h1 { font-size: 19px; }
+  .with-timeline .isle { font-size: 12px; }
+  .with-timeline .plate { column-gap: 4px; }
+  .with-timeline .plate header { grid-column: 1 / -1; }
+  .with-timeline .plate button { grid-row: 2; }
+}
+
+/* A small window scrolls, with the diagram and the two prints below the sea, and the ledger last. */
 @media (width < 900px) or (height < 520px) {
   .world { height: auto; min-height: 100dvh; grid-template: auto minmax(min(92vw, 88dvh), 1fr) / minmax(0, 1fr); }
   .world > header, .controls, .plate, .timeline { padding: 10px 12px; }
-  .ledger { padding-inline: 9px; }
+  .ledger { padding-inline: 10px; }
   .timeline h2 { font-size: 16px; }
   .timeline .sum { font-size: 12px; }
   .timeline .key { font-size: 11px; }

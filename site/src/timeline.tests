@@ -3,6 +3,7 @@ import test_tabs { BoundingBox, BrowserTab, css, wait }
 import ./looking { dig, draw, is_inside, is_pale, numbers_in, open_world, picture, story_on }
 import ./sea/chart
 import ./sea/route { Route }
+import ./sea/survey { Method }
 
 with test_tabs
 
@@ -342,4 +343,82 @@ test "the clerk's cut has dashes for the visits to come, and no sum until the la
   // This touch is refused, and still puts the print away.
   tab.click("Count from Lantern")
   expect tab.texts(css(".timeline h2")) == ["The census's cut"] and tab.count(css(".dot")) == 1
+}
+
+// Whatever is out of place while the timeline is open.
+fn faults_in(tab: BrowserTab) -> List<Text> {
+  var faults = List<Text>()
+  if tab.overflows_horizontally(css("html, .channel, .plate, .timeline, .ledger")) {
+    faults.push("the width")
+  }
+
+  (sea, diagram) = (tab.bounding_box(css("canvas.sea")), tab.bounding_box(css(".diagram")))
+  things = tab.bounding_boxes(css("main :is(button, li, p, select, label, .plot):not(.ledger *)"))
+    + [tab.bounding_box(css(".ledger"))]
+  for (selector, frame) in [(".isle", sea), (".names li", diagram)] {
+    for name in tab.bounding_boxes(css(selector)) {
+      is_clear = is_inside(name, frame) and things.count(thing => thing.overlaps(name)) == 1
+      if not is_clear { faults.push("a name in {selector}") }
+    }
+  }
+
+  if tab.bounding_boxes(css(".plate button")).any(box => min(box.width, box.height) < 44) {
+    faults.push("a print")
+  }
+
+  faults
+}
+
+test "the open timeline covers nothing and never scrolls sideways, in any window" {
+  set_time_limit(16m)
+  tab = open_world(has_touch_screen: each(false, true))
+  tab.click("Count from Fulmar")
+  open_timeline_after(tab, 20s)
+  var faults = List<Text>()
+  for _ in Method.all {
+    for width in [320, 500, 899, 900, 1200, 1366, 1920] {
+      for height in [390, 520, 1080] {
+        tab.resize(width, height)
+        wait(100ms)
+        for fault in faults_in(tab) { faults.push("{fault} at {width} by {height}") }
+      }
+    }
+
+    tab.click("Enlarge the naive count's print")
+  }
+
+  expect faults == []
+}
+
+test "a laptop has the whole sea and diagram in view, and a phone has all of the ledger" {
+  set_time_limit(8m)
+  tab = open_world(width: 1366, height: 768)
+  tab.click("Count from Fulmar")
+  open_timeline_after(tab, 20s)
+  wait(100ms)
+  window = BoundingBox { x: 0, y: 0, width: 1366, height: 768 }
+  expect tab.bounding_boxes(css("canvas.sea, .timeline")).all(box => is_inside(box, window))
+  expect faults_in(tab) == []
+
+  // The sea is still usable.
+  picture(tab).tap(chart.atolls[Int(chart.Isle.lantern)].center)
+  expect story_on(tab).starts_with("A census can't begin from Lantern.")
+  tab.resize(320, 640)
+  wait(100ms)
+  ledger = tab.bounding_box(css(".ledger"))
+  cells = tab.bounding_boxes(css(".ledger td"))
+  expect cells.size == 12 * 4 + 21 * 6 and cells.all(cell => is_inside(cell, ledger))
+  expect ledger.width <= 320
+    and not tab.overflows_horizontally(css(".ledger td:not(:first-child, :last-child)"))
+}
+
+test "a small print is redrawn to fit as the timeline opens and closes" {
+  set_time_limit(8m)
+  tab = open_world()
+  for _ in 0..2 {
+    tab.click("Timeline")
+    print = css(".census canvas")
+    pixels = number(tab.attribute(print, "height") else "")
+    expect (F64(pixels) - tab.bounding_box(print).height).abs() <= 1
+  }
 }

@@ -7,6 +7,7 @@ import ../rules/audit { Audit }
 import ../sea/survey { Method }
 import ./state
 import ./story
+import ./timeline
 
 pub view Plates() {
   <aside class="plates">
@@ -55,7 +56,7 @@ view Plate(method: Method) {
   </section>
 }
 
-// A print is only drawn when it changes, or when the window does.
+// A print is only drawn when it changes, or when the window or the timeline resizes it.
 view Print(method: Method) {
   var screen: HTMLCanvasElement? = none
   live links = state.world.traffic.network.links()
@@ -67,8 +68,9 @@ view Print(method: Method) {
 
   task draw {
     run while state.has_gpu == true and @screen is some(canvas)
-    restart on @links, @patches
+    restart on @links, @patches, timeline.is_open
 
+    await next_draw()
     loop {
       plate.draw(canvas, @links, @patches)
       await Window.wait_for(["resize"])
