@@ -461,7 +461,7 @@ test "in any window, every island's name and count is in view, with nothing over
 test "the guide opens and closes" {
   tab = open_tab("/")
   tab.click("How it works")
-  expect tab.is_visible("Things to try")
+  expect tab.is_visible("Things to try") and tab.is_visible("Reading the timeline")
   tab.click("Back to the sea")
   expect not tab.is_visible("Things to try")
 }

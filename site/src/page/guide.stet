@@ -27,6 +27,7 @@ pub view Help() {
   if @is_open {
     <dialog.Dialog class="guide" aria-label="The guide" on.close={@is_open = false}>
       <Algorithm/>
+      <Timeline/>
       <Suggestions/>
       <button class="primary" on.click={@is_open = false}>"Back to the sea"</button>
     </dialog.Dialog>
@@ -49,6 +50,27 @@ view Algorithm() {
     "Nothing overtakes in a channel, so a marker always divides the tokens that have been counted "
     "from those that haven't. The print may show a moment that never was, but it's one that could "
     "have been, and every token is in it exactly once."
+  </p>
+}
+
+view Timeline() {
+  <h2>"Reading the timeline"</h2>
+  <p>
+    "The timeline is a space-time diagram of your census. Each island has a line, time runs to the "
+    "right, and a dot marks where the island recorded. The dots join to make the cut, with gold "
+    "before it and green after. Each marker is an arrow, which is bold if it made an island record."
+  </p>
+  <p>
+    "A blue band is the tokens that left before the cut and landed after it, so that neither "
+    "island has them. They're the channel's Sent less its Received, and they're just what it "
+    "recorded. No token can leave after the cut and land before it, since a marker goes ahead of "
+    "it. That's why the sum is exact. Choose a channel's row to pick out its arrow and band."
+  </p>
+  <p>
+    "Enlarge the naive count's print to see the clerk's cut, which tokens cross both ways. The "
+    "clerk counts a channel with the island at its start, so what comes out between the visits to "
+    "its two ends is gained (cream) if the start came first, and otherwise lost (red). A token can "
+    "cross several times, so those needn't equal the doubles and the misses."
   </p>
 }
 
