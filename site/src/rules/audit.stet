@@ -1,10 +1,12 @@
 // Checks a count token by token. The census and the naive count both get their figures from here.
-import ./network { Entry }
+import ./network { Entry, size_of }
 
 // `doubles` is how many of the `total` were tokens that had been counted already.
 pub data Audit { total: Int = 0, missed: Int = 0, doubles: Int = 0 }
 
 pub fn Audit.of(entries: [Entry], token_count: Size) -> Audit {
+  claim result.total == size_of(entries)
+
   var is_counted = List.filled(token_count, false), total = 0, doubles = 0
   for entry in entries {
     total += entry.tokens.size

@@ -91,8 +91,12 @@ fn Channel.distance_of(self, parcel: Parcel) -> Int { @odometer - parcel.sent_at
 pub fn Channel.progress_of(self, parcel: Parcel) -> F32 { F32(@distance_of(parcel)) / length }
 
 pub fn Channel.tokens(self) -> List<Token> {
+  claim result.size == @load
+
   var all = List<Token>()
-  for parcel in @parcels {
+  for place, parcel in @parcels {
+    invariant all.size == @parcels[..place].sum(done => done.cargo.size())
+
     if parcel.cargo is :tokens(tokens) { all.extend(tokens) }
   }
 

@@ -1,8 +1,9 @@
 // The naive count. A clerk visits the islands one at a time, and counts what's on each and in the
 // channels that leave it. That would be exact if nothing moved between visits.
 import ./channel { Link }
-import ./network { Entry, Network }
+import ./network { Entry, Network, load_leaving, size_of }
 import ./tally { Tally }
+import ./tokens { Token }
 
 // The clerk's stop at an island. `count` has the tokens in the channels that leave it, too.
 pub data Stop { turn: Size, count: Int }
@@ -16,7 +17,8 @@ pub data Crossing { tokens: Int, is_gained: Bool }
 // `links` has every channel that has been there during the round. A channel's `surplus` is how many
 // tokens had come out of it by the visit to its end, less how many had by the visit to its start.
 pub type NaiveCount {
-  island_count: Size,
+  pub readonly token_count: Token,
+  first_counts: List<Int>,
   is_seen: List<Bool>,
   surplus: Tally = Tally(),
   pub readonly visits: Size = 0,
@@ -26,16 +28,28 @@ pub type NaiveCount {
   pub readonly doubles: List<Entry> = [],
   pub readonly misses: List<Entry> = [],
 }
+  claim @first_counts.size == @stops.size and @first_counts.sum() == @token_count
+  claim @visits == @stops.count(stop => stop is not none)
+  // The clerk has counted what the visited islands began with, and whatever had flowed to them.
+  claim @total() == first_counts_at(@stops, @first_counts) + @surplus.total()
+
+pub spec fn NaiveCount.total(self) -> Int { size_of(@firsts) + size_of(@doubles) }
+
+spec fn first_counts_at(stops: [Stop?], first_counts: [Int]) -> Int {
+  range_list(0, stops.size)
+    .sum(island => if stops[island] is none { 0 } else { first_counts[island] })
+}
 
 pub fn NaiveCount.new(network: Network) -> NaiveCount {
   NaiveCount {
-    island_count: network.islands.size,
+    token_count: network.token_count,
+    first_counts: network.first_counts,
     is_seen: List.filled(network.token_count, false),
     stops: List.filled(network.islands.size, none),
   }
 }
 
-pub fn NaiveCount.is_finished(self) -> Bool { @visits >= @island_count }
+pub fn NaiveCount.is_finished(self) -> Bool { @visits >= @stops.size }
 
 // A channel may come and go between two visits, so the caller has to do this more often.
 pub fn NaiveCount.note_channels(edit self, network: Network) {
@@ -43,16 +57,20 @@ pub fn NaiveCount.note_channels(edit self, network: Network) {
 }
 
 pub fn NaiveCount.visit(edit self, network: Network, island: Size) {
-  require @stops[island] is none
+  require @stops[island] is none and network.first_counts == @first_counts
 
   in_sight = in_sight_of(network, island)
-  for entry in in_sight {
-    @firsts.push(@part_of(entry, was_seen: false))
-    @doubles.push(@part_of(entry, was_seen: true))
+  for index, entry in in_sight {
+    invariant size_of(@firsts) + size_of(@doubles) == old @total() + size_of(in_sight[..index])
+
+    (unseen, seen) = split(entry, @is_seen)
+    @firsts.push(unseen)
+    @doubles.push(seen)
     for token in entry.tokens { @is_seen[token] = true }
   }
 
   @stops[island] = Stop { turn: @visits, count: in_sight.sum(entry => entry.tokens.size) }
+  proof one_more_stop(old @stops, @stops, @first_counts, island)
   @surplus.add_inflow(network.delivered, island)
   @visits += 1
   if @is_finished() { @find_misses(network) }
@@ -67,20 +85,34 @@ pub fn NaiveCount.crossing(self, link: Link) -> Crossing? {
 
 // The tokens that all the crossings gained, and those that they lost, once the count is finished.
 pub fn NaiveCount.gained_and_lost(self) -> (Int, Int)? {
-  if @is_finished() { (@surplus.gains(), @surplus.losses()) } else { none }
+  claim (result is not none) == @is_finished()
+  claim if result is some((gained, lost)) { @token_count + gained - lost == @total() }
+
+  if @is_finished() { @surplus.gains_and_losses() } else { none }
 }
 
 fn NaiveCount.find_misses(edit self, network: Network) {
   for island in 0..network.islands.size {
-    for entry in in_sight_of(network, island) { @misses.push(@part_of(entry, was_seen: false)) }
+    for entry in in_sight_of(network, island) { @misses.push(split(entry, @is_seen).0) }
   }
 }
 
-fn NaiveCount.part_of(self, entry: Entry, was_seen: Bool) -> Entry {
-  Entry { place: entry.place, tokens: entry.tokens.filter(token => @is_seen[token] == was_seen) }
+// The tokens that haven't been seen, and those that have.
+fn split(entry: Entry, is_seen: [Bool]) -> (Entry, Entry) {
+  claim result.0.tokens.size + result.1.tokens.size == entry.tokens.size
+
+  var unseen = List<Token>(), seen = List<Token>()
+  for token in entry.tokens {
+    if is_seen[token] { seen.push(token) } else { unseen.push(token) }
+  }
+
+  (Entry { place: entry.place, tokens: unseen }, Entry { place: entry.place, tokens: seen })
 }
 
 fn in_sight_of(network: Network, island: Size) -> List<Entry> {
+  claim size_of(result)
+    == network.islands[island].held.size + load_leaving(network.channels, island)
+
   var entries: List<Entry> = [
     Entry { place: :island(island), tokens: network.islands[island].held },
   ]
@@ -91,4 +123,17 @@ fn in_sight_of(network: Network, island: Size) -> List<Entry> {
   }
 
   entries
+}
+
+proof fn one_more_stop(before: [Stop?], after: [Stop?], first_counts: [Int], island: Size) {
+  require island < before.size == after.size and before.size <= first_counts.size
+  require before[island] is none and after[island] is not none
+  require every index, stop in before { index == island or after[index] == stop }
+  claim first_counts_at(after, first_counts)
+    == first_counts_at(before, first_counts) + first_counts[island]
+
+  last = before.size - 1
+  if island < last {
+    one_more_stop(before[..last], after[..last], first_counts, island)
+  }
 }

@@ -8,13 +8,14 @@ import ./stock
 import ./tally { Tally }
 import ./tokens { Token, copies }
 
-// `origin` is the island where the census that's under way began. `delivered` has all the tokens
-// that have ever come out of each channel.
+// `origin` is the island where the census that's under way began. `first_counts` has how many
+// tokens each island began with, and `delivered` how many have ever come out of each channel.
 pub type Network {
   pub readonly token_count: Token,
   pub readonly islands: List<Island>,
   pub readonly channels: List<Channel>,
   pub readonly origin: Size? = none,
+  pub readonly first_counts: List<Int> = [],
   pub readonly delivered: Tally = Tally(),
 }
   claim every channel in @channels {
@@ -47,16 +48,37 @@ pub type Network {
   } else {
     every island in @islands { not island.has_recorded() }
   }
+  // A census begins with the tokens that are in a channel as sent, and with none received.
+  claim if @origin is none {
+    every channel in @channels { channel.sent == channel.load and channel.received == 0 }
+  }
+  // An island and the channels that leave it only gain or lose tokens by a delivery.
+  claim @first_counts.size == @islands.size and @first_counts.sum() == @token_count
+  claim every index, island in @islands {
+    island.held.size + load_leaving(@channels, index)
+      == @first_counts[index] + @delivered.inflow(index)
+  }
+  claim every index: Int {
+    if index >= @islands.size { @delivered.inflow(index) == 0 }
+  }
   claim every method except [add_island] { @token_count == old @token_count }
   // Only a touch begins a census, and only collecting ends one.
   claim every method except [touch, record, collect] { @origin == old @origin }
   // Only a touch or a delivery makes an island record, and only collecting makes it forget.
   claim every method except [touch, record, deliver, collect] {
-    every index, island in old @islands { @islands[index].record == island.record }
+    every index, island in old @islands {
+      @islands[index].record == island.record and @islands[index].cause == island.cause
+    }
   }
   // Only a delivery adds to a channel's record.
   claim every method except [deliver, collect, remove_channel] {
     every index, before in old @channels { @channels[index].record == before.record }
+  }
+  // Only tokens that go in or come out change what a census has as sent and received.
+  claim every method except [dispatch, deliver, collect, remove_channel] {
+    every index, before in old @channels {
+      @channels[index].sent == before.sent and @channels[index].received == before.received
+    }
   }
   // A channel keeps its order. Parcels join it at the back, and only a delivery takes one off.
   // The methods that this claim and the next two leave out say what they do instead.
@@ -91,6 +113,10 @@ spec fn answered_for(islands: [Island], channels: [Channel], token: Token) -> In
     + channels.sum(channel => channel.answers_for(token))
 }
 
+pub spec fn load_leaving(channels: [Channel], island: Int) -> Int {
+  channels.sum(channel => if channel.link.from == island { channel.load } else { 0 })
+}
+
 // How many tokens are on a group of islands, or in the channels that lead to them.
 pub spec fn Network.stock_of(self, group: [Bool]) -> Int {
   stock.ashore(@islands, group) + stock.afloat(@channels, group)
@@ -108,6 +134,7 @@ pub fn Network.add_island(edit self, count: Token) {
   claim @token_count == old @token_count + count
 
   @islands.push(Island(tokens.numbered(@token_count, @token_count + count)))
+  @first_counts.push(count)
   @token_count += count
 }
 
@@ -116,6 +143,7 @@ pub fn Network.add_channel(edit self, link: Link) {
   require link.from < @islands.size and link.to < @islands.size
   claim @links() == old @links() + [link]
   claim @channels[old @channels.size].is_led_by([])
+  claim @channels[old @channels.size].sent == 0 and @channels[old @channels.size].received == 0
 
   var added = Channel(link)
   if @islands[link.from].has_recorded() { added.send_marker() }
@@ -157,6 +185,13 @@ pub fn Network.dispatch(edit self, index: Size, most: Size) {
   claim every group: List<Bool> {
     gain = stock.share(group, channel.link.to, count) - stock.share(group, channel.link.from, count)
     @stock_of(group) == old @stock_of(group) + gain
+  }
+
+  // They count as sent until that island has recorded.
+  spec counted = if (old @islands)[channel.link.from].has_recorded() { 0 } else { count }
+  claim every number, before in old @channels {
+    @channels[number].received == before.received
+      and @channels[number].sent == before.sent + if number == index { counted } else { 0 }
   }
 
   leaving = @islands[@channels[index].link.from].release(most)
@@ -204,8 +239,9 @@ pub fn Network.deliver(edit self, index: Size) -> Cargo? {
     is_reached = result is some(:marker) and number == channel.link.to
     if is_reached and not island.has_recorded() {
       @islands[number].record == island.held
+        and @islands[number].cause == Cause.marker(channel.link.from)
     } else {
-      @islands[number].record == island.record
+      @islands[number].record == island.record and @islands[number].cause == island.cause
     }
   }
 
@@ -216,6 +252,17 @@ pub fn Network.deliver(edit self, index: Size) -> Cargo? {
       @channels[number].record == before.record + landed
     } else {
       @channels[number].record == before.record
+    }
+  }
+
+  // In a census, tokens count as received until that island has recorded.
+  spec is_waiting = not (old @islands)[channel.link.to].has_recorded()
+  spec counted = if is_waiting and result is some(:tokens(landed)) { landed.size } else { 0 }
+  claim if @origin is not none {
+    every number, before in old @channels {
+      @channels[number].sent == before.sent
+        and @channels[number].received
+          == before.received + if number == index { counted } else { 0 }
     }
   }
 
@@ -268,13 +315,14 @@ pub fn Network.touch(edit self, island: Size) {
   claim if fails {
     identical(self, old self)
   } else {
-    @islands[island].record == @islands[island].held
+    @islands[island].record == @islands[island].held and @islands[island].cause == Cause.touch
   }
 
   // No token is taken from its island, and the other islands know nothing of it yet.
   claim every number, other in old @islands {
     @islands[number].held == other.held
       and (number == island or @islands[number].record == other.record)
+      and (number == island or @islands[number].cause == other.cause)
   }
 
   if @islands[island].has_recorded() { fail Refusal.already_recorded }
@@ -313,6 +361,8 @@ pub spec fn times_counted(entries: [Entry], token: Token) -> Int {
   entries.sum(entry => copies(entry.tokens, token))
 }
 
+pub spec fn size_of(entries: [Entry]) -> Int { entries.sum(entry => entry.tokens.size) }
+
 pub spec fn Network.has_record(self, entry: Entry) -> Bool {
   match entry.place {
     :island(index) => index < @islands.size and @islands[index].record == entry.tokens
@@ -333,6 +383,9 @@ pub fn Network.census(self) -> List<Entry> {
 
   // Each entry is the record of the place that it names.
   claim every entry in result { @has_record(entry) }
+  claim every channel in @channels {
+    result.has(Entry { place: :channel(channel.link), tokens: channel.record })
+  }
 
   var entries = List<Entry>()
   for index, island in @islands {

@@ -40,8 +40,27 @@ pub type Survey {
     }
   }
   claim every pub method {
-    if old @finished_at is not none { @finished_at is not none and @census == old @census }
+    if old @finished_at is not none {
+      @finished_at is not none and @census == old @census and @accounts == old @accounts
+    }
   }
+  // Each of its channels has an account, which balances and has what was recorded there.
+  claim if @finished_at is not none {
+    every entry in @census {
+      if entry.place is :channel(link) {
+        any account in @accounts { account.link == link }
+      }
+    }
+  }
+  claim if @finished_at is not none {
+    every account in @accounts {
+      account.balances() and any entry in @census {
+        entry.place == Place.channel(account.link) and account.recorded == entry.tokens.size
+      }
+    }
+  }
+  // The naive count's total is of all that the clerk has counted.
+  claim @naive.token_count == @token_count and @naive_audit.total == @naive.total()
 
 pub fn Survey.new(network: Network, origin: Size) -> Survey {
   Survey {
@@ -123,6 +142,14 @@ pub fn Survey.count_at(self, method: Method, place: Place) -> Int? {
 pub fn Survey.ashore_and_afloat(self) -> (Int, Int) {
   ashore = @census.sum(entry => if entry.place is :island(_) { entry.tokens.size } else { 0 })
   (ashore, @census_audit.total - ashore)
+}
+
+// The tokens that the clerk's cut gained and lost, once the last island has been visited.
+pub fn Survey.gained_and_lost(self) -> (Int, Int)? {
+  claim (result is not none) == @is_finished(:naive)
+  claim if result is some((gained, lost)) { @token_count + gained - lost == @audit(:naive).total }
+
+  @naive.gained_and_lost()
 }
 
 // Each place where a token has been counted.

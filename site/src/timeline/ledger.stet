@@ -84,7 +84,7 @@ fn outcome(crossing: Crossing?) -> Text {
 }
 
 fn sum_of_naive_count(survey: Survey) -> Text? {
-  (gained, lost) = try survey.naive.gained_and_lost()
+  (gained, lost) = try survey.gained_and_lost()
   "{figure(Int(survey.token_count))} + {figure(gained)} gained − {figure(lost)} lost = "
     + figure(survey.naive_audit.total)
 }
