@@ -41,6 +41,9 @@ Where the ticket for the timeline was silent, we chose these:
 - Islands whose times read the same, to a tenth of a second, go by name. Those that haven't recorded come last.
 - In the clerk's cut, an island's row has two counts: what was on the island, as on the sea, and that together with the channels that leave it. The second kind add up to the naive count's total.
 - A channel that's removed and dug again during the clerk's round has one row.
+- A blue band lies between the first token that its channel recorded and the marker. Tokens carry no times, so when that one left is estimated from the channel's average speed. A cream or red band stands midway between its two visits, and widens toward the channel's end.
+- A chosen channel is let go as it's removed, as before, and its row can choose it again. Escape in the ledger lets go of any.
+- In a large window the timeline takes the right half, and the two prints shrink to a strip above it. In a small one the diagram is below the sea, and the ledger is at the foot of the page.
 
 These are **proved** of the network in site/src/rules, for any islands and channels, and for any order in which they act. So they hold however the speeds change, and as channels are dug and closed.
 
@@ -50,6 +53,8 @@ These are **proved** of the network in site/src/rules, for any islands and chann
 - An island records only when it's touched or its first marker reaches it. It records just what it then holds, and sends a marker down each channel that leaves it. It records nothing from its channels before that, and afterward just the tokens that come ahead of each channel's marker.
 - A touch is accepted just when the island can reach all the others and hasn't recorded yet. It moves no token, and a refused touch leaves the network as it was.
 - Until a census is finished, there's always a marker on its way.
+- An island that records notes that it was touched, or whose marker reached it, and no later marker changes that.
+- A census begins with a channel's tokens as Sent, and none as Received. Sent then grows by just the tokens that go in before the island at its start records, and Received by just those that come out before the island at its end does.
 
 These are **proved** of the traffic, the survey and the world, which drive the network and watch it:
 
@@ -58,6 +63,8 @@ These are **proved** of the traffic, the survey and the world, which drive the n
 - A step of the world never touches an island, and a refused touch leaves the traffic and the last census as they were.
 - A refused touch always gets an answer, which replaces any earlier one. It names that island, and is the reply that it has already recorded just when it has. Such a reply never outlasts the census.
 - The census that a survey calls finished has every token once, and never changes after that.
+- In that census, every channel's Received is no more than its Sent, and the difference is the number of tokens that it recorded. Those figures never change either.
+- Once the clerk has finished, the number of tokens, plus the sum's gained and less its lost, is the naive count's total. That those two are the rows' gained and lost added up is only tested, as is each row.
 - A census is never cleared away before its survey has seen it finish. That survey stays until a touch is accepted with no census under way.
 
 The proofs are about calls that return. They stop short of how far a channel moves in a frame, of which control calls what, and of all that's drawn or written. Those and the rest are **only tested:**
@@ -69,12 +76,14 @@ The proofs are about calls that return. They stop short of how far a channel mov
 - A channel with no way back also dries up when it leads to an island that's only on the way to a corner. Such an island keeps whatever was already coming to it. There's no limit on a slow channel that has a way back, since its tokens return, and one can hold a third of them.
 - A census can begin by way of a closing channel, a dry channel carries its marker, and a reload starts afresh.
 - A refusal, or a reply that an island has recorded, shows for seven seconds by the viewer's clock, even in slow motion, at a low frame rate or across a spell in a hidden tab. An accepted touch or a dig ends it at once. Only a refusal rings the islands that are cut off.
+- The timeline's times, rows, dots, arrows and bands, and that the page is the same whether it was opened early or late. The clerk's rows are compared with a model that follows the tokens, while channels are dug, closed and sped up.
+- With the timeline open, the page never scrolls sideways from 320 wide, and nothing covers a name. At 1366×768 the whole sea and the whole diagram are in view.
 - The naive count's misses and doubles, and all the figures and words on the page.
 - In windows from 320 wide, the channel picker shows its whole text, the speed slider is at least 120 pixels long, and choosing a channel doesn't move the sea. Nothing covers or cuts off an island's name or count when the whole sea is shown.
 - The key below the sea explains the naive count's colors just while that print is enlarged. Any touch puts an enlarged print away.
 - The controls, by pointer and by keyboard, and the pictures. Those tests read pixels from a software GPU, and the page hasn't been run on a real one.
 
-These are **checked at run time,** and panic if they fail: an island or a channel that's named by its number exists, a dug channel joins two different islands, and a survey only watches a network with as many tokens as it began with.
+These are **checked at run time,** and panic if they fail: an island or a channel that's named by its number exists, a dug channel joins two different islands, a survey only watches a network whose islands began with the same numbers of tokens as its own, and the clerk visits no island twice.
 
 ## The code
 
@@ -83,6 +92,7 @@ It's all in site/src. Begin with rules/network.stet.
 - rules/ has the algorithm and the naive count, and knows nothing of time or the map.
 - sea/ has the map, the traffic that drives the network, the ways that are open to it, and the survey that watches a census. world.stet joins them.
 - picture/ draws. The tokens move on the CPU, in the proved network, and the GPU places each from its turn in a queue.
-- page/ and app.stet have the words, the controls and the pointer.
+- timeline/ turns a survey into the diagram's shapes and the ledger's rows.
+- page/ and app.stet have the words, the controls and the pointer, and draw the timeline in SVG.
 
-Of Stet's own parts, it uses the look, icons, the dialog, extra/gestures, and extra/zoomable's rules and buttons. It leaves out the `Zoomable` view, since the canvas is drawn afresh at each zoom and a drag may mean something else. It leaves out toasts, since a refusal belongs in the line that tells the story, and tooltips and shortcuts, since there are few controls and they're all in view. The channel picker is a plain select and not a combobox, since a channel is usually chosen on the map. The two that name a new channel's ends are plain too, since they have only twelve choices.
+Of Stet's own parts, it uses the look, icons, the dialog, extra/data_table for the ledger, extra/gestures, and extra/zoomable's rules and buttons. It leaves out the `Zoomable` view, since the canvas is drawn afresh at each zoom and a drag may mean something else. It leaves out extra/panes, since the timeline goes from beside the sea to below it in a small window, and has no divider to drag. It leaves out toasts, since a refusal belongs in the line that tells the story, and tooltips and shortcuts, since there are few controls and they're all in view. The channel picker is a plain select and not a combobox, since a channel is usually chosen on the map. The two that name a new channel's ends are plain too, since they have only twelve choices.
