@@ -114,6 +114,7 @@ h1 { margin: 0; font-size: 26px; font-weight: 400; letter-spacing: 0; }
 .timeline h2 { margin: 0; font: 20px var(--font-heading); }
 .timeline header { display: flex; flex-wrap: wrap; justify-content: space-between; align-items: baseline; gap: 2px 16px; }
 .timeline .key { color: #b4c7de; }
+.timeline .empty { padding-block: min(10vw, 28dvh); font: italic 18px var(--font-heading); color: #b4c7de; }
 .timeline .sum { min-height: 1lh; margin: 0; text-align: center; font-size: 16px; font-weight: 300; }
 
 .diagram { display: grid; grid-template: clamp(204px, 38dvh, 460px) 1lh / auto minmax(0, 1fr); column-gap: 8px; color: #8fa5bf; }
@@ -137,7 +138,7 @@ h1 { margin: 0; font-size: 26px; font-weight: 400; letter-spacing: 0; }
 .arrow { stroke: white; opacity: 0.6; marker-end: url(#head); }
 .arrow.bold { stroke-width: 2.25; opacity: 1; marker-end: url(#bold-head); }
 .arrow.unfinished { stroke-dasharray: 3 4; opacity: 0.85; }
-.has-choice :is(.band, .arrow):not(.chosen) { filter: opacity(0.3); }
+.has-choice :is(.band, .arrow):not(.chosen) { filter: opacity(0.45); }
 .band.chosen { stroke: white; stroke-width: 1; opacity: 1; }
 .arrow.chosen { opacity: 1; filter: drop-shadow(0 0 3px white); }
 .arrow.chosen:not(.bold) { stroke-width: 1.5; }
@@ -162,6 +163,7 @@ h1 { margin: 0; font-size: 26px; font-weight: 400; letter-spacing: 0; }
 
 dialog { background: #0c1729; border: 1px solid #2b4466; }
 .guide { width: min(40rem, 92vw); }
+.guide p { color: inherit; }
 .digging { width: min(20rem, 92vw); }
 dialog h2 { font: 21px var(--font-heading); outline: none; }
 
@@ -226,7 +228,7 @@ dialog h2 { font: 21px var(--font-heading); outline: none; }
   .controls .channel { flex-basis: 100%; display: grid; grid-template: 1fr 1fr / minmax(0, 1fr) auto auto; }
   .controls select { grid-column: 1 / -1; }
   .controls .hint { grid-column: span 2; }
-  .buttons button { padding-inline: 5px; }
+  .buttons > button { padding-inline: 5px; }
   .ledger table { font-size: 11px; }
   .ledger td:first-child { font-size: 12px; white-space: normal; }
 }
