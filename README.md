@@ -11,6 +11,7 @@ Tokens turn from gold to green as the wave passes, and each leaves a frozen dot 
 ## What you can do
 
 - **Touch an island,** or its name, to begin a census. Touch another meanwhile, and it joins in as a second source of the same wave. One that has already recorded says so instead.
+- **Call it off** while a census is under way, and count again at once. The channels, their speeds, the switches and the zoom stay as they are.
 - **Drag along a channel** to speed it up, or against it to slow it down. *Storm* keeps changing all the speeds.
 - **Drag from one island to another** to dig a channel, or name its ends under *Dig a channel*. Choose a channel to close it. A closing channel drains first, and carries markers until no census is under way.
 - **Touch Lantern or Kittiwake** to be refused. No channel leads back from them until you dig one. A channel with no way back carries only a trickle, so that it doesn't drain the world. It dries up once the islands beyond it, with the channels into them, have 3,000 more tokens than those islands began with.
@@ -35,7 +36,7 @@ The timeline has these rules:
 - A channel that's dug during a census gets a row, and one that's removed afterward keeps it.
 - The clerk's cut has a row for every channel that was there during the round, with the tokens that came out of it between the visits to its two ends. They're gained if its start was visited first, and otherwise lost. 100,000 plus the gained, less the lost, is exactly the naive count's total.
 
-Where the ticket for the timeline was silent, we chose these:
+Where the ticket for the timeline was silent, we chose these, and the owner has kept them:
 
 - Recorded is a dash until the channel's marker arrives, though its band grows meanwhile, as its fern does.
 - Islands whose times read the same, to a tenth of a second, go by name. Those that haven't recorded come last.
@@ -44,6 +45,21 @@ Where the ticket for the timeline was silent, we chose these:
 - A blue band lies between the first token that its channel recorded and the marker. Tokens carry no times, so when that one left is estimated from the channel's average speed. A cream or red band stands midway between its two visits, and widens toward the channel's end.
 - A chosen channel is let go as it's removed, as before, and its row can choose it again. Escape in the ledger lets go of any.
 - In a large window the timeline takes the right half, and the two prints shrink to a strip above it. In a small one the diagram is below the sea, and the ledger is at the foot of the page.
+
+Calling off a census has these rules:
+
+- It stops no token. Each goes where it would have gone anyway.
+- The census and the clerk's round end at once. That census never finishes, and leaves no print, figures or timeline. An enlarged print is put away, and any refusal or reply ends.
+- The story line names the island where it began, until the next census begins. A refusal still takes its place for seven seconds.
+- A marker that has left turns gray, and rides on to the end of its channel. It means nothing to the island there, even in a later census.
+- A closed channel that was staying for the census goes as soon as it's empty.
+- A finished census can't be called off, even if the clerk is still going round.
+
+Where that ticket was silent, we chose these:
+
+- A closed channel isn't empty while a gray marker is in it. Until it goes it's still a way to reach the others, so a new census can keep it.
+- The story line's count of markers under way leaves out the gray ones, and so does the timeline.
+- The ring that invites the first touch doesn't come back.
 
 These are **proved** of the network in site/src/rules, for any islands and channels, and for any order in which they act. So they hold however the speeds change, and as channels are dug and closed.
 
