@@ -8,7 +8,8 @@ pub const length = 1_000_000
 // The islands at a channel's two ends.
 pub data Link { from: Size, to: Size }
 
-pub type Cargo = tokens(List<Token>) | marker
+// A gray marker belongs to a census that was called off, and means nothing to an island.
+pub type Cargo = tokens(List<Token>) | marker | gray_marker
 
 // `sent_at` is what the channel's odometer read when the parcel was put on it.
 pub data Parcel { cargo: Cargo, sent_at: Int }
@@ -41,7 +42,7 @@ pub fn Cargo.size(self) -> Size {
 pub spec fn Cargo.copies(self, token: Token) -> Int {
   match self {
     :tokens(tokens) => copies(tokens, token)
-    :marker => 0
+    :marker | :gray_marker => 0
   }
 }
 
@@ -80,6 +81,14 @@ pub spec fn Channel.answers_for(self, token: Token) -> Int {
 pub spec fn Channel.is_led_by(self, leaders: [Parcel]) -> Bool {
   leaders.size <= @parcels.size and every place, parcel in @parcels {
     if place < leaders.size { parcel == leaders[place] } else { parcel.sent_at == @odometer }
+  }
+}
+
+// Whether it has just these parcels, each in its place, except that a marker has turned gray.
+pub spec fn Channel.has_grayed(self, before: [Parcel]) -> Bool {
+  @parcels.size == before.size and every place, was in before {
+    @parcels[place].sent_at == was.sent_at
+      and @parcels[place].cargo == if was.cargo is :marker { Cargo.gray_marker } else { was.cargo }
   }
 }
 
@@ -177,20 +186,26 @@ pub fn Channel.receive(edit self, island_has_recorded: Bool) -> Cargo {
   if not island_has_recorded { @received += cargo.size() }
   match cargo {
     :marker => @marker = :arrived
+    :gray_marker => {}
     :tokens(tokens) => if island_has_recorded and @marker != :arrived { @record.extend(tokens) }
   }
 
   cargo
 }
 
-// Makes ready for the next census.
+// Makes ready for the next census. A marker that's still under way can't be fetched back.
 pub fn Channel.forget(edit self) {
-  proved require @marker == :arrived
   claim @link == old @link
-    and @parcels == old @parcels
+    and @has_grayed(old @parcels)
     and @marker == :unsent
     and @record.is_empty()
+  claim if old @marker != :under_way { @parcels == old @parcels }
+  claim every token: Token { @carries(token) == old @carries(token) }
   claim every token: Token { @answers_for(token) == @carries(token) }
+
+  if @parcels.find_where(parcel => parcel.cargo is :marker) is some(place) {
+    @parcels[place].cargo = :gray_marker
+  }
 
   @marker = :unsent
   @record = []

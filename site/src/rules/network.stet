@@ -62,27 +62,27 @@ pub type Network {
     if index >= @islands.size { @delivered.inflow(index) == 0 }
   }
   claim every method except [add_island] { @token_count == old @token_count }
-  // Only a touch begins a census, and only collecting ends one.
-  claim every method except [touch, record, collect] { @origin == old @origin }
-  // Only a touch or a delivery makes an island record, and only collecting makes it forget.
-  claim every method except [touch, record, deliver, collect] {
+  // Only a touch begins a census, and only collecting it or calling it off ends one.
+  claim every method except [touch, record, collect, call_off] { @origin == old @origin }
+  // Only a touch or a delivery makes an island record, and only a census's end makes it forget.
+  claim every method except [touch, record, deliver, collect, call_off] {
     every index, island in old @islands {
       @islands[index].record == island.record and @islands[index].cause == island.cause
     }
   }
   // Only a delivery adds to a channel's record.
-  claim every method except [deliver, collect, remove_channel] {
+  claim every method except [deliver, collect, call_off, remove_channel] {
     every index, before in old @channels { @channels[index].record == before.record }
   }
   // Only tokens that go in or come out change what a census has as sent and received.
-  claim every method except [dispatch, deliver, collect, remove_channel] {
+  claim every method except [dispatch, deliver, collect, call_off, remove_channel] {
     every index, before in old @channels {
       @channels[index].sent == before.sent and @channels[index].received == before.received
     }
   }
   // A channel keeps its order. Parcels join it at the back, and only a delivery takes one off.
   // The methods that this claim and the next two leave out say what they do instead.
-  claim every method except [deliver, remove_channel] {
+  claim every method except [deliver, call_off, remove_channel] {
     @channels.size >= old @channels.size and every index, before in old @channels {
       @channels[index].link == before.link and @channels[index].is_led_by(before.parcels)
     }
@@ -243,6 +243,11 @@ pub fn Network.deliver(edit self, index: Size) -> Cargo? {
     } else {
       @islands[number].record == island.record and @islands[number].cause == island.cause
     }
+  }
+
+  // A gray marker is no channel's marker, so it can't cut a record short or finish a census.
+  claim if result is some(:gray_marker) {
+    every number, before in old @channels { @channels[number].marker == before.marker }
   }
 
   // After that, it records the tokens that come by a channel ahead of that channel's marker.
@@ -425,8 +430,24 @@ pub fn Network.collect(edit self) -> List<Entry>? {
 
   if not @is_finished() { return none }
   entries = @census()
+
+  // Every marker has arrived, so this turns none gray.
+  @call_off()
+  entries
+}
+
+// Ends the census, however far it has got, and forgets all that was recorded.
+pub fn Network.call_off(edit self) {
+  claim @origin is none and not @is_finished()
+  claim every channel in @channels { channel.marker == :unsent and channel.record.is_empty() }
+
+  // Every parcel keeps its place, and the markers among them turn gray.
+  claim @channels.size == old @channels.size
+  claim every index, before in old @channels {
+    @channels[index].link == before.link and @channels[index].has_grayed(before.parcels)
+  }
+
   @origin = none
   for edit island in @islands { island.forget() }
   for edit channel in @channels { channel.forget() }
-  entries
 }
