@@ -11,16 +11,22 @@ const rebuff_seconds: F32 = 7
 // A touch on an island was refused. It's shown for a while.
 pub data Rebuff { island: Size, reason: Refusal, seconds_left: F32 = rebuff_seconds }
 
-// `survey` is the latest census, which may be finished.
+// `survey` is the latest census, which may be finished. If that was called off there's no survey,
+// and `called_off` is the island where it began.
 pub type World {
   pub readonly traffic: Traffic,
   pub readonly survey: Survey? = none,
+  pub readonly called_off: Size? = none,
   pub readonly rebuff: Rebuff? = none,
 }
-  // No census goes unwatched, or is cleared away before its survey has seen it finish.
+  // No census goes unwatched, or is collected before its survey has seen it finish.
   claim @is_surveying() == (@traffic.network.origin is not none)
-  // Only a touch replaces the survey, so a finished census lasts until the next one begins.
-  claim every method except [touch] { @has_survey_of(old self) }
+  // Only a touch replaces the survey, so a finished census lasts until the next one begins. One
+  // that's unfinished can be called off as well.
+  claim every method except [touch, call_off] { @has_survey_of(old self) }
+  // A census that was called off has no survey to finish or to print, until a touch begins another.
+  claim @called_off is none or @survey is none
+  claim every method except [touch, call_off] { @called_off == old @called_off }
   // An island is only said to have recorded while that census is under way.
   claim if @rebuff is some(rebuff) and rebuff.reason is :already_recorded { @is_surveying() }
 
@@ -68,8 +74,31 @@ pub fn World.touch(edit self, island: Size) {
   }
 
   @rebuff = none
-  if is_first { @survey = Survey(@traffic.network, island) }
+  if is_first {
+    (@survey, @called_off) = (Survey(@traffic.network, island), none)
+  }
+
   @watch(0)
+}
+
+pub fn World.can_call_off(self) -> Bool {
+  claim result == @is_surveying()
+
+  @traffic.network.origin is not none
+}
+
+// The clerk's round ends too, since it's part of the survey.
+pub fn World.call_off(edit self) {
+  claim if (old self).is_surveying() {
+    @survey is none and @rebuff is none and @called_off == old @survey?.origin
+  } else {
+    identical(self, old self)
+  }
+
+  if not @can_call_off() { return }
+  @called_off = @survey?.origin
+  (@survey, @rebuff) = (none, none)
+  @traffic.call_off()
 }
 
 // A new channel may be just what a rebuffed island lacked, so the rebuff goes.

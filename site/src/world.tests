@@ -1,7 +1,7 @@
 import ./rules/audit { Audit }
-import ./rules/channel { Link }
+import ./rules/channel { Cargo, Link }
 import ./rules/helpers { sorted_tokens }
-import ./rules/tokens
+import ./rules/tokens { Token }
 import ./sea/chart { Isle }
 import ./sea/traffic { Notch }
 
@@ -190,4 +190,145 @@ test "a census is exact when channels are dug and closed under it" (works: [(Isl
 
   while latest(world).finished_at is none { run(edit world, 1) }
   expect latest(world).census_audit == Audit { total: 100_000, missed: 0, doubles: 0 }
+}
+
+// The channel of each gray marker.
+fn gray_markers(world: World) -> List<Link> {
+  world.traffic.network.channels.flat_map(each => {
+    each.parcels.filter(parcel => parcel.cargo is :gray_marker).map(_ => each.link)
+  })
+}
+
+// Runs until the last gray marker has landed. Returns its channel, and how long that took.
+fn outlast_gray_markers(edit world: World) -> (Link, F64) {
+  var last = gray_markers(world), steps = 0
+  while not gray_markers(world).is_empty() {
+    last = gray_markers(world)
+    world.step(0.1)
+    steps += 1
+    expect world.survey is none and world.traffic.network.origin is none
+  }
+
+  (last[0], F64(steps) / 10)
+}
+
+test "six gray markers go on from a census that's called off after five seconds" {
+  var world = World()
+  world.touch(Int(Isle.fulmar))
+  run(edit world, 5)
+  world.call_off()
+  expect gray_markers(world).map(link => Isle.all[link.from])
+    == [:bracken, :eider, :eider, :eider, :heron, :heron]
+  (last, seconds) = outlast_gray_markers(edit world)
+  expect last.to == Int(Isle.gannet) and (seconds - 3.2).abs() < 0.201
+  run(edit world, 30)
+  expect world.survey is none and world.called_off == Int(Isle.fulmar)
+}
+
+test "a census with two sources is called off as one, under the name of the first" {
+  var world = World()
+  for isle in [Isle.fulmar, Isle.alder] {
+    world.touch(Int(isle))
+    run(edit world, 1)
+  }
+
+  world.call_off()
+  expect world.called_off == Int(Isle.fulmar) and gray_markers(world).size == 5
+}
+
+test "a gray marker crosses a slow channel at that channel's speed" {
+  var world = World()
+  slow = chart.link(:fulmar, :eider)
+  world.set_speed(slow, traffic.slowest)
+  world.touch(Int(Isle.fulmar))
+  run(edit world, 25)
+  world.call_off()
+  expect gray_markers(world) == [slow]
+  expect (outlast_gray_markers(edit world).1 - 6.2).abs() < 0.201
+}
+
+test "a closed channel goes as the census is called off, unless a gray marker is still in it" {
+  var world = World()
+  (empty, way_back) = (chart.link(:cairn, :fulmar), chart.link(:lantern, :alder))
+  world.open(way_back)
+  world.touch(Int(Isle.fulmar))
+  world.close(empty)
+  world.close(way_back)
+  run(edit world, 2)
+  world.touch(Int(Isle.lantern))
+  world.call_off()
+  expect world.traffic.current(empty) is none and gray_markers(world).has(way_back)
+
+  // Until it goes it's a way back, as any closing channel is.
+  var counted_again = copy world
+  counted_again.touch(Int(Isle.lantern))
+  run(edit counted_again, 40)
+  expect_exact(counted_again)
+  while gray_markers(world).has(way_back) { world.step(0.1) }
+  expect world.traffic.current(way_back) is none
+}
+
+test "a finished census can't be called off, even while the clerk is going round" {
+  var world = World()
+  for link in chart.first_links { world.set_speed(link, traffic.fastest) }
+  world.touch(Int(Isle.fulmar))
+  run(edit world, 6)
+  expect not latest(world).is_finished(:naive) and not world.can_call_off()
+  world.call_off()
+  run(edit world, 3)
+  expect_exact(world)
+  expect latest(world).is_finished(:naive) and world.called_off is none
+}
+
+type Tenths = Int where 0 <= it <= 40
+type Deed = touch(Island) | call_off | close(Island) | speed(Island, Notch) | storm
+
+test "calling off censuses moves no token, and the next is exact" (deeds: [(Deed, Tenths); 8]) {
+  set_time_limit(4m)
+  var counted = World(), left_alone = World()
+  counted.touch(Int(Isle.fulmar))
+  for (deed, tenths) in deeds {
+    if deed is :touch(island) { counted.touch(island) }
+    if deed is :call_off { counted.call_off() }
+    deed.do_to_the_sea(edit counted)
+    deed.do_to_the_sea(edit left_alone)
+    for _ in 0..tenths {
+      counted.step(0.1)
+      left_alone.step(0.1)
+    }
+
+    expect whereabouts(counted) == whereabouts(left_alone)
+  }
+
+  counted.call_off()
+  expect whereabouts(counted) == whereabouts(left_alone)
+  counted.touch(Int(Isle.fulmar))
+  while latest(counted).finished_at is none { run(edit counted, 1) }
+  expect latest(counted).census_audit == Audit { total: 100_000, missed: 0, doubles: 0 }
+}
+
+// Fulmar can reach all the others without any of these.
+const spare_links: List<Link> = [
+  chart.link(:cairn, :fulmar), chart.link(:dunlin, :eider), chart.link(:gannet, :heron),
+  chart.link(:alder, :bracken),
+]
+
+fn Deed.do_to_the_sea(self, edit world: World) {
+  match self {
+    :close(choice) => world.close(spare_links[choice % spare_links.size])
+    :speed(choice, notch) => world.set_speed(chart.first_links[choice], notch)
+    :storm => world.set_storm(not world.traffic.is_stormy)
+    :touch(_) | :call_off => {}
+  }
+}
+
+// The tokens on each island, and those in each parcel with how far they have come.
+fn whereabouts(world: World) -> (List<List<Token>>, List<(Link, F32, Cargo)>) {
+  afloat = world.traffic.network.channels.flat_map(each => {
+    each.parcels
+      .filter(parcel => parcel.cargo is :tokens(_))
+      .map(parcel => (each.link, each.progress_of(parcel), parcel.cargo))
+  })
+
+  (world.traffic.network.islands.map(each => each.held), afloat)
 }

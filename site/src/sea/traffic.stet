@@ -69,7 +69,7 @@ pub type Traffic {
   // had when its last way out was closed.
   claim every method { @has_filled_no_corner_since(old self) }
   // The traffic neither begins a census nor ends one by itself.
-  claim every method except [touch, clear_finished_census] {
+  claim every method except [touch, clear_finished_census, call_off] {
     @network.origin == old @network.origin
   }
   // The traffic never touches an island by itself, so no island records without a marker.
@@ -110,6 +110,18 @@ pub fn Traffic.new() -> Traffic {
 pub fn Traffic.touch(edit self, island: Size) { @network.touch(island) }
 
 pub fn Traffic.clear_finished_census(edit self) { _ = @network.collect() }
+
+// A closed channel that was only staying for the census goes now, before another can keep it.
+pub fn Traffic.call_off(edit self) {
+  claim @network.origin is none
+  claim identical(self, Traffic { ..old self, network: @network, currents: @currents })
+  claim every index, current in @currents {
+    not (current.is_closing and @network.channels[index].parcels.is_empty())
+  }
+
+  @network.call_off()
+  @remove_closed_channels()
+}
 
 fn Traffic.find(self, link: Link) -> Size? {
   @network.channels.find_where(each => each.link == link)
