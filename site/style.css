@@ -29,7 +29,11 @@ body, .world { background: var(--water); font-variant-numeric: tabular-nums; }
 }
 
 h1 { margin: 0; font-size: 26px; font-weight: 400; letter-spacing: 0; }
-.buttons { display: flex; flex-wrap: wrap; justify-content: end; }
+
+/* "Call it off" has a cell that's kept while it's away, so that nothing moves as it comes and goes. */
+.buttons { display: grid; grid-template-columns: 4.75rem auto auto; outline: none; }
+.buttons [aria-expanded] { grid-column: -3; }
+.call-off { padding-inline: 0; margin-right: 4px; white-space: nowrap; }
 .buttons [aria-expanded=true] { background: #16304f; }
 .story { grid-column: 1 / -1; margin: 2px 0 0; font-size: 15px; color: #b4c7de; }
 .story.refused { color: #ff8b80; }
@@ -188,8 +192,11 @@ dialog h2 { font: 21px var(--font-heading); outline: none; }
   .ledger { overflow-y: auto; overflow-anchor: none; scrollbar-width: thin; }
 }
 
-@media (900px <= width < 1200px) and (height >= 520px) {
+@media (900px <= width < 1280px) and (height >= 520px) {
   .with-timeline h1 { font-size: 19px; }
+}
+
+@media (900px <= width < 1200px) and (height >= 520px) {
   .with-timeline .isle { font-size: 12px; }
   .with-timeline .plate { column-gap: 4px; }
   .with-timeline .plate header { grid-column: 1 / -1; }
@@ -231,4 +238,11 @@ dialog h2 { font: 21px var(--font-heading); outline: none; }
   .buttons > button { padding-inline: 5px; }
   .ledger table { font-size: 11px; }
   .ledger td:first-child { font-size: 12px; white-space: normal; }
+}
+
+/* The title leaves no room for three buttons in a row, so "Call it off" goes above the others. */
+@media (width < 400px) {
+  .buttons { grid-template: 1fr 1fr / auto auto; }
+  .buttons > .ghost { grid-row: 2; }
+  .call-off { grid-column: 2; }
 }

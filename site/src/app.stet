@@ -26,7 +26,11 @@ view Page() {
   <main class="world dark" class.with-timeline={timeline.is_open}>
     <header>
       <h1>"Count Them While They Move"</h1>
-      <div class="buttons">
+      // This takes the focus when a button that has it goes.
+      <div class="buttons" tabindex="-1">
+        if state.world.can_call_off() {
+          <button class="small call-off" on.click={state.call_off()}>"Call it off"</button>
+        }
         <timeline.Toggle/>
         <guide.Help/>
       </div>

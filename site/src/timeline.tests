@@ -345,6 +345,45 @@ test "the clerk's cut has dashes for the visits to come, and no sum until the la
   expect tab.texts(css(".timeline h2")) == ["The census's cut"] and tab.count(css(".dot")) == 1
 }
 
+test "calling a census off empties the timeline, puts the print away and stops the clerk" {
+  set_time_limit(8m)
+  tab = open_world()
+  tab.click("Timeline")
+  tab.click("Count from Fulmar")
+  tab.click("Enlarge the naive count's print")
+  wait(5s)
+  tab.click("Call it off")
+  for _ in 0..2 {
+    expect tab.attribute("Enlarge the naive count's print", "aria-pressed") == "false"
+    expect tab.texts(css(".timeline, .ledger")) == ["Touch an island to draw its timeline."]
+    expect tab.texts(css(".naive strong")) == ["0"]
+    wait(10s)
+  }
+}
+
+// With no pause, the six gray markers are still on their way.
+test "the census after one that was called off has a timeline of its own, however soon it begins" {
+  set_time_limit(8m)
+  tab = open_world()
+  tab.click("Count from Fulmar")
+  wait(5s)
+  tab.click("Call it off")
+  if each(true, false) { wait(10s) }
+  tab.click("Count from Alder")
+  open_timeline_after(tab, 20s)
+  expect_island(tab, "Alder", 0, "touched")
+  expect_island(tab, "Juniper", 3.3, "marker from Alder")
+  expect_island(tab, "Bracken", 3.6, "marker from Alder")
+  expect_island(tab, "Fulmar", 6.8, "marker from Juniper")
+  expect_island(tab, "Lantern", 16.7, "marker from Kittiwake")
+  arrivals = table_on(tab, "Channels").values().map(row => row[1])
+  expect is_about(arrivals.sorted_by(cell => number(cell.replace(".", "")))[20], 19.2)
+  expect_balanced(tab)
+  tab.click("Enlarge the naive count's print")
+  visits = table_on(tab, "Islands")
+  expect visits.keys()[0] == "Alder" and visits["Alder"][0] == "0.0"
+}
+
 // Whatever is out of place while the timeline is open.
 fn faults_in(tab: BrowserTab) -> List<Text> {
   var faults = List<Text>()

@@ -56,6 +56,14 @@ pub fn touch(island: Size) {
   @enlarged = none
 }
 
+// The timeline is left empty, so it can't keep a channel chosen that's gone from the sea.
+pub fn call_off() {
+  if not @world.can_call_off() { return }
+  @world.call_off()
+  @enlarged = none
+  @chosen = chosen_on_the_sea()
+}
+
 pub fn toggle_enlarged(method: Method) {
   @enlarged = if @enlarged == method { none } else { method }
 }

@@ -8,6 +8,10 @@ import ../world { Rebuff, World }
 
 pub fn tell(world: World, enlarged: Method?) -> Text {
   if world.rebuff is some(rebuff) { return of_rebuff(rebuff) }
+  if world.called_off is some(origin) {
+    return "The census from {name_of(origin)} was called off. Touch an island to count again."
+  }
+
   latest = world.survey else return "100,000 tokens are on the move. Touch an island to count them."
   if enlarged == Method.naive { return of_naive_count(latest) }
   if latest.finished_at is none { return of_wave(latest, world.traffic.network) }

@@ -82,7 +82,10 @@ fn rings_in(world: World, viewpoint: Viewpoint) -> List<Ring> {
   }
 
   if world.survey is some(survey) { all.append(rings.ripples(survey)) }
-  if world.survey is none { all.push(rings.invitation(F32(world.traffic.time))) }
+  if world.survey is none and world.called_off is none {
+    all.push(rings.invitation(F32(world.traffic.time)))
+  }
+
   if world.rebuff is some(rebuff) { all.append(rings.warnings(rebuff)) }
   if viewpoint.followed is some(token) {
     all.append(rings.around_token(swarm.position_of(world.traffic, token)))
