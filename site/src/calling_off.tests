@@ -1,6 +1,12 @@
 // The "Call it off" button, and what the page shows once it's pressed.
-import test_tabs { BoundingBox, BrowserTab, css, wait }
-import ./looking { is_inside, open_world, story_on }
+import shading { Vec2, vec2 }
+import test_tabs { BoundingBox, BrowserTab, css, open_tab, wait }
+import ./looking {
+  draw, draw_plates, is_frost, is_gold, is_gray, is_green, is_inside, is_white, open_world, picture,
+  story_on,
+}
+import ./sea/chart { Isle }
+import ./sea/route { Route }
 
 with test_tabs
 
@@ -153,4 +159,69 @@ test "in any window the button is whole, covers nothing, and moves nothing as it
   }
 
   expect faults == []
+}
+
+// Where a marker is after this long in a channel. At the usual speed it covers 110 in a second.
+fn marker_in(from: Isle, to: Isle, seconds: F32) -> Vec2 {
+  route = Route.of(chart.link(from, to))
+  route.at(seconds * 110 / route.length())
+}
+
+// Each of these markers left when its island recorded, at that time.
+const second_wave: List<(Isle, Isle, F32)> = [
+  (:bracken, :cairn, 3.9), (:eider, :cairn, 3.9), (:eider, :gannet, 3.9), (:eider, :kittiwake, 3.9),
+  (:heron, :iona, 4.3), (:heron, :juniper, 4.3),
+]
+
+test "the prints go and the tokens turn gold, while the markers ride on in gray" {
+  set_time_limit(8m)
+  tab = open_world()
+  tab.click("Count from Fulmar")
+  wait(4.9s)
+  draw_plates(tab)
+  (sea, fulmar) = (picture(tab), vec2(730, 490))
+  plates = [".census canvas", ".naive canvas"].map(canvas => picture(tab, selector: canvas))
+  (flower, fern) = (fulmar - vec2(0, 92), Route.of(chart.link(:cairn, :fulmar)).beside(0.6, -25))
+  behind_a_marker = Route.of(chart.link(:fulmar, :heron)).at(0.7)
+  expect sea.shows(flower, is_frost) and sea.shows(fern, is_frost)
+  expect sea.shows(fulmar, is_green) and sea.shows(behind_a_marker, is_green)
+  expect plates.all(plate => plate.shows(flower, is_frost))
+  tab.set_gpu_drawing(true)
+  tab.click("Call it off")
+  draw(tab)
+  expect not sea.shows(flower, is_frost) and not sea.shows(fern, is_frost)
+  expect sea.shows(fulmar, is_gold) and sea.shows(behind_a_marker, is_gold)
+  expect not plates.any(plate => plate.shows(flower, is_frost))
+  for (from, to, left_at) in second_wave {
+    expect sea.shows(marker_in(from, to, 5.1 - left_at), is_gray)
+  }
+
+  // The next census's marker is white, behind a gray one in the same channel.
+  tab.click("Count from Heron")
+  wait(1.4s)
+  draw(tab)
+  expect sea.shows(marker_in(:heron, :iona, 2.3), is_gray)
+  expect sea.shows(marker_in(:heron, :iona, 1.5), is_white)
+}
+
+test "the ring that invites the first touch doesn't come back" {
+  set_time_limit(8m)
+  tab = open_world()
+  is_called_off = each(false, true)
+  if is_called_off {
+    tab.click("Count from Fulmar")
+    tab.click("Call it off")
+  }
+
+  draw(tab)
+  expect picture(tab).shows(vec2(730, 490 - 129), is_green) == not is_called_off
+}
+
+test "the guide says what becomes of the markers" {
+  tab = open_tab("/")
+  tab.click("How it works")
+  expect tab.has_text(
+    css(".guide"),
+    "nobody can fetch back a marker that has left, so it turns gray",
+  )
 }

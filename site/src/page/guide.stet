@@ -51,6 +51,10 @@ view Algorithm() {
     "from those that haven't. The print may show a moment that never was, but it's one that could "
     "have been, and every token is in it exactly once."
   </p>
+  <p>
+    "If you call a census off, nobody can fetch back a marker that has left, so it turns gray and "
+    "rides on with the traffic to the end of its channel."
+  </p>
 }
 
 view Timeline() {

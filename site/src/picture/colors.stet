@@ -10,6 +10,7 @@ pub const shore = srgb(0x6d8ba3)
 pub const uncounted = srgb(0xffa53c)
 pub const counted = srgb(0x3fe6b4)
 pub const marker = srgb(0xffffff)
+pub const gray_marker = srgb(0x929aa4)
 pub const missed = srgb(0xff5546)
 pub const frost = srgb(0x62a4ff)
 pub const doubled = srgb(0xfff3c8)

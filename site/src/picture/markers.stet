@@ -1,7 +1,8 @@
-// Each marker is a bright chevron across its channel, with counted tokens behind it.
+// Each marker is a bright chevron across its channel, with counted tokens behind it. One whose
+// census was called off is gray.
 import gpu
 import graphics { RenderPass }
-import shading { Quad, Vec2, abs, clamp, exp, smoothstep, vec2 }
+import shading { Quad, Rgb, Vec2, abs, clamp, exp, smoothstep, vec2 }
 import ../rules/network { Network }
 import ../sea/route { Route }
 import ./colors
@@ -12,7 +13,7 @@ const glow_radius: F32 = 44
 // From a chevron's point to the tip of one wing.
 const wing = vec2(-11, 19)
 
-data Chevron { at: Vec2, heading: Vec2 }
+data Chevron { at: Vec2, heading: Vec2, color: Rgb }
 
 pub fn draw(edit pass: RenderPass, lens: Lens, network: Network) {
   pass.draw_quads(
@@ -22,16 +23,24 @@ pub fn draw(edit pass: RenderPass, lens: Lens, network: Network) {
       across = chevron.heading * glow_radius
       Quad { center: chevron.at, across, down: across.perpendicular() }
     },
-    (pixel, _) => colors.marker.with_alpha(opacity((pixel.uv * 2 - 1) * glow_radius, lens.pixel)),
+    (pixel, chevron) => chevron.color.with_alpha(
+      opacity((pixel.uv * 2 - 1) * glow_radius, lens.pixel)
+    ),
   )
 }
 
 fn chevrons(network: Network) -> List<Chevron> {
-  network.channels.filter_map(channel => {
-    marker = try channel.parcels.first_where(parcel => parcel.cargo is :marker)
-    (route, progress) = (Route.of(channel.link), channel.progress_of(marker))
-    Chevron { at: route.at(progress), heading: route.heading(progress) }
-  })
+  var all = List<Chevron>()
+  for channel in network.channels {
+    for parcel in channel.parcels {
+      if parcel.cargo is :tokens(_) { continue }
+      color = if parcel.cargo is :marker { colors.marker } else { colors.gray_marker }
+      (route, progress) = (Route.of(channel.link), channel.progress_of(parcel))
+      all.push(Chevron { at: route.at(progress), heading: route.heading(progress), color })
+    }
+  }
+
+  all
 }
 
 // `at` is measured from the chevron's point, with x running forward.
