@@ -114,9 +114,7 @@ pub fn is_frost(color: TestColor) -> Bool { color.b > 90 and color.b > color.g +
 
 pub fn is_white(color: TestColor) -> Bool { min(color.r, min(color.g, color.b)) > 235 }
 
-pub fn is_gray(color: TestColor) -> Bool {
-  135 < color.r <= color.g <= color.b < 175
-}
+pub fn is_gray(color: TestColor) -> Bool { 135 < color.r <= color.g <= color.b < 175 }
 
 pub fn is_pale(color: TestColor) -> Bool { color.r > 110 and color.b >= color.r }
 

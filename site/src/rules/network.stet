@@ -450,4 +450,13 @@ pub fn Network.call_off(edit self) {
   @origin = none
   for edit island in @islands { island.forget() }
   for edit channel in @channels { channel.forget() }
+
+  // Every token is now ahead of the next wave, just where it was.
+  prove every token: Token {
+    carried(@islands, @channels, token) == once_if_real(token, @token_count)
+  }
+
+  prove every token: Token {
+    answered_for(@islands, @channels, token) == carried(@islands, @channels, token)
+  }
 }
