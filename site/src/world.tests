@@ -280,6 +280,30 @@ test "a finished census can't be called off, even while the clerk is going round
   expect latest(world).is_finished(:naive) and world.called_off is none
 }
 
+test "with every channel dug and at its slowest, a census is exact after a hundred are called off" {
+  set_time_limit(4m)
+  var world = World()
+  for from in 0..12 {
+    for to in 0..12 {
+      if from == to { continue }
+      world.open(Link { from, to })
+      world.set_speed(Link { from, to }, traffic.slowest)
+    }
+  }
+
+  for _ in 0..100 {
+    for island in 0..12 { world.touch(island) }
+    world.step(0.1)
+    world.call_off()
+  }
+
+  expect gray_markers(world).size == 100 * 132
+  world.touch(Int(Isle.lantern))
+  run(edit world, 240)
+  expect_exact(world)
+  expect gray_markers(world) == []
+}
+
 type Tenths = Int where 0 <= it <= 40
 type Deed = touch(Island) | call_off | close(Island) | speed(Island, Notch) | storm
 
