@@ -60,15 +60,18 @@ Where that ticket was silent, we chose these:
 - A closed channel isn't empty while a gray marker is in it. Until it goes it's still a way to reach the others, so a new census can keep it.
 - The story line's count of markers under way leaves out the gray ones, and so does the timeline.
 - The ring that invites the first touch doesn't come back.
+- The button is beside *Timeline*, or above it on a narrow phone, and its room is kept while it's away. When it goes with the focus, Tab leads on to *Timeline*.
 
 These are **proved** of the network in site/src/rules, for any islands and channels, and for any order in which they act. So they hold however the speeds change, and as channels are dug and closed.
 
 - Every token is always in exactly one place.
 - A finished census counts every token exactly once, at the place that recorded it.
-- A channel keeps its order, and nothing is delivered until it has come the whole way. Tokens come to an island in no other way. Every method of the network has to keep this, even one that's added later.
+- A channel keeps its order, and nothing is delivered until it has come the whole way. Tokens come to an island in no other way. Every method of the network has to keep this, even one that's added later. Calling off a census changes only a marker's color.
 - An island records only when it's touched or its first marker reaches it. It records just what it then holds, and sends a marker down each channel that leaves it. It records nothing from its channels before that, and afterward just the tokens that come ahead of each channel's marker.
 - A touch is accepted just when the island can reach all the others and hasn't recorded yet. It moves no token, and a refused touch leaves the network as it was.
-- Until a census is finished, there's always a marker on its way.
+- Until a census is finished or called off, there's always a marker on its way.
+- Calling off a census moves no token and no marker. Every record is forgotten, and every marker turns gray.
+- A gray marker makes no island record and ends no channel's record, so the next census is as exact as any.
 - An island that records notes that it was touched, or whose marker reached it, and no later marker changes that.
 - A census begins with a channel's tokens as Sent, and none as Received. Sent then grows by just the tokens that go in before the island at its start records, and Received by just those that come out before the island at its end does.
 
@@ -81,13 +84,16 @@ These are **proved** of the traffic, the survey and the world, which drive the n
 - The census that a survey calls finished has every token once, and never changes after that.
 - In that census, every channel's Received is no more than its Sent, and the difference is the number of tokens that it recorded. Those figures never change either.
 - Once the clerk has finished, the number of tokens, plus the sum's gained and less its lost, is the naive count's total. That those two are the rows' gained and lost added up is only tested, as is each row.
-- A census is never cleared away before its survey has seen it finish. That survey stays until a touch is accepted with no census under way.
+- Unless it's called off, a census is never cleared away before its survey has seen it finish. That survey stays until a touch is accepted with no census under way.
+- A census that's called off never finishes. Its survey goes, which is all that the prints, the timeline and the clerk have, and there's none until a touch is accepted. Until then the world keeps the island where it began. Any refusal or reply ends, and no closed channel that's empty is left.
+- With no census under way, calling off changes nothing, so a finished census is safe from it.
 
 The proofs are about calls that return. They stop short of how far a channel moves in a frame, of which control calls what, and of all that's drawn or written. Those and the rest are **only tested:**
 
 - The traffic keeps every marker moving, so that a census does finish. One test runs a whole census with a channel at its slowest, at 60 frames a second and in slow motion.
 - A channel runs at the speed that's set, unless it's closing or there's a storm. A crossing takes its proper time, give or take 1% and a frame, at 10 to 240 frames a second, in slow motion or not. With fewer frames than that, the whole world slows down.
-- A census stops no token: each goes where it would have gone without one, even while a closed channel stays for its marker.
+- A census stops no token: each goes where it would have gone without one, even while a closed channel stays for its marker. That goes for the traffic after a census is called off, too.
+- The "Call it off" button shows just while a census is under way, and works by keyboard. In windows from 320 wide it covers nothing, and moves nothing as it comes and goes. Gray markers are drawn gray and arrive on time, and the page is otherwise as the rules above say.
 - The page starts with 100,000 tokens. They keep flowing in the channels that have a way back, and a channel with no way back does carry a trickle at first.
 - A channel with no way back also dries up when it leads to an island that's only on the way to a corner. Such an island keeps whatever was already coming to it. There's no limit on a slow channel that has a way back, since its tokens return, and one can hold a third of them.
 - A census can begin by way of a closing channel, a dry channel carries its marker, and a reload starts afresh.
