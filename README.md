@@ -93,7 +93,7 @@ The proofs are about calls that return. They stop short of how far a channel mov
 - The traffic keeps every marker moving, so that a census does finish. One test runs a whole census with a channel at its slowest, at 60 frames a second and in slow motion.
 - A channel runs at the speed that's set, unless it's closing or there's a storm. A crossing takes its proper time, give or take 1% and a frame, at 10 to 240 frames a second, in slow motion or not. With fewer frames than that, the whole world slows down.
 - A census stops no token: each goes where it would have gone without one, even while a closed channel stays for its marker. That goes for the traffic after a census is called off, too.
-- The "Call it off" button shows just while a census is under way, and works by keyboard. In windows from 320 wide it covers nothing, and moves nothing as it comes and goes. Gray markers are drawn gray and arrive on time, and the page is otherwise as the rules above say.
+- The "Call it off" button shows just while a census is under way, and works by keyboard. In windows from 320 wide it covers nothing, and moves nothing as it comes and goes, even if the press ends a refusal. Gray markers are drawn gray and arrive on time, and the page is otherwise as the rules above say.
 - The page starts with 100,000 tokens. They keep flowing in the channels that have a way back, and a channel with no way back does carry a trickle at first.
 - A channel with no way back also dries up when it leads to an island that's only on the way to a corner. Such an island keeps whatever was already coming to it. There's no limit on a slow channel that has a way back, since its tokens return, and one can hold a third of them.
 - A census can begin by way of a closing channel, a dry channel carries its marker, and a reload starts afresh.

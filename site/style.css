@@ -176,6 +176,10 @@ dialog h2 { font: 21px var(--font-heading); outline: none; }
   .story { min-height: 2lh; font-size: 14px; line-height: 1.3; }
 }
 
+/* A refusal needs one more beside the timeline, and on the narrowest phones. */
+@media (1240px <= width < 1640px) { .with-timeline .story { min-height: 2lh; } }
+@media (width < 380px) { .story { min-height: 3lh; } }
+
 /* The timeline takes half of a large window, and the two prints shrink to a strip above it. */
 @media (width >= 900px) and (height >= 520px) {
   .with-timeline { grid-template-columns: minmax(520px, 1fr) minmax(0, 1fr); }

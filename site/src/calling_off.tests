@@ -225,3 +225,20 @@ test "the guide says what becomes of the markers" {
     "nobody can fetch back a marker that has left, so it turns gray",
   )
 }
+
+test "the sea stays put when the press ends a refusal, which is the story's longest line" {
+  set_time_limit(8m)
+  tab = open_world()
+  if each(false, true) { tab.click("Timeline") }
+  var moved = List<Int>()
+  for width in [320, 379, 380, 900, 1240, 1366, 1639, 1640] {
+    tab.resize(width, 768)
+    tab.click("Count from Fulmar")
+    tab.click("Count from Kittiwake")
+    sea = tab.bounding_box(css("canvas.sea"))
+    tab.click("Call it off")
+    if tab.bounding_box(css("canvas.sea")) != sea { moved.push(width) }
+  }
+
+  expect moved == []
+}
