@@ -66,29 +66,35 @@ These are **proved** of the network in site/src/rules, for any islands and chann
 
 - Every token is always in exactly one place.
 - A finished census counts every token exactly once, at the place that recorded it.
-- A channel keeps its order, and nothing is delivered until it has come the whole way. Tokens come to an island in no other way. Every method of the network has to keep this, even one that's added later. Calling off a census changes only a marker's color.
+- A channel keeps its order, and nothing is delivered until it has come the whole way. Tokens come to an island in no other way.
 - An island records only when it's touched or its first marker reaches it. It records just what it then holds, and sends a marker down each channel that leaves it. It records nothing from its channels before that, and afterward just the tokens that come ahead of each channel's marker.
 - A touch is accepted just when the island can reach all the others and hasn't recorded yet. It moves no token, and a refused touch leaves the network as it was.
 - Until a census is finished or called off, there's always a marker on its way.
 - Calling off a census moves no token and no marker. Every record is forgotten, and every marker turns gray.
 - A gray marker makes no island record and ends no channel's record, so the next census is as exact as any.
-- An island that records notes that it was touched, or whose marker reached it, and no later marker changes that.
-- A census begins with a channel's tokens as Sent, and none as Received. Sent then grows by just the tokens that go in before the island at its start records, and Received by just those that come out before the island at its end does.
+- An island notes what made it record, whether a touch or one channel's marker. No later marker changes that.
+- A channel's Sent and Received count just the tokens that the timeline's rules above say.
 
-These are **proved** of the traffic, the survey and the world, which drive the network and watch it:
+These are **proved** of the traffic, which decides how many tokens leave and how fast they go. A corner is a group of islands that reach one another by open channels, and reach no others.
 
-- A corner stops drawing tokens from the rest. A corner is a group of islands that reach one another by open channels, and reach no others. Its tokens, counting those in the channels into it, never grow to over 3,000 more than its islands began with. For Kittiwake and Lantern, that's 7,000. A corner that already has more when you close its last way out keeps them, however many they are, and gains none.
-- A channel keeps its speed setting until you change it, whichever others are dug or removed. Only a channel that you closed is ever removed.
-- A step of the world never touches an island, and a refused touch leaves the traffic and the last census as they were.
-- A refused touch always gets an answer, which replaces any earlier one. It names that island, and is the reply that it has already recorded just when it has. Such a reply never outlasts the census.
-- The census that a survey calls finished has every token once, and never changes after that.
-- In that census, every channel's Received is no more than its Sent, and the difference is the number of tokens that it recorded. Those figures never change either.
-- Once the clerk has finished, the number of tokens, plus the sum's gained and less its lost, is the naive count's total. That those two are the rows' gained and lost added up is only tested, as is each row.
-- Unless it's called off, a census is never cleared away before its survey has seen it finish. That survey stays until a touch is accepted with no census under way.
-- A census that's called off never finishes. Its survey goes, which is all that the prints, the timeline and the clerk have, and there's none until a touch is accepted. Until then the world keeps the island where it began. Any refusal or reply ends, and no closed channel that's empty is left.
+- A corner's tokens, counting those in the channels into it, never grow to more than 3,000 over what its islands began with. For Kittiwake and Lantern, that's 7,000. A corner that already has more gains none.
+- A channel keeps its speed setting until that's set again, whichever others are dug or removed. Only a closed channel is ever removed.
+- Calling off a census removes every closed channel that's empty.
+
+These are **proved** of the world, which keeps the latest census and the clerk's round for the prints and the timeline:
+
+- Time passing never counts as a touch, and a refused touch leaves the traffic and the last census as they were.
+- A refused touch always gets an answer that names its island, and replaces any earlier one. The answer is "already recorded" just when the island has, and that answer never outlasts the census.
+- A census that it keeps as finished has every token once, and never changes after that.
+- In that census, each channel's Received is no more than its Sent, and the difference is what it recorded. Those figures never change either.
+- Once the clerk has finished, the number of tokens, plus the gained and less the lost, is the naive count's total.
+- A census is kept until it's called off, or until it has finished and a touch begins another.
+- A census that's called off never finishes, and any refusal or reply ends. Until the next begins, all that's kept of it and of the clerk's round is the island where it began.
 - With no census under way, calling off changes nothing, so a finished census is safe from it.
 
-The proofs are about calls that return. They stop short of how far a channel moves in a frame, of which control calls what, and of all that's drawn or written. Those and the rest are **only tested:**
+Each list is proved of its own part, provided that it doesn't panic or hang. How the parts are joined is only tested. So it isn't proved that your touch, or "Call it off", does nothing more to the tokens, channels and speeds than those lists say. Nor is it proved that the prints and the timeline are given the network's own records, causes, Sent and Received, or that the clerk's rows add up to its gained and lost.
+
+The proofs also stop short of how far a channel moves in a frame, of which control calls what, and of all that's drawn or written. Those and the rest are **only tested:**
 
 - The traffic keeps every marker moving, so that a census does finish. One test runs a whole census with a channel at its slowest, at 60 frames a second and in slow motion.
 - A channel runs at the speed that's set, unless it's closing or there's a storm. A crossing takes its proper time, give or take 1% and a frame, at 10 to 240 frames a second, in slow motion or not. With fewer frames than that, the whole world slows down.
@@ -105,7 +111,7 @@ The proofs are about calls that return. They stop short of how far a channel mov
 - The key below the sea explains the naive count's colors just while that print is enlarged. Any touch puts an enlarged print away.
 - The controls, by pointer and by keyboard, and the pictures. Those tests read pixels from a software GPU, and the page hasn't been run on a real one.
 
-These are **checked at run time,** and panic if they fail: an island or a channel that's named by its number exists, a dug channel joins two different islands, a survey only watches a network whose islands began with the same numbers of tokens as its own, and the clerk visits no island twice.
+These are **checked at run time,** and panic if they fail: an island or a channel that's named by its number exists, a dug channel joins two different islands, a census and its clerk only watch a network whose islands began with the numbers of tokens that they expect, and the clerk visits no island twice.
 
 ## The code
 
