@@ -1,0 +1,104 @@
+// What a pinch, a drag or a tap does on the sea, and all that it leaves alone. Positions are in
+// pixels from the window's top left corner.
+import shading { Vec2, vec2 }
+import test_tabs { BrowserTab, css, wait }
+import ./looking { open_world, story_on }
+
+with test_tabs
+
+// The sea's frame, which holds the canvas and the names.
+fn waters() -> Text { css(".waters") }
+
+fn in_the_frame(tab: BrowserTab, at: Vec2) -> (F64, F64) {
+  frame = tab.bounding_box(waters())
+  (F64(at.x) - frame.x, F64(at.y) - frame.y)
+}
+
+fn finger_down(tab: BrowserTab, at: Vec2, finger: Int = 1) {
+  (x, y) = in_the_frame(tab, at)
+  tab.finger_down(waters(), x, y, finger: finger)
+}
+
+fn finger_move(tab: BrowserTab, to: Vec2, finger: Int = 1) {
+  (x, y) = in_the_frame(tab, to)
+  tab.finger_move(waters(), x, y, finger: finger)
+}
+
+data Stroke { from: Vec2, to: Vec2 }
+
+fn pinch(tab: BrowserTab, first: Stroke, second: Stroke, lifts_first: Int = 1) {
+  finger_down(tab, first.from)
+  finger_down(tab, second.from, finger: 2)
+  finger_move(tab, first.to)
+  finger_move(tab, second.to, finger: 2)
+  tab.finger_up(finger: lifts_first)
+  tab.finger_up(finger: 3 - lifts_first)
+}
+
+fn name_at(tab: BrowserTab, island: Str) -> Vec2 {
+  box = tab.bounding_box("Count from {island}")
+  vec2(F32(box.x + box.width / 2), F32(box.y + box.height / 2))
+}
+
+// This grows with the zoom.
+fn breadth_of(tab: BrowserTab) -> F32 { (name_at(tab, "Lantern") - name_at(tab, "Alder")).length() }
+
+fn finish_a_census(tab: BrowserTab) -> BrowserTab {
+  tab.press_in("Count from Fulmar", "enter")
+  wait(20s)
+  expect story_on(tab).starts_with("The census from Fulmar found ")
+  tab
+}
+
+fn phone_with_a_print() -> BrowserTab {
+  finish_a_census(open_world(width: 390, height: 844, has_touch_screen: true))
+}
+
+// All that's written of the latest count.
+fn print_on(tab: BrowserTab) -> List<Text> {
+  tab.texts(css(".story, .isle, .plate, .timeline, .ledger"))
+}
+
+fn channels_on(tab: BrowserTab) -> List<Text> { tab.texts(css(".controls option"))[1..] }
+
+fn speeds_on(tab: BrowserTab) -> List<Text> {
+  channels_on(tab).flat_map(channel => {
+    tab.type("Channel", channel)
+    tab.texts(css("output"))
+  })
+}
+
+test "a pinch on Juniper's name and on Fulmar zooms, whichever finger lands or lifts first" {
+  set_time_limit(8m)
+  tab = phone_with_a_print()
+  tab.click("Timeline")
+  (print, whole) = (print_on(tab), breadth_of(tab))
+  on_name = Stroke { from: vec2(71, 286), to: vec2(30, 286) }
+  on_island = Stroke { from: vec2(205, 281), to: vec2(220, 281) }
+  for (first, second) in [(on_name, on_island), (on_island, on_name)] {
+    for finger in [1, 2] {
+      pinch(tab, first, second, lifts_first: finger)
+      expect print_on(tab) == print and 1.35 < breadth_of(tab) / whole < 1.45
+      tab.click("Show all")
+    }
+  }
+}
+
+test "a pinch with a finger on Fulmar's name digs nothing and changes no speed" {
+  set_time_limit(8m)
+  tab = phone_with_a_print()
+  (print, whole) = (print_on(tab), breadth_of(tab))
+  pinches: List<(Vec2, Stroke, F32)> = [
+    (vec2(285, 350), Stroke { from: vec2(106, 286), to: vec2(51, 210) }, 2.1),
+    (vec2(265, 340), Stroke { from: vec2(159, 239), to: vec2(129, 199) }, 2),
+    (vec2(255, 300), Stroke { from: vec2(71, 286), to: vec2(51, 286) }, 1.24),
+  ]
+  for (to, other, scale) in pinches {
+    pinch(tab, Stroke { from: vec2(235, 300), to }, other)
+    expect print_on(tab) == print and channels_on(tab).size == 21
+    expect (breadth_of(tab) / whole - scale).abs() < 0.05
+    tab.click("Show all")
+  }
+
+  expect speeds_on(tab) == List.filled(21, "1.00×")
+}
