@@ -1,8 +1,11 @@
 // What a pinch, a drag or a tap does on the sea, and all that it leaves alone. Positions are in
 // pixels from the window's top left corner.
+import random
 import shading { Vec2, vec2 }
 import test_tabs { BrowserTab, css, wait }
-import ./looking { open_world, story_on }
+import ./looking { open_world, picture, story_on }
+import ./sea/chart { Isle }
+import ./sea/route { Route }
 
 with test_tabs
 
@@ -38,6 +41,25 @@ fn pinch(tab: BrowserTab, first: Stroke, second: Stroke, lifts_first: Int = 1) {
 fn name_at(tab: BrowserTab, island: Str) -> Vec2 {
   box = tab.bounding_box("Count from {island}")
   vec2(F32(box.x + box.width / 2), F32(box.y + box.height / 2))
+}
+
+// Where a point of the chart is while the whole sea is shown.
+fn pixel_of(tab: BrowserTab, point: Vec2) -> Vec2 {
+  (frame, sea) = (tab.bounding_box(waters()), picture(tab))
+  vec2(F32(frame.x), F32(frame.y)) + sea.corner + point * sea.scale
+}
+
+type Thing = name | island | channel | water
+
+const open_water = [vec2(520, 330), vec2(1380, 380), vec2(40, 980), vec2(660, 990)]
+
+fn spots_on(tab: BrowserTab, thing: Thing) -> List<Vec2> {
+  match thing {
+    :name => Isle.all.map(isle => name_at(tab, isle.title))
+    :island => chart.atolls.map(atoll => pixel_of(tab, atoll.center))
+    :channel => chart.first_links.map(link => pixel_of(tab, Route.of(link).at(0.5)))
+    :water => open_water.map(point => pixel_of(tab, point))
+  }
 }
 
 // This grows with the zoom.
@@ -98,6 +120,41 @@ test "a pinch with a finger on Fulmar's name digs nothing and changes no speed" 
     expect print_on(tab) == print and channels_on(tab).size == 21
     expect (breadth_of(tab) / whole - scale).abs() < 0.05
     tab.click("Show all")
+  }
+
+  expect speeds_on(tab) == List.filled(21, "1.00×")
+}
+
+// It stops at the edge of a phone's screen.
+fn away_from(other: Vec2, from: Vec2, share: F32) -> Stroke {
+  Stroke { from, to: (from + (from - other) * share).max(vec2(1, 1)).min(vec2(389, 843)) }
+}
+
+test "two fingers on any two things only zoom the sea, by as much as they spread" {
+  set_time_limit(8m)
+  tab = phone_with_a_print()
+  tab.type("Channel", "Iona → Alder")
+  (print, channels, whole) = (print_on(tab), channels_on(tab), breadth_of(tab))
+  spots = Thing.all.map(thing => spots_on(tab, thing))
+  var rng = random.new(1)
+  for firsts in spots {
+    for seconds in spots {
+      for finger in [1, 2] {
+        first = rng.choice(firsts) else panic("there's some of each thing")
+        second = rng.choice(seconds.filter(spot => (spot - first).length() > 60))
+          else panic("they're spread out")
+
+        // Either finger may stay where it landed, and so may both.
+        one = away_from(second, first, F32(rng.below(3)) / 4)
+        other = away_from(first, second, F32(rng.below(3)) / 4)
+        spread = (one.to - other.to).length() / (first - second).length()
+        pinch(tab, one, other, lifts_first: finger)
+        expect print_on(tab) == print and channels_on(tab) == channels
+        expect tab.value("Channel") == "Iona → Alder"
+        expect (breadth_of(tab) / whole - spread).abs() < 0.02
+        tab.press_in(css(".stage"), "0")
+      }
+    }
   }
 
   expect speeds_on(tab) == List.filled(21, "1.00×")
