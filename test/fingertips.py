@@ -1,0 +1,158 @@
+#!/usr/bin/env python3
+"""Touches the built page with fingers as wide as real ones, which a page test can't do.
+
+A browser hands a wide touch to a button nearby, even if the touch's middle isn't on it.
+"""
+import functools
+import http.server
+import json
+import os
+import shutil
+import subprocess
+import sys
+import tempfile
+import threading
+import time
+
+# The software GPU is slow, so nothing is drawn, and frames come only when they're asked for.
+HELPERS = """
+GPURenderPassEncoder.prototype.draw = () => {}
+let waiting = [], now = 0
+window.requestAnimationFrame = callback => waiting.push(callback)
+window.runFrames = async count => {
+  for (let frame = 0; frame < count; frame++) {
+    now += 100
+    waiting.splice(0).forEach(callback => callback(now))
+    await new Promise(done => setTimeout(done))
+  }
+}
+window.one = selector => document.querySelector(selector)
+"""
+
+
+class Files(http.server.SimpleHTTPRequestHandler):
+    def log_message(self, *_):
+        pass
+
+
+class Phone:
+    """A tab of 390 by 844 with a touch screen, driven through Chromium's debugging pipe."""
+
+    def __init__(self, chromium, profile):
+        flags = ["--headless", "--remote-debugging-pipe", f"--user-data-dir={profile}",
+                 "--enable-unsafe-webgpu", "--use-webgpu-adapter=swiftshader",
+                 "--enable-features=Vulkan", "--use-vulkan=swiftshader", "--use-angle=swiftshader"]
+        if os.geteuid() == 0:
+            flags.append("--no-sandbox")  # Chromium won't start as root without it.
+        self.process = subprocess.Popen(
+            ["sh", "-c", 'exec "$@" 3<&0 4>&1 </dev/null >/dev/null 2>&1', "sh", chromium, *flags],
+            stdin=subprocess.PIPE, stdout=subprocess.PIPE)
+        self.calls, self.unread, self.session = 0, b"", {}
+
+    def call(self, method, **params):
+        self.calls += 1
+        message = {"id": self.calls, "method": method, "params": params, **self.session}
+        self.process.stdin.write(json.dumps(message).encode() + b"\0")
+        self.process.stdin.flush()
+        while True:
+            while b"\0" not in self.unread:
+                self.unread += self.process.stdout.read1() or sys.exit("Chromium has stopped.")
+            text, self.unread = self.unread.split(b"\0", 1)
+            reply = json.loads(text)
+            if reply.get("id") == self.calls:
+                assert "error" not in reply and "exceptionDetails" not in reply["result"], reply
+                return reply["result"]
+
+    def run(self, script):
+        reply = self.call("Runtime.evaluate", expression=script, awaitPromise=True, returnByValue=True)
+        return reply["result"].get("value")
+
+    def open(self, address):
+        tab = self.call("Target.createTarget", url="about:blank")
+        self.session = self.call("Target.attachToTarget", flatten=True, **tab)
+        self.call("Emulation.setDeviceMetricsOverride", width=390, height=844, deviceScaleFactor=1, mobile=True)
+        self.call("Emulation.setTouchEmulationEnabled", enabled=True, maxTouchPoints=5)
+        self.call("Page.enable")
+        self.call("Page.addScriptToEvaluateOnNewDocument", source=HELPERS)
+        self.call("Page.navigate", url=address)
+
+        # The names go to their places when the sea is first drawn.
+        deadline = time.monotonic() + 120
+        while not self.run("window.runFrames?.(1).then(() => one('.isle')?.offsetLeft > 0)"):
+            assert time.monotonic() < deadline, "the sea was never drawn"
+            time.sleep(0.1)
+
+    def close(self):
+        self.process.stdin.close()  # Chromium stops when its pipe closes.
+        self.process.wait(60)
+
+    def touch(self, phase, points, width):
+        self.call("Input.dispatchTouchEvent", type=phase, touchPoints=[
+            {"id": finger, "x": x, "y": y, "radiusX": width / 2, "radiusY": width / 2}
+            for finger, (x, y) in enumerate(points)])
+
+    def tap(self, point, width):
+        self.touch("touchStart", [point], width)
+        self.touch("touchEnd", [], width)
+        time.sleep(0.03)  # The click that follows a tap comes a little later.
+        self.run("runFrames(1)")
+
+    def story(self):
+        return self.run("one('.story').textContent")
+
+    def channel(self):
+        return self.run("one('.controls select').value")
+
+    def finish_a_census(self):
+        self.run("""one('.call-off')?.click(); one('[aria-label="Count from Fulmar"]').click(); runFrames(200)""")
+        assert self.story().startswith("The census from Fulmar found "), self.story()
+
+
+def a_fingertip_chooses_the_channel_beside_brackens_name(phone):
+    phone.finish_a_census()
+    story = phone.story()
+    phone.tap((203, 176), 24)
+    assert (phone.channel(), phone.story()) == ("Bracken → Cairn", story), phone.story()
+
+
+def a_fingertip_on_bracken_or_its_name_begins_one_census(phone):
+    for point in [(173, 162), (149, 186)]:
+        phone.finish_a_census()
+        phone.tap(point, 24)
+        assert phone.story().startswith("The wave from Bracken has reached 1 of 12"), phone.story()
+
+
+def a_pinch_on_two_names_zooms_the_sea_and_not_the_page(phone):
+    phone.finish_a_census()
+    story = phone.story()
+    phone.touch("touchStart", [(235, 300), (71, 286)], 24)
+    for step in range(1, 21):
+        phone.touch("touchMove", [(235 + 3 * step, 300), (71 - 3 * step, 286)], 24)
+    phone.touch("touchEnd", [], 24)
+    phone.run("runFrames(1)")
+    assert phone.run("visualViewport.scale") == 1 and phone.story() == story
+    assert phone.run("one('.isle').getBoundingClientRect().right") < 0, "Alder is still in view"
+
+
+def main():
+    chromium = os.environ.get("CHROME") or os.environ.get("CHROME_PATH") or shutil.which("chromium")
+    if not chromium:
+        with open(os.environ["SKIP_FILE"], "w") as reason:
+            reason.write("It needs Chromium.")
+        return
+
+    files = functools.partial(Files, directory=os.environ["SITE"])
+    server = http.server.ThreadingHTTPServer(("127.0.0.1", 0), files)
+    threading.Thread(target=server.serve_forever, daemon=True).start()
+    with tempfile.TemporaryDirectory(ignore_cleanup_errors=True) as profile:
+        phone = Phone(chromium, profile)
+        try:
+            phone.open(f"http://127.0.0.1:{server.server_port}/")
+            a_fingertip_chooses_the_channel_beside_brackens_name(phone)
+            a_fingertip_on_bracken_or_its_name_begins_one_census(phone)
+            a_pinch_on_two_names_zooms_the_sea_and_not_the_page(phone)
+        finally:
+            phone.close()
+
+
+main()
