@@ -97,6 +97,14 @@ class Phone:
         time.sleep(0.03)  # The click that follows a tap comes a little later.
         self.run("runFrames(1)")
 
+    def click(self, point):
+        for phase in ["mousePressed", "mouseReleased"]:
+            self.call("Input.dispatchMouseEvent", type=phase, x=point[0], y=point[1], button="left", clickCount=1)
+        self.run("runFrames(1)")
+
+    def boxes(self, selector):
+        return self.run(f"[...document.querySelectorAll('{selector}')].map(e => e.getBoundingClientRect().toJSON())")
+
     def story(self):
         return self.run("one('.story').textContent")
 
@@ -120,6 +128,44 @@ def a_fingertip_on_bracken_or_its_name_begins_one_census(phone):
         phone.finish_a_census()
         phone.tap(point, 24)
         assert phone.story().startswith("The wave from Bracken has reached 1 of 12"), phone.story()
+
+
+def outcome_of(phone, gesture):
+    """What the gesture does to the whole sea, with a channel chosen and no census.
+
+    A census is begun and called off first, since that ends any refusal.
+    """
+    phone.run("""(async () => {
+      for (const button of ['dialog [type=button]', '[aria-label="Show all"]', '.call-off', '.isle', '.call-off']) {
+        one(button)?.click()
+        await runFrames(1)
+      }
+      one('.controls select').value = 'Lantern → Kittiwake'
+      one('.controls select').dispatchEvent(new Event('change', { bubbles: true }))
+    })()""")
+    gesture()
+    return phone.story(), phone.channel(), phone.boxes(".isle")[0]["x"], len(phone.boxes("dialog"))
+
+
+def a_tap_of_any_width_does_what_a_click_at_its_middle_does(phone):
+    outcome_of(phone, lambda: None)
+    [sea] = phone.boxes(".sea")
+
+    # These are just inside and outside each name, and on the sea just above each of its buttons.
+    points = [(box["x"] + box["width"] / 2, sea["bottom"] - 2) for box in phone.boxes(".legend button")]
+    for name in phone.boxes(".isle"):
+        x, y = name["x"] + name["width"] / 2, name["y"] + name["height"] / 2
+        points += [(name["left"] + 2, y), (x, name["top"] - 4), (x, name["bottom"] + 4), (name["right"] + 4, y)]
+
+    faults = []
+    for point in [(round(x), round(y)) for x, y in points]:
+        clicked = outcome_of(phone, lambda: phone.click(point))
+        for width in [24, 60]:
+            tapped = outcome_of(phone, lambda: phone.tap(point, width))
+            if tapped != clicked:
+                faults.append(f"{width} wide at {point}: {tapped}, and not {clicked}")
+
+    assert not faults, f"{len(faults)} of {2 * len(points)} taps went astray:\n" + "\n".join(faults)
 
 
 def a_pinch_on_two_names_zooms_the_sea_and_not_the_page(phone):
@@ -150,6 +196,7 @@ def main():
             phone.open(f"http://127.0.0.1:{server.server_port}/")
             a_fingertip_chooses_the_channel_beside_brackens_name(phone)
             a_fingertip_on_bracken_or_its_name_begins_one_census(phone)
+            a_tap_of_any_width_does_what_a_click_at_its_middle_does(phone)
             a_pinch_on_two_names_zooms_the_sea_and_not_the_page(phone)
         finally:
             phone.close()
