@@ -41,9 +41,13 @@ h1 { margin: 0; font-size: 26px; font-weight: 400; letter-spacing: 0; }
 .stage { display: grid; grid-template: minmax(0, 1fr) auto / minmax(0, 1fr); user-select: none; }
 .stage:focus-visible { position: relative; outline: none; }
 .stage:focus-visible::after { content: ""; position: absolute; inset: 0; border: 2px solid var(--frost); pointer-events: none; }
-.waters { position: relative; overflow: clip; }
+.waters { position: relative; overflow: clip; touch-action: none; }
 
-.sea { position: absolute; width: 100%; height: 100%; touch-action: none; }
+.sea { position: absolute; width: 100%; height: 100%; }
+
+/* A browser gives a wide touch to the nearest thing that seems to respond. Without a rule for :active,
+   the sea doesn't, and a touch at its edge goes to a button outside it. */
+.sea:active { outline: none; }
 
 .isle {
   position: absolute;
@@ -105,7 +109,7 @@ h1 { margin: 0; font-size: 26px; font-weight: 400; letter-spacing: 0; }
 .controls .channel { flex: 0 1 460px; flex-wrap: nowrap; gap: 8px; min-width: 0; }
 
 .hint { line-height: 1.15; color: #8fa5bf; }
-.sea.pointing { cursor: pointer; }
+.waters.pointing { cursor: pointer; }
 
 /* The key and the buttons have a strip of their own, so that they never cover an island's count. */
 .legend { display: flex; align-items: center; gap: 8px; padding: 4px 8px 4px 22px; }

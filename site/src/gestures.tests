@@ -159,3 +159,19 @@ test "two fingers on any two things only zoom the sea, by as much as they spread
 
   expect speeds_on(tab) == List.filled(21, "1.00×")
 }
+
+test "a finger, the mouse or a key on Bracken's name begins a census just once" {
+  set_time_limit(8m)
+  tab = open_world(width: 390, height: 844, has_touch_screen: true)
+  name = "Count from Bracken"
+  for way in ["finger", "mouse", "enter", "space"] {
+    match way {
+      "finger" => tab.tap(name)
+      "mouse" => tab.click(name)
+      else => tab.press_in(name, way)
+    }
+
+    expect story_on(tab).starts_with("The wave from Bracken has reached 1 of 12 islands")
+    tab.click("Call it off")
+  }
+}

@@ -1,4 +1,5 @@
 // What the pointer and the keys do on the sea.
+import browser
 import shading { Vec2, vec2 }
 import extra/gestures
 import extra/zoomable/zoom { Extent, Zoom }
@@ -36,6 +37,12 @@ fn place_under(event: PointerEvent) -> Place? {
   pointing.place_at(point_of(event), state.world.traffic.network.links())
 }
 
+// This goes by the pointer's middle, since a wide finger's event may go to a name that's only near.
+fn name_under(event: PointerEvent) -> Size? {
+  name = try document.element_from_point(event.client_x, event.client_y)?.closest(".isle")
+  Size.of(try name.get_attribute("data-island")?.to_int())
+}
+
 pub fn press(event: PointerEvent) {
   if event.button != 0 { return }
   @pointers.press(event)
@@ -45,6 +52,7 @@ pub fn press(event: PointerEvent) {
 }
 
 fn grip_for(event: PointerEvent) -> Grip {
+  if name_under(event) is some(island) { return :island(island) }
   match place_under(event) {
     some(:island(island)) => :island(island)
     some(:channel(link)) if state.world.traffic.current(link) is some(current) =>
@@ -54,9 +62,10 @@ fn grip_for(event: PointerEvent) -> Grip {
 }
 
 pub fn move(event: PointerEvent) {
-  @hovered = place_under(event)
+  @hovered = if name_under(event) is none { place_under(event) } else { none }
   motion = @pointers.move(event) else return
   match @grip {
+    :island(_) if grip_for(event) == @grip => {}
     :island(from) | :dig(from) => {
       @draft = pointing.draft(from, point_of(event))
       if @draft is not none { @grip = :dig(from) }
@@ -72,7 +81,7 @@ pub fn move(event: PointerEvent) {
 pub fn lift(event: PointerEvent) {
   is_tap = @pointers.lift(event)
   match @grip {
-    :island(island) => if place_under(event) == Place.island(island) { state.touch(island) }
+    :island(island) => if grip_for(event) == @grip { state.touch(island) }
     :dig(from) => if place_under(event) is some(:island(to)) and to != from {
       state.open(Link { from, to })
     }
@@ -81,6 +90,11 @@ pub fn lift(event: PointerEvent) {
   }
 
   let_go()
+}
+
+// A pointer's press has been dealt with by the time that it makes a click. A key's has no count.
+pub fn click_name(event: PointerEvent, island: Size) {
+  if event.click_count == 0 { state.touch(island) }
 }
 
 pub fn cancel(event: PointerEvent) {

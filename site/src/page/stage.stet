@@ -51,19 +51,23 @@ pub view Stage() {
   </div>
 }
 
+// The frame hears the pointers, so that those on the names are among them.
 view Sea() {
-  <div class="waters" on.wheel.prevent={hand.turn_wheel(event)}>
+  <div
+    class="waters"
+    class.pointing={hand.hovered is not none}
+    on.pointerdown={hand.press(event)}
+    on.pointermove={hand.move(event)}
+    on.pointerup={hand.lift(event)}
+    on.pointercancel={hand.cancel(event)}
+    on.pointerleave={hand.leave()}
+    on.wheel.prevent={hand.turn_wheel(event)}
+  >
     <canvas
       class="sea"
       role="img"
       aria-label="Tokens streaming among twelve islands"
       on.mount={mount(element)}
-      class.pointing={hand.hovered is not none}
-      on.pointerdown={hand.press(event)}
-      on.pointermove={hand.move(event)}
-      on.pointerup={hand.lift(event)}
-      on.pointercancel={hand.cancel(event)}
-      on.pointerleave={hand.leave()}
     ></canvas>
     for isle in Isle.all { <Label isle={isle}/> }
   </div>
@@ -77,9 +81,10 @@ view Label(isle: Isle) {
   <button
     class="plain isle"
     aria-label="Count from {isle.title}"
+    data-island={Int(isle)}
     style.left="{@at.x}px"
     style.top="{@at.y}px"
-    on.click={state.touch(Int(isle))}
+    on.click={hand.click_name(event, Int(isle))}
   >
     {isle.title}
     if @recorded is some(count) { <small>{count.with_commas()}</small> }
