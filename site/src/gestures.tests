@@ -27,6 +27,18 @@ fn finger_move(tab: BrowserTab, to: Vec2, finger: Int = 1) {
   tab.finger_move(waters(), x, y, finger: finger)
 }
 
+fn point_at(tab: BrowserTab, at: Vec2) {
+  (x, y) = in_the_frame(tab, at)
+  tab.point_at(waters(), x, y)
+}
+
+fn drag_through(tab: BrowserTab, points: [Vec2]) {
+  point_at(tab, points[0])
+  tab.pointer_down()
+  for point in points[1..] { point_at(tab, point) }
+  tab.pointer_up()
+}
+
 data Stroke { from: Vec2, to: Vec2 }
 
 fn pinch(tab: BrowserTab, first: Stroke, second: Stroke, lifts_first: Int = 1) {
@@ -75,6 +87,8 @@ fn finish_a_census(tab: BrowserTab) -> BrowserTab {
 fn phone_with_a_print() -> BrowserTab {
   finish_a_census(open_world(width: 390, height: 844, has_touch_screen: true))
 }
+
+fn laptop_with_a_print() -> BrowserTab { finish_a_census(open_world(width: 1366, height: 768)) }
 
 // All that's written of the latest count.
 fn print_on(tab: BrowserTab) -> List<Text> {
@@ -174,4 +188,33 @@ test "a finger, the mouse or a key on Bracken's name begins a census just once" 
     expect story_on(tab).starts_with("The wave from Bracken has reached 1 of 12 islands")
     tab.click("Call it off")
   }
+}
+
+test "when Fulmar fills the sea, a drag from it looks around, and a slip is still a touch" {
+  set_time_limit(8m)
+  tab = laptop_with_a_print()
+  for _ in 0..3 { tab.click("Zoom in") }
+  (print, name) = (print_on(tab), name_at(tab, "Fulmar"))
+  drag_through(tab, [vec2(400, 300), vec2(410, 300), vec2(415, 300), vec2(700, 300)])
+  expect print_on(tab) == print
+  expect (name_at(tab, "Fulmar") - name - vec2(300, 0)).length() < 0.5
+  drag_through(tab, [vec2(500, 350), vec2(510, 350)])
+  expect story_on(tab).starts_with("The wave from Fulmar")
+}
+
+test "a drag that stays on Fulmar does nothing, and one to Juniper digs" {
+  set_time_limit(8m)
+  tab = laptop_with_a_print()
+  (print, channels, name) = (print_on(tab), channels_on(tab), name_at(tab, "Fulmar"))
+  drag_through(tab, [vec2(504, 362), vec2(534, 362), vec2(504, 362)])
+  expect print_on(tab) == print and channels_on(tab) == channels and name_at(tab, "Fulmar") == name
+  drag_through(tab, [vec2(504, 362), pixel_of(tab, vec2(390, 510))])
+  expect channels_on(tab) == (channels + ["Fulmar → Juniper"]).sorted()
+}
+
+test "a drag from Lantern's name digs, as its refusal says" {
+  set_time_limit(8m)
+  tab = open_world()
+  drag_through(tab, [name_at(tab, "Lantern"), pixel_of(tab, vec2(1130, 500))])
+  expect tab.value("Channel") == "Lantern → Eider" and not tab.is_visible("Call it off")
 }
