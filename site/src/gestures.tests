@@ -3,8 +3,8 @@
 import random
 import shading { Vec2, vec2 }
 import test_tabs { BrowserTab, css, wait }
-import ./looking { open_world, picture, story_on }
-import ./sea/chart { Isle }
+import ./looking { open_world, story_on }
+import ./sea/chart { Atoll, Isle }
 import ./sea/route { Route }
 
 with test_tabs
@@ -55,10 +55,14 @@ fn name_at(tab: BrowserTab, island: Str) -> Vec2 {
   vec2(F32(box.x + box.width / 2), F32(box.y + box.height / 2))
 }
 
-// Where a point of the chart is while the whole sea is shown.
+// Where a point of the chart is at any zoom, which is worked out from where the names are.
 fn pixel_of(tab: BrowserTab, point: Vec2) -> Vec2 {
-  (frame, sea) = (tab.bounding_box(waters()), picture(tab))
-  vec2(F32(frame.x), F32(frame.y)) + sea.corner + point * sea.scale
+  name_at(tab, "Alder") + (point - Isle.alder.label_position()) * scale_of(tab)
+}
+
+fn scale_of(tab: BrowserTab) -> F32 {
+  (name_at(tab, "Lantern") - name_at(tab, "Alder")).length()
+    / (Isle.lantern.label_position() - Isle.alder.label_position()).length()
 }
 
 type Thing = name | island | channel | water
@@ -73,9 +77,6 @@ fn spots_on(tab: BrowserTab, thing: Thing) -> List<Vec2> {
     :water => open_water.map(point => pixel_of(tab, point))
   }
 }
-
-// This grows with the zoom.
-fn breadth_of(tab: BrowserTab) -> F32 { (name_at(tab, "Lantern") - name_at(tab, "Alder")).length() }
 
 fn finish_a_census(tab: BrowserTab) -> BrowserTab {
   tab.press_in("Count from Fulmar", "enter")
@@ -108,13 +109,13 @@ test "a pinch on Juniper's name and on Fulmar zooms, whichever finger lands or l
   set_time_limit(8m)
   tab = phone_with_a_print()
   tab.click("Timeline")
-  (print, whole) = (print_on(tab), breadth_of(tab))
+  (print, whole) = (print_on(tab), scale_of(tab))
   on_name = Stroke { from: vec2(71, 286), to: vec2(30, 286) }
   on_island = Stroke { from: vec2(205, 281), to: vec2(220, 281) }
   for (first, second) in [(on_name, on_island), (on_island, on_name)] {
     for finger in [1, 2] {
       pinch(tab, first, second, lifts_first: finger)
-      expect print_on(tab) == print and 1.35 < breadth_of(tab) / whole < 1.45
+      expect print_on(tab) == print and 1.35 < scale_of(tab) / whole < 1.45
       tab.click("Show all")
     }
   }
@@ -123,7 +124,7 @@ test "a pinch on Juniper's name and on Fulmar zooms, whichever finger lands or l
 test "a pinch with a finger on Fulmar's name digs nothing and changes no speed" {
   set_time_limit(8m)
   tab = phone_with_a_print()
-  (print, whole) = (print_on(tab), breadth_of(tab))
+  (print, whole) = (print_on(tab), scale_of(tab))
   pinches: List<(Vec2, Stroke, F32)> = [
     (vec2(285, 350), Stroke { from: vec2(106, 286), to: vec2(51, 210) }, 2.1),
     (vec2(265, 340), Stroke { from: vec2(159, 239), to: vec2(129, 199) }, 2),
@@ -132,7 +133,7 @@ test "a pinch with a finger on Fulmar's name digs nothing and changes no speed" 
   for (to, other, scale) in pinches {
     pinch(tab, Stroke { from: vec2(235, 300), to }, other)
     expect print_on(tab) == print and channels_on(tab).size == 21
-    expect (breadth_of(tab) / whole - scale).abs() < 0.05
+    expect (scale_of(tab) / whole - scale).abs() < 0.05
     tab.click("Show all")
   }
 
@@ -148,7 +149,7 @@ test "two fingers on any two things only zoom the sea, by as much as they spread
   set_time_limit(8m)
   tab = phone_with_a_print()
   tab.type("Channel", "Iona → Alder")
-  (print, channels, whole) = (print_on(tab), channels_on(tab), breadth_of(tab))
+  (print, channels, whole) = (print_on(tab), channels_on(tab), scale_of(tab))
   spots = Thing.all.map(thing => spots_on(tab, thing))
   var rng = random.new(1)
   for firsts in spots {
@@ -165,7 +166,7 @@ test "two fingers on any two things only zoom the sea, by as much as they spread
         pinch(tab, one, other, lifts_first: finger)
         expect print_on(tab) == print and channels_on(tab) == channels
         expect tab.value("Channel") == "Iona → Alder"
-        expect (breadth_of(tab) / whole - spread).abs() < 0.02
+        expect (scale_of(tab) / whole - spread).abs() < 0.02
         tab.press_in(css(".stage"), "0")
       }
     }
@@ -217,4 +218,79 @@ test "a drag from Lantern's name digs, as its refusal says" {
   tab = open_world()
   drag_through(tab, [name_at(tab, "Lantern"), pixel_of(tab, vec2(1130, 500))])
   expect tab.value("Channel") == "Lantern → Eider" and not tab.is_visible("Call it off")
+}
+
+// Zooms in on an island from the whole sea, and gives a point of its lagoon.
+fn zoom_in_on(tab: BrowserTab, atoll: Atoll, scale: F32) -> Vec2 {
+  tab.press_in(css(".stage"), "0")
+  at = pixel_of(tab, atoll.center)
+  inward = (pixel_of(tab, chart.size / 2) - at).normalize_or_zero() * 20
+  pinch(tab, Stroke { from: at, to: at }, Stroke { from: at + inward, to: at + inward * scale })
+  pixel_of(tab, atoll.center)
+}
+
+test "a press on an island or a name is a touch just when it never goes over 16 pixels" {
+  set_time_limit(8m)
+  tab = open_world(width: 390, height: 844, has_touch_screen: true)
+  juniper = chart.atolls[Int(Isle.juniper)]
+  steps = [(0, 0), (9, 0), (16, 0), (0, -16), (-11, 11), (12, 12), (-17, 0), (0, 17), (30, 5)]
+  var rng = random.new(2), touches = 0
+  for round in 0..36 {
+    _ = zoom_in_on(tab, juniper, if round % 3 == 0 { 7 } else { 1 })
+
+    // On the whole sea, a slip can take a press right off the island or the name.
+    from = if round % 3 == 1 {
+      name_at(tab, "Juniper")
+    } else {
+      pixel_of(tab, juniper.center + vec2(F32(rng.between(-20, 60)), 0))
+    }
+
+    path = rng.sample(steps, 1 + rng.below(2))
+    points = path.map(((x, y)) => from.map(F32.round) + vec2(F32(x), F32(y)))
+    if rng.chance(0.5) {
+      drag_through(tab, [from.map(F32.round)] + points)
+    } else {
+      finger_down(tab, from.map(F32.round))
+      for point in points { finger_move(tab, point) }
+      tab.finger_up()
+    }
+
+    is_touch = path.all(((x, y)) => x * x + y * y <= 16 * 16)
+    expect story_on(tab).starts_with("The wave from Juniper") == is_touch
+    if is_touch {
+      tab.click("Call it off")
+      touches += 1
+    }
+  }
+
+  expect 10 < touches < 26
+}
+
+// How far an island's land is from the sea's frame, in pixels. It's negative if some is inside.
+fn gap_to(tab: BrowserTab, atoll: Atoll) -> F32 {
+  (x, y) = in_the_frame(tab, pixel_of(tab, atoll.center))
+  frame = tab.bounding_box(waters())
+  beyond = vec2(F32(max(0, max(-x, x - frame.width))), F32(max(0, max(-y, y - frame.height))))
+  beyond.length() - (atoll.radius + chart.land_width) * scale_of(tab)
+}
+
+test "a drag from an island moves the sea just when no other island is in view" {
+  set_time_limit(8m)
+  tab = open_world(width: 1366, height: 768)
+  channels = channels_on(tab)
+  var rng = random.new(3), moves = 0
+  for atoll in chart.atolls {
+    from = zoom_in_on(tab, atoll, F32(rng.between(3, 8)))
+    is_alone = chart.atolls.all(other => other == atoll or gap_to(tab, other) > 0)
+
+    // This is away from the chart's nearest edges, which would stop the sea.
+    shift = (atoll.center - chart.size / 2).normalize_or_zero() * 40
+    drag_through(tab, [from, from + shift / 4, from + shift])
+    moved = pixel_of(tab, atoll.center) - from
+    expect (moved - if is_alone { shift } else { Vec2.zero() }).length() < 1.5
+    expect channels_on(tab) == channels and not story_on(tab).contains("from")
+    if is_alone { moves += 1 }
+  }
+
+  expect 3 <= moves <= 9
 }
