@@ -261,7 +261,7 @@ test "a dig that's given up, by dragging back to its island, leaves the last pri
   expect story_on(tab) == before and tab.texts(css(".census strong")) == ["100,000"]
 }
 
-test "a press begins a census just when it stays on one island, however it wanders" {
+test "a press that wanders begins no census, even on one island, but one that slips a little does" {
   set_time_limit(8m)
   tab = open_world()
   sea = picture(tab)
@@ -277,6 +277,8 @@ test "a press begins a census just when it stays on one island, however it wande
   }
 
   sea.drag_through([iona, iona + vec2(50, 0), iona - vec2(0, 40)])
+  expect tab.count(css(".isle small")) == 0
+  sea.drag_through([iona, iona + vec2(25, 0), iona - vec2(0, 20)])
   expect story_on(tab).starts_with("The wave from Iona")
 }
 

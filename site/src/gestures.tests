@@ -2,7 +2,7 @@
 // pixels from the window's top left corner.
 import random
 import shading { Vec2, vec2 }
-import test_tabs { BrowserTab, css, wait }
+import test_tabs { BoundingBox, BrowserTab, css, wait }
 import ./looking { open_world, story_on }
 import ./sea/chart { Atoll, Isle }
 import ./sea/route { Route }
@@ -55,26 +55,29 @@ fn name_at(tab: BrowserTab, island: Str) -> Vec2 {
   vec2(F32(box.x + box.width / 2), F32(box.y + box.height / 2))
 }
 
-// Where a point of the chart is at any zoom, which is worked out from where the names are.
-fn pixel_of(tab: BrowserTab, point: Vec2) -> Vec2 {
-  name_at(tab, "Alder") + (point - Isle.alder.label_position()) * scale_of(tab)
+// Where the chart is at any zoom, which is worked out from where the names are.
+data Layout { corner: Vec2, scale: F32 }
+
+fn layout_of(tab: BrowserTab) -> Layout {
+  (alder, lantern) = (Isle.alder.label_position(), Isle.lantern.label_position())
+  at = name_at(tab, "Alder")
+  scale = (name_at(tab, "Lantern") - at).length() / (lantern - alder).length()
+  Layout { corner: at - alder * scale, scale }
 }
 
-fn scale_of(tab: BrowserTab) -> F32 {
-  (name_at(tab, "Lantern") - name_at(tab, "Alder")).length()
-    / (Isle.lantern.label_position() - Isle.alder.label_position()).length()
-}
+fn Layout.pixel_of(self, point: Vec2) -> Vec2 { @corner + point * @scale }
 
 type Thing = name | island | channel | water
 
 const open_water = [vec2(520, 330), vec2(1380, 380), vec2(40, 980), vec2(660, 990)]
 
 fn spots_on(tab: BrowserTab, thing: Thing) -> List<Vec2> {
+  layout = layout_of(tab)
   match thing {
     :name => Isle.all.map(isle => name_at(tab, isle.title))
-    :island => chart.atolls.map(atoll => pixel_of(tab, atoll.center))
-    :channel => chart.first_links.map(link => pixel_of(tab, Route.of(link).at(0.5)))
-    :water => open_water.map(point => pixel_of(tab, point))
+    :island => chart.atolls.map(atoll => layout.pixel_of(atoll.center))
+    :channel => chart.first_links.map(link => layout.pixel_of(Route.of(link).at(0.5)))
+    :water => open_water.map(point => layout.pixel_of(point))
   }
 }
 
@@ -109,13 +112,13 @@ test "a pinch on Juniper's name and on Fulmar zooms, whichever finger lands or l
   set_time_limit(8m)
   tab = phone_with_a_print()
   tab.click("Timeline")
-  (print, whole) = (print_on(tab), scale_of(tab))
+  (print, whole) = (print_on(tab), layout_of(tab).scale)
   on_name = Stroke { from: vec2(71, 286), to: vec2(30, 286) }
   on_island = Stroke { from: vec2(205, 281), to: vec2(220, 281) }
   for (first, second) in [(on_name, on_island), (on_island, on_name)] {
     for finger in [1, 2] {
       pinch(tab, first, second, lifts_first: finger)
-      expect print_on(tab) == print and 1.35 < scale_of(tab) / whole < 1.45
+      expect print_on(tab) == print and 1.35 < layout_of(tab).scale / whole < 1.45
       tab.click("Show all")
     }
   }
@@ -124,7 +127,7 @@ test "a pinch on Juniper's name and on Fulmar zooms, whichever finger lands or l
 test "a pinch with a finger on Fulmar's name digs nothing and changes no speed" {
   set_time_limit(8m)
   tab = phone_with_a_print()
-  (print, whole) = (print_on(tab), scale_of(tab))
+  (print, whole) = (print_on(tab), layout_of(tab).scale)
   pinches: List<(Vec2, Stroke, F32)> = [
     (vec2(285, 350), Stroke { from: vec2(106, 286), to: vec2(51, 210) }, 2.1),
     (vec2(265, 340), Stroke { from: vec2(159, 239), to: vec2(129, 199) }, 2),
@@ -133,7 +136,7 @@ test "a pinch with a finger on Fulmar's name digs nothing and changes no speed" 
   for (to, other, scale) in pinches {
     pinch(tab, Stroke { from: vec2(235, 300), to }, other)
     expect print_on(tab) == print and channels_on(tab).size == 21
-    expect (scale_of(tab) / whole - scale).abs() < 0.05
+    expect (layout_of(tab).scale / whole - scale).abs() < 0.05
     tab.click("Show all")
   }
 
@@ -149,7 +152,7 @@ test "two fingers on any two things only zoom the sea, by as much as they spread
   set_time_limit(8m)
   tab = phone_with_a_print()
   tab.type("Channel", "Iona → Alder")
-  (print, channels, whole) = (print_on(tab), channels_on(tab), scale_of(tab))
+  (print, channels, whole) = (print_on(tab), channels_on(tab), layout_of(tab).scale)
   spots = Thing.all.map(thing => spots_on(tab, thing))
   var rng = random.new(1)
   for firsts in spots {
@@ -166,7 +169,7 @@ test "two fingers on any two things only zoom the sea, by as much as they spread
         pinch(tab, one, other, lifts_first: finger)
         expect print_on(tab) == print and channels_on(tab) == channels
         expect tab.value("Channel") == "Iona → Alder"
-        expect (scale_of(tab) / whole - spread).abs() < 0.02
+        expect (layout_of(tab).scale / whole - spread).abs() < 0.02
         tab.press_in(css(".stage"), "0")
       }
     }
@@ -209,24 +212,25 @@ test "a drag that stays on Fulmar does nothing, and one to Juniper digs" {
   (print, channels, name) = (print_on(tab), channels_on(tab), name_at(tab, "Fulmar"))
   drag_through(tab, [vec2(504, 362), vec2(534, 362), vec2(504, 362)])
   expect print_on(tab) == print and channels_on(tab) == channels and name_at(tab, "Fulmar") == name
-  drag_through(tab, [vec2(504, 362), pixel_of(tab, vec2(390, 510))])
+  drag_through(tab, [vec2(504, 362), layout_of(tab).pixel_of(vec2(390, 510))])
   expect channels_on(tab) == (channels + ["Fulmar → Juniper"]).sorted()
 }
 
 test "a drag from Lantern's name digs, as its refusal says" {
   set_time_limit(8m)
   tab = open_world()
-  drag_through(tab, [name_at(tab, "Lantern"), pixel_of(tab, vec2(1130, 500))])
+  drag_through(tab, [name_at(tab, "Lantern"), layout_of(tab).pixel_of(vec2(1130, 500))])
   expect tab.value("Channel") == "Lantern → Eider" and not tab.is_visible("Call it off")
 }
 
-// Zooms in on an island from the whole sea, and gives a point of its lagoon.
-fn zoom_in_on(tab: BrowserTab, atoll: Atoll, scale: F32) -> Vec2 {
+// Zooms in on an island from the whole sea.
+fn zoom_in_on(tab: BrowserTab, atoll: Atoll, scale: F32) -> Layout {
   tab.press_in(css(".stage"), "0")
-  at = pixel_of(tab, atoll.center)
-  inward = (pixel_of(tab, chart.size / 2) - at).normalize_or_zero() * 20
+  whole = layout_of(tab)
+  at = whole.pixel_of(atoll.center)
+  inward = (whole.pixel_of(chart.size / 2) - at).normalize_or_zero() * 20
   pinch(tab, Stroke { from: at, to: at }, Stroke { from: at + inward, to: at + inward * scale })
-  pixel_of(tab, atoll.center)
+  layout_of(tab)
 }
 
 test "a press on an island or a name is a touch just when it never goes over 16 pixels" {
@@ -235,60 +239,61 @@ test "a press on an island or a name is a touch just when it never goes over 16 
   juniper = chart.atolls[Int(Isle.juniper)]
   steps = [(0, 0), (9, 0), (16, 0), (0, -16), (-11, 11), (12, 12), (-17, 0), (0, 17), (30, 5)]
   var rng = random.new(2), touches = 0
-  for round in 0..36 {
-    _ = zoom_in_on(tab, juniper, if round % 3 == 0 { 7 } else { 1 })
 
-    // On the whole sea, a slip can take a press right off the island or the name.
-    from = if round % 3 == 1 {
-      name_at(tab, "Juniper")
-    } else {
-      pixel_of(tab, juniper.center + vec2(F32(rng.between(-20, 60)), 0))
-    }
+  // On the whole sea, a slip can take a press right off the island or the name.
+  for (scale, is_on_name) in [(1, false), (1, true), (7, false)] {
+    layout = zoom_in_on(tab, juniper, F32(scale))
+    for _ in 0..12 {
+      on_island = layout.pixel_of(juniper.center + vec2(F32(rng.between(-20, 60)), 0))
+      from = (if is_on_name { name_at(tab, "Juniper") } else { on_island }).map(F32.round)
+      path = rng.sample(steps, 1 + rng.below(2))
+      points = path.map(((x, y)) => from + vec2(F32(x), F32(y)))
+      if rng.chance(0.5) {
+        drag_through(tab, [from] + points)
+      } else {
+        finger_down(tab, from)
+        for point in points { finger_move(tab, point) }
+        tab.finger_up()
+      }
 
-    path = rng.sample(steps, 1 + rng.below(2))
-    points = path.map(((x, y)) => from.map(F32.round) + vec2(F32(x), F32(y)))
-    if rng.chance(0.5) {
-      drag_through(tab, [from.map(F32.round)] + points)
-    } else {
-      finger_down(tab, from.map(F32.round))
-      for point in points { finger_move(tab, point) }
-      tab.finger_up()
-    }
-
-    is_touch = path.all(((x, y)) => x * x + y * y <= 16 * 16)
-    expect story_on(tab).starts_with("The wave from Juniper") == is_touch
-    if is_touch {
-      tab.click("Call it off")
-      touches += 1
+      is_touch = path.all(((x, y)) => x * x + y * y <= 16 * 16)
+      expect story_on(tab).starts_with("The wave from Juniper") == is_touch
+      if is_touch {
+        tab.click("Call it off")
+        touches += 1
+      }
     }
   }
 
   expect 10 < touches < 26
 }
 
-// How far an island's land is from the sea's frame, in pixels. It's negative if some is inside.
-fn gap_to(tab: BrowserTab, atoll: Atoll) -> F32 {
-  (x, y) = in_the_frame(tab, pixel_of(tab, atoll.center))
-  frame = tab.bounding_box(waters())
-  beyond = vec2(F32(max(0, max(-x, x - frame.width))), F32(max(0, max(-y, y - frame.height))))
-  beyond.length() - (atoll.radius + chart.land_width) * scale_of(tab)
+// How many pixels a point is outside the sea's frame.
+fn distance_outside(frame: BoundingBox, at: Vec2) -> F32 {
+  (x, y) = (F64(at.x) - frame.x, F64(at.y) - frame.y)
+  vec2(F32(max(0, max(-x, x - frame.width))), F32(max(0, max(-y, y - frame.height)))).length()
+}
+
+fn Layout.shows(self, frame: BoundingBox, atoll: Atoll) -> Bool {
+  distance_outside(frame, @pixel_of(atoll.center)) < (atoll.radius + chart.land_width) * @scale
 }
 
 test "a drag from an island moves the sea just when no other island is in view" {
   set_time_limit(8m)
-  tab = open_world(width: 1366, height: 768)
-  channels = channels_on(tab)
+  tab = open_world()
+  (frame, channels, print) = (tab.bounding_box(waters()), channels_on(tab), print_on(tab))
   var rng = random.new(3), moves = 0
   for atoll in chart.atolls {
-    from = zoom_in_on(tab, atoll, F32(rng.between(3, 8)))
-    is_alone = chart.atolls.all(other => other == atoll or gap_to(tab, other) > 0)
+    layout = zoom_in_on(tab, atoll, 2 + 3 * F32(rng.float()))
+    is_alone = chart.atolls.all(other => other == atoll or not layout.shows(frame, other))
 
     // This is away from the chart's nearest edges, which would stop the sea.
     shift = (atoll.center - chart.size / 2).normalize_or_zero() * 40
+    from = layout.pixel_of(atoll.center)
     drag_through(tab, [from, from + shift / 4, from + shift])
-    moved = pixel_of(tab, atoll.center) - from
+    moved = layout_of(tab).corner - layout.corner
     expect (moved - if is_alone { shift } else { Vec2.zero() }).length() < 1.5
-    expect channels_on(tab) == channels and not story_on(tab).contains("from")
+    expect channels_on(tab) == channels and print_on(tab) == print
     if is_alone { moves += 1 }
   }
 

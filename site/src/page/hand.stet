@@ -9,13 +9,20 @@ import ../rules/network { Place }
 import ../sea/chart
 import ../sea/route { Route }
 import ../sea/traffic { Notch }
-import ./pointing
+import ./pointing { Sight }
 import ./state
 
 pub const closest_zoom = 8.0
 
-// What a press took hold of. Once it has left its island it's a dig, even if it comes back.
-type Grip = sea | island(Size) | dig(from: Size) | channel(link: Link, at: Vec2, notch: Notch)
+// How many pixels a press on an island or its name may slip, and still be a touch.
+const touch_slack: F32 = 16
+
+// What a press took hold of. Once it has slipped too far it's a drag, even if it comes back.
+type Grip =
+  | sea
+  | island(island: Size, pressed_at: Vec2)
+  | dig(from: Size)
+  | channel(link: Link, at: Vec2, notch: Notch)
 
 var pointers = gestures.Pointers()
 var grip = Grip.sea
@@ -31,7 +38,19 @@ pub live lens = Lens.fitting(@size, zoom: @zoom)
 
 pub fn resize(size: Vec2) { @size = size }
 
-fn point_of(event: PointerEvent) -> Vec2 { @lens.point_under(vec2(F32(event.x), F32(event.y))) }
+fn pixel_of(event: PointerEvent) -> Vec2 { vec2(F32(event.x), F32(event.y)) }
+
+fn point_of(event: PointerEvent) -> Vec2 { @lens.point_under(pixel_of(event)) }
+
+// In a small window, some of the sea's frame may be scrolled out of view.
+fn sight_of(event: PointerEvent) -> Sight {
+  (width, height) = Window.size()
+  window_corner = pixel_of(event) - vec2(F32(event.client_x), F32(event.client_y))
+  Sight {
+    top_left: @lens.point_under(window_corner.max(Vec2.zero())),
+    bottom_right: @lens.point_under((window_corner + vec2(F32(width), F32(height))).min(@size)),
+  }
+}
 
 fn place_under(event: PointerEvent) -> Place? {
   pointing.place_at(point_of(event), state.world.traffic.network.links())
@@ -52,9 +71,9 @@ pub fn press(event: PointerEvent) {
 }
 
 fn grip_for(event: PointerEvent) -> Grip {
-  if name_under(event) is some(island) { return :island(island) }
+  if name_under(event) is some(island) { return :island(island, pixel_of(event)) }
   match place_under(event) {
-    some(:island(island)) => :island(island)
+    some(:island(island)) => :island(island, pixel_of(event))
     some(:channel(link)) if state.world.traffic.current(link) is some(current) =>
       :channel(link, point_of(event), current.notch)
     else => :sea
@@ -65,11 +84,14 @@ pub fn move(event: PointerEvent) {
   @hovered = if name_under(event) is none { place_under(event) } else { none }
   motion = @pointers.move(event) else return
   match @grip {
-    :island(_) if grip_for(event) == @grip => {}
-    :island(from) | :dig(from) => {
-      @draft = pointing.draft(from, point_of(event))
-      if @draft is not none { @grip = :dig(from) }
+    :island(_, pressed_at) if is_near(event, pressed_at) => {}
+    :island(from, _) if sight_of(event).shows_any_but(from) => dig(from, event)
+    :island(_, pressed_at) => {
+      @grip = :sea
+      slip = (pixel_of(event) - pressed_at).to_f64()
+      steer(gestures.Motion { ..motion, dx: slip.x, dy: slip.y })
     }
+    :dig(from) => dig(from, event)
     :channel(link, at, notch) => {
       state.choose(link)
       state.set_speed(link, pointing.dragged_speed(link, notch, at, point_of(event)))
@@ -78,10 +100,18 @@ pub fn move(event: PointerEvent) {
   }
 }
 
+fn is_near(event: PointerEvent, pressed_at: Vec2) -> Bool {
+  (pixel_of(event) - pressed_at).length() <= touch_slack
+}
+
+fn dig(from: Size, event: PointerEvent) {
+  (@grip, @draft) = (:dig(from), pointing.draft(from, point_of(event)))
+}
+
 pub fn lift(event: PointerEvent) {
   is_tap = @pointers.lift(event)
   match @grip {
-    :island(island) => if grip_for(event) == @grip { state.touch(island) }
+    :island(island, pressed_at) => if is_near(event, pressed_at) { state.touch(island) }
     :dig(from) => if place_under(event) is some(:island(to)) and to != from {
       state.open(Link { from, to })
     }

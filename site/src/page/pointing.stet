@@ -2,13 +2,30 @@
 import shading { Vec2 }
 import ../rules/channel { Link }
 import ../rules/network { Place }
-import ../sea/chart { Atoll }
+import ../sea/chart { Atoll, Isle }
 import ../sea/route { Route }
 import ../sea/traffic { Notch, fastest, slowest }
 
 // These are in the chart's units.
 const channel_reach: F32 = 28
 const drag_per_notch: F32 = 26
+
+// The part of the chart that's in view.
+pub data Sight { top_left: Vec2, bottom_right: Vec2 }
+
+fn Sight.distance_to(self, point: Vec2) -> F32 {
+  (point - point.max(@top_left).min(@bottom_right)).length()
+}
+
+// Whether any of an island's lagoon or land is in view.
+fn Sight.shows(self, island: Size) -> Bool {
+  atoll = chart.atolls[island]
+  @distance_to(atoll.center) < atoll.radius + chart.land_width
+}
+
+pub fn Sight.shows_any_but(self, island: Size) -> Bool {
+  Isle.all.any(other => Int(other) != island and @shows(Int(other)))
+}
 
 pub fn place_at(point: Vec2, links: [Link]) -> Place? {
   if chart.island_at(point) is some(island) { return :island(island) }
