@@ -299,3 +299,14 @@ test "a drag from an island moves the sea just when no other island is in view" 
 
   expect 3 <= moves <= 9
 }
+
+test "a dig that's let go outside the sea is given up, and one that comes back isn't" {
+  set_time_limit(8m)
+  tab = open_world(width: 1366, height: 768)
+  tab.click("Zoom in")
+  channels = channels_on(tab)
+  drag_through(tab, [vec2(510, 358), vec2(1217, 669)])
+  expect channels_on(tab) == channels and channels.size == 21
+  drag_through(tab, [vec2(510, 358), vec2(1217, 669), vec2(109, 374)])
+  expect channels_on(tab) == (channels + ["Fulmar → Juniper"]).sorted()
+}
