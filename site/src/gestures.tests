@@ -310,3 +310,45 @@ test "a dig that's let go outside the sea is given up, and one that comes back i
   drag_through(tab, [vec2(510, 358), vec2(1217, 669), vec2(109, 374)])
   expect channels_on(tab) == (channels + ["Fulmar → Juniper"]).sorted()
 }
+
+test "a drag digs just when it's let go on the sea, over an island that's in view" {
+  set_time_limit(8m)
+  tab = open_world()
+  (frame, window) = (tab.bounding_box(waters()), tab.bounding_box(css("main")))
+  var rng = random.new(4), dug = 0, given_up = 0
+  for from in [Isle.fulmar, Isle.cairn, Isle.heron, Isle.juniper, Isle.eider] {
+    source = chart.atolls[Int(from)]
+    layout = zoom_in_on(tab, source, 1.3 + F32(rng.float()))
+    for to in Isle.all.filter(other => other != from) {
+      // An island that's partly in view is tried on its near side and its far side.
+      atoll = chart.atolls[Int(to)]
+      reach = (atoll.center - source.center).normalize_or_zero() * (atoll.radius + 26)
+      for point in [atoll.center + reach, atoll.center - reach] {
+        at = layout.pixel_of(point)
+        if distance_outside(window, at) > 0 { continue }
+        tab.type("Channel", "Choose a channel")
+        drag_through(tab, [layout.pixel_of(source.center), at])
+        is_in_view = distance_outside(frame, at) == 0 and layout.shows(frame, atoll)
+        expect tab.value("Channel") == if is_in_view { "{from.title} → {to.title}" } else { "" }
+        if is_in_view { dug += 1 } else { given_up += 1 }
+      }
+    }
+  }
+
+  expect dug > 10 and given_up > 10
+}
+
+test "a drag digs nothing to an island whose land is just out of view" {
+  set_time_limit(8m)
+  tab = open_world()
+  tab.click("Zoom in")
+
+  // The water that's just off Juniper's coast takes touches for it. This leaves only that in view.
+  (whole, off_the_coast) = (layout_of(tab), vec2(390 + 44 + 26, 510))
+  from = whole.pixel_of(vec2(520, 330))
+  drag_through(tab, [from, from - vec2(whole.pixel_of(off_the_coast).x - 2, 0)])
+  layout = layout_of(tab)
+  expect 1 < layout.pixel_of(off_the_coast).x < 3
+  drag_through(tab, [vec2(730, 490), off_the_coast].map(point => layout.pixel_of(point)))
+  expect channels_on(tab).size == 21
+}
