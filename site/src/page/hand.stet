@@ -105,14 +105,14 @@ fn is_near(event: PointerEvent, pressed_at: Vec2) -> Bool {
 }
 
 fn dig(from: Size, event: PointerEvent) {
-  (@grip, @draft) = (:dig(from), pointing.draft(from, point_of(event)))
+  (@grip, @draft) = (:dig(from), pointing.draft(from, point_of(event), sight_of(event)))
 }
 
 pub fn lift(event: PointerEvent) {
   is_tap = @pointers.lift(event)
   match @grip {
     :island(island, pressed_at) => if is_near(event, pressed_at) { state.touch(island) }
-    :dig(from) => if place_under(event) is some(:island(to)) and to != from {
+    :dig(from) => if pointing.end_of_dig(from, point_of(event), sight_of(event)) is some(to) {
       state.open(Link { from, to })
     }
     :channel(link, _, _) => state.choose(link)

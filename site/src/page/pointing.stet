@@ -17,6 +17,8 @@ fn Sight.distance_to(self, point: Vec2) -> F32 {
   (point - point.max(@top_left).min(@bottom_right)).length()
 }
 
+pub fn Sight.has(self, point: Vec2) -> Bool { @distance_to(point) == 0 }
+
 // Whether any of an island's lagoon or land is in view.
 fn Sight.shows(self, island: Size) -> Bool {
   atoll = chart.atolls[island]
@@ -33,13 +35,17 @@ pub fn place_at(point: Vec2, links: [Link]) -> Place? {
   :channel(try near.min_by(link => Route.of(link).distance_to(point).to_int_clamped()))
 }
 
-// The route from an island to the pointer, which snaps to any other island that it's over.
-pub fn draft(from: Size, point: Vec2) -> Route? {
-  match chart.island_at(point) {
-    some(to) if to == from => none
-    some(to) => Route.of(Link { from, to })
-    none => Route.between(chart.atolls[from], Atoll { center: point, radius: 0 })
-  }
+// The island that a dig goes to, if it's let go at this point.
+pub fn end_of_dig(from: Size, point: Vec2, sight: Sight) -> Size? {
+  to = try chart.island_at(point)
+  if to != from and sight.has(point) and sight.shows(to) { to } else { none }
+}
+
+// The route from an island to the pointer, which snaps to an island that it would be dug to.
+pub fn draft(from: Size, point: Vec2, sight: Sight) -> Route? {
+  if end_of_dig(from, point, sight) is some(to) { return Route.of(Link { from, to }) }
+  if chart.island_at(point) == from { return none }
+  Route.between(chart.atolls[from], Atoll { center: point, radius: 0 })
 }
 
 // Dragging with the flow speeds a channel up, and dragging against it slows it down.
