@@ -130,6 +130,18 @@ def a_fingertip_on_bracken_or_its_name_begins_one_census(phone):
         assert phone.story().startswith("The wave from Bracken has reached 1 of 12"), phone.story()
 
 
+def a_pinch_on_two_names_zooms_the_sea_and_not_the_page(phone):
+    phone.finish_a_census()
+    story = phone.story()
+    phone.touch("touchStart", [(235, 300), (71, 286)], 24)
+    for step in range(1, 21):
+        phone.touch("touchMove", [(235 + 3 * step, 300), (71 - 3 * step, 286)], 24)
+    phone.touch("touchEnd", [], 24)
+    phone.run("runFrames(1)")
+    assert phone.run("visualViewport.scale") == 1 and phone.story() == story
+    assert phone.run("one('.isle').getBoundingClientRect().right") < 0, "Alder is still in view"
+
+
 def outcome_of(phone, gesture):
     """What the gesture does to the whole sea, with a channel chosen and no census.
 
@@ -168,16 +180,16 @@ def a_tap_of_any_width_does_what_a_click_at_its_middle_does(phone):
     assert not faults, f"{len(faults)} of {2 * len(points)} taps went astray:\n" + "\n".join(faults)
 
 
-def a_pinch_on_two_names_zooms_the_sea_and_not_the_page(phone):
-    phone.finish_a_census()
-    story = phone.story()
-    phone.touch("touchStart", [(235, 300), (71, 286)], 24)
-    for step in range(1, 21):
-        phone.touch("touchMove", [(235 + 3 * step, 300), (71 - 3 * step, 286)], 24)
-    phone.touch("touchEnd", [], 24)
-    phone.run("runFrames(1)")
-    assert phone.run("visualViewport.scale") == 1 and phone.story() == story
-    assert phone.run("one('.isle').getBoundingClientRect().right") < 0, "Alder is still in view"
+def a_fingertip_just_outside_the_sea_does_nothing(phone):
+    def zoom_in_and_tap(point):
+        # Heron then lies across the sea's lower edge.
+        phone.run("""one('[aria-label="Zoom in"]').click(); runFrames(1)""")
+        phone.tap(point, 24)
+
+    [sea] = phone.boxes(".sea")
+    for point in [(x, y) for x in range(20, 220, 40) for y in [sea["top"] - 3, sea["bottom"] + 3]]:
+        story, channel, *_ = outcome_of(phone, lambda: zoom_in_and_tap(point))
+        assert "called off" in story and channel == "Lantern → Kittiwake", (point, story, channel)
 
 
 def main():
@@ -196,8 +208,9 @@ def main():
             phone.open(f"http://127.0.0.1:{server.server_port}/")
             a_fingertip_chooses_the_channel_beside_brackens_name(phone)
             a_fingertip_on_bracken_or_its_name_begins_one_census(phone)
-            a_tap_of_any_width_does_what_a_click_at_its_middle_does(phone)
             a_pinch_on_two_names_zooms_the_sea_and_not_the_page(phone)
+            a_tap_of_any_width_does_what_a_click_at_its_middle_does(phone)
+            a_fingertip_just_outside_the_sea_does_nothing(phone)
         finally:
             phone.close()
 

@@ -52,7 +52,11 @@ fn sight_of(event: PointerEvent) -> Sight {
   }
 }
 
+// The sea also hears a drag that has left it, and a wide finger that's just outside it.
+fn is_on_the_sea(event: PointerEvent) -> Bool { sight_of(event).has(point_of(event)) }
+
 fn place_under(event: PointerEvent) -> Place? {
+  if not is_on_the_sea(event) { return none }
   pointing.place_at(point_of(event), state.world.traffic.network.links())
 }
 
@@ -116,7 +120,7 @@ pub fn lift(event: PointerEvent) {
       state.open(Link { from, to })
     }
     :channel(link, _, _) => state.choose(link)
-    :sea => if is_tap { state.choose(none) }
+    :sea => if is_tap and is_on_the_sea(event) { state.choose(none) }
   }
 
   let_go()
