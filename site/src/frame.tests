@@ -57,3 +57,37 @@ test "a followed token's long line can be read, and doesn't move the sea" {
   tab.click("Call it off")
   expect frame_on(tab) == frame
 }
+
+// Each width is at or beside one where the layout changes. The tall windows have height to spare.
+const windows = [
+  (320, 700), (320, 1500), (360, 980), (380, 1100), (400, 1200), (500, 1300), (700, 400),
+  (899, 2000), (900, 520), (1240, 800), (1640, 1000),
+]
+
+fn frames_on(tab: BrowserTab) -> List<BoundingBox> {
+  windows.map(((width, height)) => {
+    tab.resize(width, height)
+    frame_on(tab)
+  })
+}
+
+test "in any window, nothing that a count does or says moves the sea's frame" {
+  set_time_limit(16m)
+  tab = open_world(has_touch_screen: each(false, true))
+  if each(false, true) { tab.click("Timeline") }
+  frames = frames_on(tab)
+  tab.type("Channel", "Kittiwake → Lantern")
+  scenes: List<(List<Str>, Duration)> = [
+    (["Count from Kittiwake"], 0s),
+    (["Follow one", "Count from Bracken", "Close it"], 9s),
+    (["Count from Bracken", "Zoom in"], 0s),
+    ([], 12s),
+    (["Enlarge the naive count's print"], 0s),
+    (["Count from Fulmar", "Call it off"], 0s),
+  ]
+  for (buttons, time) in scenes {
+    for button in buttons { tab.click(button) }
+    wait(time)
+    expect frames_on(tab) == frames
+  }
+}

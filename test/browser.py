@@ -1,8 +1,5 @@
 #!/usr/bin/env python3
-"""Touches the built page with fingers as wide as real ones, which a page test can't do.
-
-A browser hands a wide touch to a button nearby, even if the touch's middle isn't on it.
-"""
+"""Tries the built page with what a page test lacks: wide fingers, a scrollbar and other fonts."""
 import functools
 import http.server
 import json
@@ -35,8 +32,8 @@ class Files(http.server.SimpleHTTPRequestHandler):
         pass
 
 
-class Phone:
-    """A tab of 390 by 844 with a touch screen, driven through Chromium's debugging pipe."""
+class Tab:
+    """A tab that begins as a phone's, driven through Chromium's debugging pipe."""
 
     def __init__(self, chromium, profile):
         flags = ["--headless", "--remote-debugging-pipe", f"--user-data-dir={profile}",
@@ -67,10 +64,13 @@ class Phone:
         reply = self.call("Runtime.evaluate", expression=script, awaitPromise=True, returnByValue=True)
         return reply["result"].get("value")
 
+    def resize(self, width, height, is_phone=False):
+        self.call("Emulation.setDeviceMetricsOverride", width=width, height=height, deviceScaleFactor=1, mobile=is_phone)
+
     def open(self, address):
-        tab = self.call("Target.createTarget", url="about:blank")
-        self.session = self.call("Target.attachToTarget", flatten=True, **tab)
-        self.call("Emulation.setDeviceMetricsOverride", width=390, height=844, deviceScaleFactor=1, mobile=True)
+        target = self.call("Target.createTarget", url="about:blank")
+        self.session = self.call("Target.attachToTarget", flatten=True, **target)
+        self.resize(390, 844, is_phone=True)
         self.call("Emulation.setTouchEmulationEnabled", enabled=True, maxTouchPoints=5)
         self.call("Page.enable")
         self.call("Page.addScriptToEvaluateOnNewDocument", source=HELPERS)
@@ -102,6 +102,9 @@ class Phone:
             self.call("Input.dispatchMouseEvent", type=phase, x=point[0], y=point[1], button="left", clickCount=1)
         self.run("runFrames(1)")
 
+    def press(self, selector):
+        self.run(f"one(`{selector}`)?.click(); runFrames(1)")
+
     def boxes(self, selector):
         return self.run(f"[...document.querySelectorAll('{selector}')].map(e => e.getBoundingClientRect().toJSON())")
 
@@ -112,84 +115,99 @@ class Phone:
         return self.run("one('.controls select').value")
 
     def finish_a_census(self):
-        self.run("""one('.call-off')?.click(); one('[aria-label="Count from Fulmar"]').click(); runFrames(200)""")
+        self.press(".call-off")
+        self.press('[aria-label="Count from Fulmar"]')
+        self.run("runFrames(200)")
         assert self.story().startswith("The census from Fulmar found "), self.story()
 
 
-def a_fingertip_chooses_the_channel_beside_brackens_name(phone):
-    phone.finish_a_census()
-    story = phone.story()
-    phone.tap((203, 176), 24)
-    assert (phone.channel(), phone.story()) == ("Bracken → Cairn", story), phone.story()
+def a_fingertip_chooses_the_channel_beside_brackens_name(tab):
+    tab.finish_a_census()
+    story = tab.story()
+    tab.tap((203, 176), 24)
+    assert (tab.channel(), tab.story()) == ("Bracken → Cairn", story), tab.story()
 
 
-def a_fingertip_on_bracken_or_its_name_begins_one_census(phone):
+def a_fingertip_on_bracken_or_its_name_begins_one_census(tab):
     for point in [(173, 162), (149, 186)]:
-        phone.finish_a_census()
-        phone.tap(point, 24)
-        assert phone.story().startswith("The wave from Bracken has reached 1 of 12"), phone.story()
+        tab.finish_a_census()
+        tab.tap(point, 24)
+        assert tab.story().startswith("The wave from Bracken has reached 1 of 12"), tab.story()
 
 
-def a_pinch_on_two_names_zooms_the_sea_and_not_the_page(phone):
-    phone.finish_a_census()
-    story = phone.story()
-    phone.touch("touchStart", [(235, 300), (71, 286)], 24)
+def a_pinch_on_two_names_zooms_the_sea_and_not_the_page(tab):
+    tab.finish_a_census()
+    story = tab.story()
+    tab.touch("touchStart", [(235, 300), (71, 286)], 24)
     for step in range(1, 21):
-        phone.touch("touchMove", [(235 + 3 * step, 300), (71 - 3 * step, 286)], 24)
-    phone.touch("touchEnd", [], 24)
-    phone.run("runFrames(1)")
-    assert phone.run("visualViewport.scale") == 1 and phone.story() == story
-    assert phone.run("one('.isle').getBoundingClientRect().right") < 0, "Alder is still in view"
+        tab.touch("touchMove", [(235 + 3 * step, 300), (71 - 3 * step, 286)], 24)
+    tab.touch("touchEnd", [], 24)
+    tab.run("runFrames(1)")
+    assert tab.run("visualViewport.scale") == 1 and tab.story() == story
+    assert tab.run("one('.isle').getBoundingClientRect().right") < 0, "Alder is still in view"
 
 
-def outcome_of(phone, gesture):
+def outcome_of(tab, gesture):
     """What the gesture does to the whole sea, with a channel chosen and no census.
 
     A census is begun and called off first, since that ends any refusal.
     """
-    phone.run("""(async () => {
-      for (const button of ['dialog [type=button]', '[aria-label="Show all"]', '.call-off', '.isle', '.call-off']) {
-        one(button)?.click()
-        await runFrames(1)
-      }
-      one('.controls select').value = 'Lantern → Kittiwake'
-      one('.controls select').dispatchEvent(new Event('change', { bubbles: true }))
-    })()""")
+    for button in ["dialog [type=button]", '[aria-label="Show all"]', ".call-off", ".isle", ".call-off"]:
+        tab.press(button)
+    tab.run("""one('.controls select').value = 'Lantern → Kittiwake'
+               one('.controls select').dispatchEvent(new Event('change', { bubbles: true }))""")
     gesture()
-    return phone.story(), phone.channel(), phone.boxes(".isle")[0]["x"], len(phone.boxes("dialog"))
+    return tab.story(), tab.channel(), tab.boxes(".isle")[0]["x"], len(tab.boxes("dialog"))
 
 
-def a_tap_of_any_width_does_what_a_click_at_its_middle_does(phone):
-    outcome_of(phone, lambda: None)
-    [sea] = phone.boxes(".sea")
+def a_tap_of_any_width_does_what_a_click_at_its_middle_does(tab):
+    outcome_of(tab, lambda: None)
+    [sea] = tab.boxes(".sea")
 
     # These are just inside and outside each name, and on the sea just above each of its buttons.
-    points = [(box["x"] + box["width"] / 2, sea["bottom"] - 2) for box in phone.boxes(".legend button")]
-    for name in phone.boxes(".isle"):
+    points = [(box["x"] + box["width"] / 2, sea["bottom"] - 2) for box in tab.boxes(".legend button")]
+    for name in tab.boxes(".isle"):
         x, y = name["x"] + name["width"] / 2, name["y"] + name["height"] / 2
         points += [(name["left"] + 2, y), (x, name["top"] - 4), (x, name["bottom"] + 4), (name["right"] + 4, y)]
 
     faults = []
     for point in [(round(x), round(y)) for x, y in points]:
-        clicked = outcome_of(phone, lambda: phone.click(point))
+        clicked = outcome_of(tab, lambda: tab.click(point))
         for width in [24, 60]:
-            tapped = outcome_of(phone, lambda: phone.tap(point, width))
+            tapped = outcome_of(tab, lambda: tab.tap(point, width))
             if tapped != clicked:
                 faults.append(f"{width} wide at {point}: {tapped}, and not {clicked}")
 
     assert not faults, f"{len(faults)} of {2 * len(points)} taps went astray:\n" + "\n".join(faults)
 
 
-def a_fingertip_just_outside_the_sea_does_nothing(phone):
+def a_fingertip_just_outside_the_sea_does_nothing(tab):
     def zoom_in_and_tap(point):
         # Heron then lies across the sea's lower edge.
-        phone.run("""one('[aria-label="Zoom in"]').click(); runFrames(1)""")
-        phone.tap(point, 24)
+        tab.press('[aria-label="Zoom in"]')
+        tab.tap(point, 24)
 
-    [sea] = phone.boxes(".sea")
+    [sea] = tab.boxes(".sea")
     for point in [(x, y) for x in range(20, 220, 40) for y in [sea["top"] - 3, sea["bottom"] + 3]]:
-        story, channel, *_ = outcome_of(phone, lambda: zoom_in_and_tap(point))
+        story, channel, *_ = outcome_of(tab, lambda: zoom_in_and_tap(point))
         assert "called off" in story and channel == "Lantern → Kittiwake", (point, story, channel)
+
+
+def a_scrollbar_or_a_wide_font_never_moves_the_sea(tab):
+    faults = []
+    tab.press(".buttons [aria-expanded]")  # With the timeline open, a census makes the page scroll.
+    for spacing in ["0", "0.1em"]:
+        tab.run(f"one('.story').style.letterSpacing = '{spacing}'")
+        for window in [(320, 1500), (380, 700), (507, 1366), (850, 1600), (900, 520), (1640, 800)]:
+            tab.resize(*window)
+            frames = []
+            for button in [".call-off", '[aria-label="Count from Kittiwake"]', ".isle", ".call-off"]:
+                tab.press(button)
+                frames.append(tab.boxes(".sea"))
+            if any(frame != frames[0] for frame in frames):
+                faults.append((window, spacing))
+
+    assert not faults, faults
 
 
 def main():
@@ -203,16 +221,17 @@ def main():
     server = http.server.ThreadingHTTPServer(("127.0.0.1", 0), files)
     threading.Thread(target=server.serve_forever, daemon=True).start()
     with tempfile.TemporaryDirectory(ignore_cleanup_errors=True) as profile:
-        phone = Phone(chromium, profile)
+        tab = Tab(chromium, profile)
         try:
-            phone.open(f"http://127.0.0.1:{server.server_port}/")
-            a_fingertip_chooses_the_channel_beside_brackens_name(phone)
-            a_fingertip_on_bracken_or_its_name_begins_one_census(phone)
-            a_pinch_on_two_names_zooms_the_sea_and_not_the_page(phone)
-            a_tap_of_any_width_does_what_a_click_at_its_middle_does(phone)
-            a_fingertip_just_outside_the_sea_does_nothing(phone)
+            tab.open(f"http://127.0.0.1:{server.server_port}/")
+            a_fingertip_chooses_the_channel_beside_brackens_name(tab)
+            a_fingertip_on_bracken_or_its_name_begins_one_census(tab)
+            a_pinch_on_two_names_zooms_the_sea_and_not_the_page(tab)
+            a_tap_of_any_width_does_what_a_click_at_its_middle_does(tab)
+            a_fingertip_just_outside_the_sea_does_nothing(tab)
+            a_scrollbar_or_a_wide_font_never_moves_the_sea(tab)
         finally:
-            phone.close()
+            tab.close()
 
 
 main()
