@@ -35,7 +35,11 @@ h1 { margin: 0; font-size: 26px; font-weight: 400; letter-spacing: 0; }
 .buttons [aria-expanded] { grid-column: -3; }
 .call-off { padding-inline: 0; margin-right: 4px; white-space: nowrap; }
 .buttons [aria-expanded=true] { background: #16304f; }
-.story { grid-column: 1 / -1; margin: 2px 0 0; font-size: 15px; color: #b4c7de; }
+
+/* The story keeps room for the longest that it can be, so that the sea never jumps as it changes. */
+.story { grid-column: 1 / -1; display: grid; margin: 2px 0 0; font-size: 15px; color: #b4c7de; }
+.story span, .story::after { grid-area: 1 / 1; }
+.story::after { content: attr(data-longest); visibility: hidden; }
 .story.refused { color: #ff8b80; }
 
 .stage { display: grid; grid-template: minmax(0, 1fr) auto / minmax(0, 1fr); user-select: none; }
@@ -175,14 +179,9 @@ dialog { background: #0c1729; border: 1px solid #2b4466; }
 .digging { width: min(20rem, 92vw); }
 dialog h2 { font: 21px var(--font-heading); outline: none; }
 
-/* The story keeps room for a second line, so that the sea doesn't jump when it needs one. */
 @media (width < 1240px) {
   .story { min-height: 2lh; font-size: 14px; line-height: 1.3; }
 }
-
-/* A refusal needs one more beside the timeline, and on the narrowest phones. */
-@media (1240px <= width < 1640px) { .with-timeline .story { min-height: 2lh; } }
-@media (width < 380px) { .story { min-height: 3lh; } }
 
 /* The timeline takes half of a large window, and the two prints shrink to a strip above it. */
 @media (width >= 900px) and (height >= 520px) {
@@ -213,7 +212,20 @@ dialog h2 { font: 21px var(--font-heading); outline: none; }
 
 /* A small window scrolls, with the diagram and the two prints below the sea, and the ledger last. */
 @media (width < 900px) or (height < 520px) {
-  .world { height: auto; min-height: 100dvh; grid-template: auto minmax(min(92vw, 88dvh), 1fr) / minmax(0, 1fr); }
+  /* A scrollbar that came and went would change the sea's width. */
+  html { overflow-y: scroll; }
+
+  /* The sea's height comes from the window alone, since all that's below it can grow. In a tall one
+     it takes about what the prints and the words leave to spare, unless the timeline needs that. */
+  .world {
+    --words: 330px;
+    --spare: calc(100dvh - 32vw - var(--words));
+    height: auto;
+    min-height: 100dvh;
+    grid-template: auto max(min(92vw, 88dvh), var(--spare)) 1fr / minmax(0, 1fr);
+  }
+
+  .world.with-timeline { --spare: 0px; }
   .world > header, .controls, .plate, .timeline { padding: 10px 12px; }
   .ledger { padding-inline: 10px; }
   .timeline h2 { font-size: 16px; }
@@ -240,6 +252,7 @@ dialog h2 { font: 21px var(--font-heading); outline: none; }
 
 /* On a phone the picker has a line to itself. The next is as tall, whatever is in it. */
 @media (width < 500px) {
+  .world { --words: 380px; }
   .controls .channel { flex-basis: 100%; display: grid; grid-template: 1fr 1fr / minmax(0, 1fr) auto auto; }
   .controls select { grid-column: 1 / -1; }
   .controls .hint { grid-column: span 2; }
@@ -250,7 +263,11 @@ dialog h2 { font: 21px var(--font-heading); outline: none; }
 
 /* The title leaves no room for three buttons in a row, so "Call it off" goes above the others. */
 @media (width < 400px) {
+  .world { --words: 457px; }
   .buttons { grid-template: 1fr 1fr / auto auto; }
   .buttons > .ghost { grid-row: 2; }
   .call-off { grid-column: 2; }
 }
+
+/* The buttons and fields are lower without a touch screen. */
+@media (width < 400px) and (pointer: fine) { .world { --words: 390px; } }

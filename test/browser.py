@@ -33,7 +33,7 @@ class Files(http.server.SimpleHTTPRequestHandler):
 
 
 class Tab:
-    """A tab that begins as a phone's, driven through Chromium's debugging pipe."""
+    """A tab with a touch screen, driven through Chromium's debugging pipe."""
 
     def __init__(self, chromium, profile):
         flags = ["--headless", "--remote-debugging-pipe", f"--user-data-dir={profile}",
@@ -67,13 +67,15 @@ class Tab:
     def resize(self, width, height, is_phone=False):
         self.call("Emulation.setDeviceMetricsOverride", width=width, height=height, deviceScaleFactor=1, mobile=is_phone)
 
-    def open(self, address):
+    def open(self):
         target = self.call("Target.createTarget", url="about:blank")
         self.session = self.call("Target.attachToTarget", flatten=True, **target)
-        self.resize(390, 844, is_phone=True)
         self.call("Emulation.setTouchEmulationEnabled", enabled=True, maxTouchPoints=5)
         self.call("Page.enable")
         self.call("Page.addScriptToEvaluateOnNewDocument", source=HELPERS)
+
+    def visit(self, address, is_phone):
+        self.resize(390, 844, is_phone)
         self.call("Page.navigate", url=address)
 
         # The names go to their places when the sea is first drawn.
@@ -205,7 +207,7 @@ def a_scrollbar_or_a_wide_font_never_moves_the_sea(tab):
                 tab.press(button)
                 frames.append(tab.boxes(".sea"))
             if any(frame != frames[0] for frame in frames):
-                faults.append((window, spacing))
+                faults.append((window, spacing, frames))
 
     assert not faults, faults
 
@@ -219,16 +221,19 @@ def main():
 
     files = functools.partial(Files, directory=os.environ["SITE"])
     server = http.server.ThreadingHTTPServer(("127.0.0.1", 0), files)
+    address = f"http://127.0.0.1:{server.server_port}/"
     threading.Thread(target=server.serve_forever, daemon=True).start()
     with tempfile.TemporaryDirectory(ignore_cleanup_errors=True) as profile:
         tab = Tab(chromium, profile)
         try:
-            tab.open(f"http://127.0.0.1:{server.server_port}/")
+            tab.open()
+            tab.visit(address, is_phone=True)
             a_fingertip_chooses_the_channel_beside_brackens_name(tab)
             a_fingertip_on_bracken_or_its_name_begins_one_census(tab)
             a_pinch_on_two_names_zooms_the_sea_and_not_the_page(tab)
             a_tap_of_any_width_does_what_a_click_at_its_middle_does(tab)
             a_fingertip_just_outside_the_sea_does_nothing(tab)
+            tab.visit(address, is_phone=False)
             a_scrollbar_or_a_wide_font_never_moves_the_sea(tab)
         finally:
             tab.close()

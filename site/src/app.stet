@@ -34,7 +34,14 @@ view Page() {
         <timeline.Toggle/>
         <guide.Help/>
       </div>
-      <p class="story" class.refused={state.world.rebuff is not none} role="status">{@news}</p>
+      <p
+        class="story"
+        class.refused={state.world.rebuff is not none}
+        role="status"
+        data-longest={story.longest}
+      >
+        <span>{@news}</span>
+      </p>
     </header>
     if state.has_gpu == false {
       <p class="empty">"This page needs WebGPU."</p>

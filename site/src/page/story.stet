@@ -2,9 +2,15 @@
 import ../rules/channel { Link }
 import ../rules/network { Network, Place }
 import ../rules/tokens { Token }
-import ../sea/chart { name_of }
+import ../sea/chart { Isle, name_of }
 import ../sea/survey { Method, Survey }
 import ../world { Rebuff, World }
+
+// Nothing that `tell` says is longer than this.
+pub const longest = of_rebuff(Rebuff {
+  island: Int(Isle.kittiwake),
+  reason: :cannot_reach_all(Isle.all.map(isle => isle == :kittiwake)),
+})
 
 pub fn tell(world: World, enlarged: Method?) -> Text {
   if world.rebuff is some(rebuff) { return of_rebuff(rebuff) }
