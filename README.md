@@ -5,7 +5,7 @@ A hundred thousand tokens race among twelve islands, along one-way channels. Tou
 Tokens turn from gold to green as the wave passes, and each leaves a frozen dot beneath the traffic. An island's record makes a flower, and a channel's makes a fern. That print lasts until the next census. Beside it is a naive count, by a clerk who visits one island at a time, with its doubles in cream and its misses in red.
 
     stet run     # serves it at http://127.0.0.1:8080
-    stet test    # runs the tests, some of them in Chromium
+    stet test    # runs the tests, some of them in Chromium, and with --scripts, test/browser.py
     stet prove   # proves the claims
 
 ## What you can do
@@ -13,10 +13,10 @@ Tokens turn from gold to green as the wave passes, and each leaves a frozen dot 
 - **Touch an island,** or its name, to begin a census. Touch another meanwhile, and it joins in as a second source of the same wave. One that has already recorded says so instead.
 - **Call it off** while a census is under way, and count again at once. The channels, their speeds, the switches and the zoom stay as they are.
 - **Drag along a channel** to speed it up, or against it to slow it down. *Storm* keeps changing all the speeds.
-- **Drag from one island to another** to dig a channel, or name its ends under *Dig a channel*. Choose a channel to close it. A closing channel drains first, and carries markers until no census is under way.
+- **Drag from one island, or its name, to another island** to dig a channel, or name its ends under *Dig a channel*. Choose a channel to close it. A closing channel drains first, and carries markers until no census is under way.
 - **Touch Lantern or Kittiwake** to be refused. No channel leads back from them until you dig one. A channel with no way back carries only a trickle, so that it doesn't drain the world. It dries up once the islands beyond it, with the channels into them, have 3,000 more tokens than those islands began with.
 - **Open the timeline** to see your census as a space-time diagram, with a ledger of its times and counts. Choose a channel to pick out its row, arrow and band. Enlarge the naive count's print to see the clerk's cut instead.
-- **Look closer.** Scroll or pinch to zoom, and drag the water to move. The keys for those are +, − and the arrows. You can also slow the motion, touch either small print to enlarge it, or follow one token and read what each count made of it.
+- **Look closer.** Scroll or pinch to zoom, and drag the water to move, or an island when no other is in view. The keys for those are +, − and the arrows. You can also slow the motion, touch either small print to enlarge it, or follow one token and read what each count made of it.
 
 ## The rules
 
@@ -27,6 +27,26 @@ The spec leaves some things open, and the owner has settled these:
 - A channel with no way back may dry up, and its island may go on saving it a share. It still carries markers.
 - A reload keeps nothing.
 - Any touch on an island puts an enlarged print away, even one that's refused.
+- Calling off a census doesn't bring back an earlier print.
+- The page gives no warning of tokens that are stranded in a corner.
+- Tab doesn't move the sea, even to a name that's out of view. Names still work by keyboard.
+
+The sea has these rules:
+
+- A pinch, a drag or a tap on a channel never begins or joins a census.
+- Two fingers anywhere on the sea, names included, are a pinch. From when the second lands until both have lifted, they only zoom and move the sea. They don't magnify the page.
+- A press on an island or a name is a touch only if it never goes more than 16 pixels from where it began.
+- A drag from an island moves the sea if no part of any other island is in view as it begins. Otherwise it digs.
+- A drag digs only to an island that's in view. One that's let go outside the sea is given up, but one that goes out and comes back still works.
+- A tap whose middle is on a channel, and on no island or name, chooses that channel, however wide the finger.
+- From 320 wide, the sea's frame changes its size or its place on the page only when the window is resized, or the timeline is opened or closed. Nothing that a count does or says moves it.
+
+Where the ticket for those was silent, we chose these:
+
+- A drag from a name does what one from its island does, since a refusal says "Drag from it". A dig still has to end on an island, and not on its name.
+- A press that stays within 16 pixels is a touch even if it slips off its island or name.
+- An island is in view if any of its lagoon or land is in both the sea's frame and the window. Its ragged coast is taken as a circle.
+- In a tall, narrow window, opening the timeline takes the sea's spare height at once, before there's a diagram to fill it.
 
 The timeline has these rules:
 
@@ -55,7 +75,7 @@ Calling off a census has these rules:
 - A closed channel that was staying for the census goes as soon as it's empty.
 - A finished census can't be called off, even if the clerk is still going round.
 
-Where that ticket was silent, we chose these:
+Where that ticket was silent, we chose these, and the owner has kept them:
 
 - A closed channel isn't empty while a gray marker is in it. Until it goes it's still a way to reach the others, so a new census can keep it.
 - The story line's count of markers under way leaves out the gray ones, and so does the timeline.
@@ -109,6 +129,7 @@ The proofs also stop short of how far a channel moves in a frame, of which contr
 - The naive count's misses and doubles, and all the figures and words on the page.
 - In windows from 320 wide, the channel picker shows its whole text, the speed slider is at least 120 pixels long, and choosing a channel doesn't move the sea. Nothing covers or cuts off an island's name or count when the whole sea is shown.
 - The key below the sea explains the naive count's colors just while that print is enlarged. Any touch puts an enlarged print away.
+- The sea's rules. Pinches, presses, drags and digs are drawn at random, and the frame is measured through a count in windows from 320 wide. test/browser.py adds wide fingers, a scrollbar and wider type. All of that is in Chromium with an emulated touch screen, and the page hasn't been run on a real phone or with a screen reader.
 - The controls, by pointer and by keyboard, and the pictures. Those tests read pixels from a software GPU, and the page hasn't been run on a real one.
 
 These are **checked at run time,** and panic if they fail: an island or a channel that's named by its number exists, a dug channel joins two different islands, a census and its clerk only watch a network whose islands began with the numbers of tokens that they expect, and the clerk visits no island twice.
