@@ -34,7 +34,7 @@ The spec leaves some things open, and the owner has settled these:
 The sea has these rules:
 
 - A pinch, a drag or a tap on a channel never begins or joins a census.
-- Two fingers anywhere on the sea, names included, are a pinch. From when the second lands until both have lifted, they only zoom and move the sea. They don't magnify the page.
+- Two fingers anywhere on the sea, names included, are a pinch. From when the second lands until both have lifted, they only zoom and move the sea. They don't magnify the page. A finger outside the sea is no part of a pinch, so one on an island can still be a touch.
 - A press on an island or a name is a touch only if it never goes more than 16 pixels from where it began.
 - A drag from an island moves the sea if no part of any other island is in view as it begins. Otherwise it digs.
 - A drag digs only to an island that's in view. One that's let go outside the sea is given up, but one that goes out and comes back still works.
@@ -129,7 +129,7 @@ The proofs also stop short of how far a channel moves in a frame, of which contr
 - The naive count's misses and doubles, and all the figures and words on the page.
 - In windows from 320 wide, the channel picker shows its whole text, the speed slider is at least 120 pixels long, and choosing a channel doesn't move the sea. Nothing covers or cuts off an island's name or count when the whole sea is shown.
 - The key below the sea explains the naive count's colors just while that print is enlarged. Any touch puts an enlarged print away.
-- The sea's rules. Pinches, presses, drags and digs are drawn at random, and the frame is measured through a count in windows from 320 wide. test/browser.py adds wide fingers, a scrollbar and wider type. All of that is in Chromium with an emulated touch screen, and the page hasn't been run on a real phone or with a screen reader.
+- The sea's rules. Pinches, presses, drags and digs are drawn at random, and the frame is measured through a count in windows from 320 wide. test/browser.py adds wide fingers, a scrollbar and wider type. No test scrolls the sea partly out of the window during a dig. All of that is in Chromium with an emulated touch screen, and the page hasn't been run on a real phone or with a screen reader.
 - The controls, by pointer and by keyboard, and the pictures. Those tests read pixels from a software GPU, and the page hasn't been run on a real one.
 
 These are **checked at run time,** and panic if they fail: an island or a channel that's named by its number exists, a dug channel joins two different islands, a census and its clerk only watch a network whose islands began with the numbers of tokens that they expect, and the clerk visits no island twice.
