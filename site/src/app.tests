@@ -1,6 +1,6 @@
 import shading { vec2 }
 import test_tabs { BrowserTab, becomes_true, css, open_tab, wait }
-import ./looking {
+import ./page_tests/kit/looking {
   Picture, draw, draw_plates, is_cream, is_frost, is_gold, is_green, is_inside, is_land, is_pale,
   is_red, is_water, is_white, numbers_in, open_world, picture, story_on,
 }

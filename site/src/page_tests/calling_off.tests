@@ -1,12 +1,12 @@
 // The "Call it off" button, and what the page shows once it's pressed.
 import shading { Vec2, vec2 }
 import test_tabs { BoundingBox, BrowserTab, css, open_tab, wait }
-import ./looking {
+import ./kit/looking {
   draw, draw_plates, is_frost, is_gold, is_gray, is_green, is_inside, is_white, open_world, picture,
   story_on,
 }
-import ./sea/chart { Isle }
-import ./sea/route { Route }
+import ../sea/chart { Isle }
+import ../sea/route { Route }
 
 with test_tabs
 

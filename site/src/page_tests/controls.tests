@@ -1,6 +1,6 @@
 // The room that a channel's controls have, in windows of every width.
 import test_tabs { BrowserTab, css }
-import ./looking { is_inside, open_world }
+import ./kit/looking { is_inside, open_world }
 
 with test_tabs
 

@@ -1,9 +1,9 @@
 // The timeline, read back from the page.
 import test_tabs { BoundingBox, BrowserTab, css, wait }
-import ./looking { dig, draw, is_inside, is_pale, numbers_in, open_world, picture, story_on }
-import ./sea/chart
-import ./sea/route { Route }
-import ./sea/survey { Method }
+import ./kit/looking { dig, draw, is_inside, is_pale, numbers_in, open_world, picture, story_on }
+import ../sea/chart
+import ../sea/route { Route }
+import ../sea/survey { Method }
 
 with test_tabs
 

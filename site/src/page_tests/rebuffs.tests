@@ -1,7 +1,7 @@
 // What the story line says of a touch that's refused, and for how long.
 import shading { vec2 }
 import test_tabs { BrowserTab, css, wait }
-import ./looking { draw, is_red, open_world, picture, story_on }
+import ./kit/looking { draw, is_red, open_world, picture, story_on }
 
 with test_tabs
 

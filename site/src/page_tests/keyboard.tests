@@ -1,7 +1,7 @@
 // What a pointer can do on the sea, a keyboard can do too.
 import test_tabs { BrowserTab, css }
-import ./looking { dig, is_inside, open_world }
-import ./sea/chart { Isle }
+import ./kit/looking { dig, is_inside, open_world }
+import ../sea/chart { Isle }
 
 with test_tabs
 

@@ -3,9 +3,9 @@
 import random
 import shading { Vec2, vec2 }
 import test_tabs { BoundingBox, BrowserTab, css, wait }
-import ./looking { open_world, story_on }
-import ./sea/chart { Atoll, Isle }
-import ./sea/route { Route }
+import ./kit/looking { open_world, story_on }
+import ../sea/chart { Atoll, Isle }
+import ../sea/route { Route }
 
 with test_tabs
 
