@@ -1,8 +1,17 @@
 import shading { vec2 }
 import test_tabs { BrowserTab, becomes_true, css, open_tab, wait }
-import ./page_tests/kit/looking {
-  Picture, draw, draw_plates, is_cream, is_frost, is_gold, is_green, is_inside, is_land, is_pale,
-  is_red, is_water, is_white, numbers_in, open_world, picture, story_on,
+import ./page/story
+import ./page_tests/kit/landmarks {
+  alder, dunlin, eider, fulmar, iona, iona_to_alder, juniper, kittiwake, lantern, mid_chart,
+  open_water,
+}
+import ./page_tests/kit/picture {
+  is_cream, is_frost, is_gold, is_green, is_land, is_pale, is_red, is_water, is_white, picture,
+  zoomed_picture,
+}
+import ./page_tests/kit/pointer { Stroke, click_at, drag_through, finger_down, pinch, point_at }
+import ./page_tests/kit/tabs {
+  channels_on, draw, draw_plates, is_inside, numbers_in, open_world, story_on,
 }
 import ./picture/swarm
 import ./sea/chart
@@ -11,17 +20,6 @@ import ./sea/survey { Method }
 import ./world { World }
 
 with test_tabs
-
-const fulmar = vec2(730, 490)
-const dunlin = vec2(1290, 190)
-const iona = vec2(140, 720)
-const alder = vec2(190, 230)
-const lantern = vec2(1330, 760)
-const kittiwake = vec2(1110, 880)
-const open_water = vec2(520, 330)
-
-// This channel is 524 long, and at the usual speed a marker covers 110 in a second.
-const iona_to_alder = Route.of(chart.link(:iona, :alder))
 
 test "the picture has water, land, and tokens in lagoons and channels" {
   set_time_limit(8m)
@@ -43,7 +41,7 @@ test "a touch sends a marker, and tokens turn green only behind it" {
   set_time_limit(8m)
   tab = open_world()
   sea = picture(tab)
-  sea.tap(iona)
+  click_at(tab, sea.pixel_of(iona))
   wait(300ms)
   draw(tab)
 
@@ -69,7 +67,7 @@ test "recorded tokens freeze into a print, which stays after the tokens turn gol
   set_time_limit(8m)
   tab = open_world()
   sea = picture(tab)
-  sea.tap(fulmar)
+  click_at(tab, sea.pixel_of(fulmar))
   wait(1.5s)
   draw(tab)
   expect sea.shows(fulmar - vec2(0, 92), is_frost) and not sea.shows(alder - vec2(0, 75), is_frost)
@@ -87,7 +85,7 @@ test "a touch on Lantern begins nothing, and rings the islands that it can't rea
   set_time_limit(8m)
   tab = open_world()
   sea = picture(tab)
-  sea.tap(lantern)
+  click_at(tab, sea.pixel_of(lantern))
   draw(tab)
   expect story_on(tab)
     == "A census can't begin from Lantern. Its markers would never reach 10 islands. "
@@ -144,7 +142,7 @@ test "the naive count's print can be enlarged, until an island is touched" {
   set_time_limit(8m)
   tab = open_world()
   sea = picture(tab)
-  sea.tap(fulmar)
+  click_at(tab, sea.pixel_of(fulmar))
   wait(9s)
   expect tab.count(css(".isle small")) < 12
   tab.click("Enlarge the naive count's print")
@@ -155,7 +153,7 @@ test "the naive count's print can be enlarged, until an island is touched" {
   draw(tab)
   expect sea.shows(fulmar + vec2(13, -115), is_red) and sea.shows(alder - vec2(0, 72), is_cream)
   expect not sea.shows(fulmar, is_green)
-  sea.tap(alder)
+  click_at(tab, sea.pixel_of(alder))
   draw(tab)
   expect sea.shows(fulmar, is_green) and not sea.shows(fulmar + vec2(13, -115), is_red)
 }
@@ -164,15 +162,15 @@ test "an island's name is beside it" {
   set_time_limit(8m)
   tab = open_world()
   sea = picture(tab)
-  expect (sea.middle_of("Count from Dunlin") - (dunlin - vec2(0, 108))).length() < 3
-  expect (sea.middle_of("Count from Iona") - (iona + vec2(0, 116))).length() < 3
+  expect (sea.point_under_name("Dunlin") - (dunlin - vec2(0, 108))).length() < 3
+  expect (sea.point_under_name("Iona") - (iona + vec2(0, 116))).length() < 3
 }
 
 test "a drag along a channel sets its speed and marks its banks, and so does the slider" {
   set_time_limit(8m)
   tab = open_world()
   sea = picture(tab)
-  sea.drag(iona_to_alder.at(0.5), iona_to_alder.at(0.4))
+  drag_through(tab, sea.pixels_of([iona_to_alder.at(0.5), iona_to_alder.at(0.4)]))
   expect tab.value("Channel") == "Iona → Alder" and tab.texts(css("output")) == ["0.50×"]
   draw(tab)
   expect sea.shows(iona_to_alder.beside(0.5, 23), is_pale)
@@ -181,7 +179,7 @@ test "a drag along a channel sets its speed and marks its banks, and so does the
   // At four times the usual speed, the marker crosses in 1.2 seconds.
   tab.type("Speed", "4")
   expect tab.texts(css("output")) == ["4.00×"]
-  sea.tap(iona)
+  click_at(tab, sea.pixel_of(iona))
   wait(1.1s)
   expect tab.count(css(".isle small")) == 1
   wait(200ms)
@@ -193,9 +191,9 @@ test "a drag between islands digs a channel, which carries tokens until it's clo
   tab = open_world()
   sea = picture(tab)
   dug = Route.of(chart.link(:lantern, :dunlin))
-  sea.point_at(lantern)
+  point_at(tab, sea.pixel_of(lantern))
   tab.pointer_down()
-  sea.point_at(dunlin)
+  point_at(tab, sea.pixel_of(dunlin))
   draw(tab)
   expect sea.shows(dug.beside(0.3, 23), is_pale) and not sea.shows(dug.at(0.15), is_gold)
   expect sea.shows(dug.at(0.3), is_pale) and not sea.shows(dug.at(0.32), is_pale)
@@ -204,7 +202,7 @@ test "a drag between islands digs a channel, which carries tokens until it's clo
   wait(1s)
   draw(tab)
   expect sea.shows(dug.at(0.15), is_gold)
-  sea.tap(lantern)
+  click_at(tab, sea.pixel_of(lantern))
   expect story_on(tab).starts_with("The wave from Lantern has reached 1 of 12 islands")
   tab.click("Close it")
   wait(3s)
@@ -221,7 +219,7 @@ test "a drag between islands digs a channel, which carries tokens until it's clo
 test "a closing channel is a way back from Lantern until it's gone" {
   set_time_limit(8m)
   tab = open_world()
-  picture(tab).drag(lantern, vec2(1130, 500))
+  drag_through(tab, picture(tab).pixels_of([lantern, eider]))
   tab.click("Count from Fulmar")
   expect tab.value("Channel") == "Lantern → Eider"
   tab.click("Close it")
@@ -230,7 +228,7 @@ test "a closing channel is a way back from Lantern until it's gone" {
   expect story_on(tab).starts_with("The wave from Fulmar has reached 2 of 12 islands")
   wait(30s)
   expect tab.texts(css(".census li")) == ["100,000 found", "0 doubles", "0 missed"]
-  expect not tab.texts(css(".controls option")).has("Lantern → Eider")
+  expect not channels_on(tab).has("Lantern → Eider")
   tab.click("Count from Lantern")
   expect story_on(tab).starts_with("A census can't begin from Lantern.")
 }
@@ -239,13 +237,13 @@ test "a reload keeps no channel, speed or print" {
   set_time_limit(8m)
   tab = open_world()
   fresh = tab.screen()
-  picture(tab).drag(lantern, dunlin)
+  drag_through(tab, picture(tab).pixels_of([lantern, dunlin]))
   tab.type("Channel", "Iona → Alder")
   tab.type("Speed", "4")
   tab.click("Count from Fulmar")
   tab.reload()
   wait(200ms)
-  expect tab.screen() == fresh and not tab.texts(css(".controls option")).has("Lantern → Dunlin")
+  expect tab.screen() == fresh and not channels_on(tab).has("Lantern → Dunlin")
   tab.type("Channel", "Iona → Alder")
   expect tab.texts(css("output")) == ["1.00×"]
 }
@@ -254,10 +252,10 @@ test "a dig that's given up, by dragging back to its island, leaves the last pri
   set_time_limit(8m)
   tab = open_world()
   sea = picture(tab)
-  sea.tap(fulmar)
+  click_at(tab, sea.pixel_of(fulmar))
   expect becomes_true(30s, () => story_on(tab).starts_with("The census from Fulmar"))
   before = story_on(tab)
-  sea.drag_through([iona, open_water, iona])
+  drag_through(tab, sea.pixels_of([iona, open_water, iona]))
   expect story_on(tab) == before and tab.texts(css(".census strong")) == ["100,000"]
 }
 
@@ -270,15 +268,15 @@ test "a press that wanders begins no census, even on one island, but one that sl
     for second in stops {
       if first == second { continue }
       for last in stops {
-        sea.drag_through([first, second, last])
+        drag_through(tab, sea.pixels_of([first, second, last]))
         expect tab.count(css(".isle small")) == 0
       }
     }
   }
 
-  sea.drag_through([iona, iona + vec2(50, 0), iona - vec2(0, 40)])
+  drag_through(tab, sea.pixels_of([iona, iona + vec2(50, 0), iona - vec2(0, 40)]))
   expect tab.count(css(".isle small")) == 0
-  sea.drag_through([iona, iona + vec2(25, 0), iona - vec2(0, 20)])
+  drag_through(tab, sea.pixels_of([iona, iona + vec2(25, 0), iona - vec2(0, 20)]))
   expect story_on(tab).starts_with("The wave from Iona")
 }
 
@@ -289,15 +287,15 @@ test "zooming and panning move the picture, the names and the touch together" {
   tab.click("Zoom in")
 
   // Everything is now twice as far from the middle, so this drag begins on open water.
-  (middle, shift) = (vec2(720, 510), vec2(300, 100))
-  sea.drag(open_water * 2 - middle, open_water * 2 - middle + shift)
-  juniper = vec2(390, 510) * 2 - middle + shift
-  expect (sea.middle_of("Count from Juniper") - (juniper - vec2(256, 0))).length() < 4
-  sea.tap(juniper)
+  (water, shift) = (open_water * 2 - mid_chart, vec2(300, 100))
+  drag_through(tab, sea.pixels_of([water, water + shift]))
+  (moved_juniper, moved_fulmar) = (juniper * 2 - mid_chart + shift, fulmar * 2 - mid_chart + shift)
+  expect (sea.point_under_name("Juniper") - (moved_juniper - vec2(256, 0))).length() < 4
+  click_at(tab, sea.pixel_of(moved_juniper))
   expect story_on(tab).starts_with("The wave from Juniper")
   wait(1s)
   draw(tab)
-  expect sea.shows(juniper, is_green) and sea.shows(fulmar * 2 - middle + shift, is_gold)
+  expect sea.shows(moved_juniper, is_green) and sea.shows(moved_fulmar, is_gold)
 }
 
 test "a followed token is ringed, and each count says what it made of it" {
@@ -368,11 +366,11 @@ test "an island can still be touched after the GPU was lost under a finger" {
   set_time_limit(8m)
   tab = open_world()
   sea = picture(tab)
-  sea.finger_down(open_water)
+  finger_down(tab, sea.pixel_of(open_water))
   lose_the_sea(tab)
   tab.finger_up()
   wait_for_the_sea(tab)
-  sea.finger_down(fulmar)
+  finger_down(tab, sea.pixel_of(fulmar))
   tab.finger_up()
   expect story_on(tab).starts_with("The wave from Fulmar")
 }
@@ -380,11 +378,10 @@ test "an island can still be touched after the GPU was lost under a finger" {
 test "whatever a press held when the sea was taken away, it holds nothing afterward" {
   set_time_limit(8m)
   tab = open_world()
-  sea = picture(tab)
   tab.click("Zoom in")
-  zoomed = Picture { ..sea, corner: sea.corner - vec2(720, 510) * sea.scale, scale: sea.scale * 2 }
+  zoomed = zoomed_picture(tab)
   held = each(fulmar, open_water, Route.of(chart.link(:fulmar, :eider)).at(0.5))
-  zoomed.point_at(held)
+  point_at(tab, zoomed.pixel_of(held))
   tab.pointer_down()
   lose_the_sea(tab)
   tab.pointer_up()
@@ -392,13 +389,13 @@ test "whatever a press held when the sea was taken away, it holds nothing afterw
 
   // The mouse only passes over it now, and is let go on Juniper after a press somewhere else.
   before = tab.bounding_box("Count from Fulmar")
-  zoomed.point_at(held + vec2(120, 20))
+  point_at(tab, zoomed.pixel_of(held + vec2(120, 20)))
   tab.hover(css("h1"))
   tab.pointer_down()
-  zoomed.point_at(vec2(390, 510))
+  point_at(tab, zoomed.pixel_of(juniper))
   tab.pointer_up()
   expect tab.bounding_box("Count from Fulmar") == before and tab.value("Channel") == ""
-  zoomed.finger_down(fulmar)
+  finger_down(tab, zoomed.pixel_of(fulmar))
   tab.finger_up()
   expect story_on(tab).starts_with("The wave from Fulmar")
 }
@@ -407,16 +404,13 @@ test "a pinch that begins on an island zooms, and doesn't begin a census" {
   set_time_limit(8m)
   tab = open_world()
   sea = picture(tab)
-  at = (sea.corner + fulmar * sea.scale).to_f64()
-  tab.finger_down(sea.canvas, at.x, at.y)
-  tab.finger_down(sea.canvas, at.x, at.y - 60, finger: 2)
-  tab.finger_move(sea.canvas, at.x, at.y - 120, finger: 2)
-  tab.finger_up(finger: 2)
-  tab.finger_up()
+  at = sea.pixel_of(fulmar)
+  upward = Stroke { from: at - vec2(0, 60), to: at - vec2(0, 120) }
+  pinch(tab, Stroke { from: at, to: at }, upward, lifts_first: 2)
   expect tab.count(css(".isle small")) == 0
 
   // Fulmar's name was 155 from its middle.
-  expect 300 < (sea.middle_of("Count from Fulmar") - fulmar).length() < 320
+  expect 300 < (sea.point_under_name("Fulmar") - fulmar).length() < 320
 }
 
 test "the sea holds still as the words around it change, and the page fits its window" {

@@ -1,12 +1,11 @@
 // The "Call it off" button, and what the page shows once it's pressed.
 import shading { Vec2, vec2 }
 import test_tabs { BoundingBox, BrowserTab, css, open_tab, wait }
-import ./kit/looking {
-  draw, draw_plates, is_frost, is_gold, is_gray, is_green, is_inside, is_white, open_world, picture,
-  story_on,
-}
 import ../sea/chart { Isle }
 import ../sea/route { Route }
+import ./kit/landmarks { fulmar }
+import ./kit/picture { is_frost, is_gold, is_gray, is_green, is_white, picture }
+import ./kit/tabs { channels_on, draw, draw_plates, is_inside, open_world, story_on }
 
 with test_tabs
 
@@ -104,7 +103,7 @@ test "an empty channel that was staying for the census goes at once, and is let 
   wait(5s)
   expect tab.is_visible("It closes after this census.")
   tab.click("Call it off")
-  expect not tab.texts(css(".controls option")).has("Cairn → Fulmar") and tab.value("Channel") == ""
+  expect not channels_on(tab).has("Cairn → Fulmar") and tab.value("Channel") == ""
   expect tab.is_visible("or drag along one to change its speed.")
 }
 
@@ -179,7 +178,7 @@ test "the prints go and the tokens turn gold, while the markers ride on in gray"
   tab.click("Count from Fulmar")
   wait(4.9s)
   draw_plates(tab)
-  (sea, fulmar) = (picture(tab), vec2(730, 490))
+  sea = picture(tab)
   plates = [".census canvas", ".naive canvas"].map(canvas => picture(tab, selector: canvas))
   (flower, fern) = (fulmar - vec2(0, 92), Route.of(chart.link(:cairn, :fulmar)).beside(0.6, -25))
   behind_a_marker = Route.of(chart.link(:fulmar, :heron)).at(0.7)
@@ -214,7 +213,7 @@ test "the ring that invites the first touch doesn't come back" {
   }
 
   draw(tab)
-  expect picture(tab).shows(vec2(730, 490 - 129), is_green) == not is_called_off
+  expect picture(tab).shows(fulmar - vec2(0, 129), is_green) == not is_called_off
 }
 
 test "the guide says what becomes of the markers" {

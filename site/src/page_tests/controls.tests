@@ -1,6 +1,6 @@
 // The room that a channel's controls have, in windows of every width.
 import test_tabs { BrowserTab, css }
-import ./kit/looking { is_inside, open_world }
+import ./kit/tabs { is_inside, open_world }
 
 with test_tabs
 

@@ -1,6 +1,6 @@
 // The sea's frame holds still, whatever a count does or says.
 import test_tabs { BoundingBox, BrowserTab, css, wait }
-import ./kit/looking { is_inside, open_world, story_on }
+import ./kit/tabs { is_inside, open_world, story_on }
 
 with test_tabs
 

@@ -1,6 +1,6 @@
 // The key below the sea explains the picture that's there.
 import test_tabs { BrowserTab, css, wait }
-import ./kit/looking { open_world }
+import ./kit/tabs { open_world }
 
 with test_tabs
 

@@ -1,7 +1,7 @@
 // What a pointer can do on the sea, a keyboard can do too.
 import test_tabs { BrowserTab, css }
-import ./kit/looking { dig, is_inside, open_world }
 import ../sea/chart { Isle }
+import ./kit/tabs { channels_on, dig, is_inside, open_world, story_on }
 
 with test_tabs
 
@@ -14,8 +14,8 @@ test "a keyboard can dig a way back from Lantern, and count from there" {
   tab = open_world()
   dig(tab, "Lantern", "Eider")
   tab.press_in("Count from Lantern", "enter")
-  expect tab.texts(css(".story"))
-    == ["The wave from Lantern has reached 1 of 12 islands, with 2 markers under way."]
+  expect story_on(tab)
+    == "The wave from Lantern has reached 1 of 12 islands, with 2 markers under way."
 }
 
 test "a keyboard can zoom in and then move to Iona" {
@@ -30,8 +30,6 @@ test "a keyboard can zoom in and then move to Iona" {
 
   expect is_in_view(tab, "Iona")
 }
-
-fn channels_on(tab: BrowserTab) -> List<Text> { tab.texts(css(".controls option"))[1..] }
 
 test "a keyboard can dig from every island and to every island, and digs just that channel" {
   set_time_limit(8m)

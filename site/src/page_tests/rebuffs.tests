@@ -1,7 +1,9 @@
 // What the story line says of a touch that's refused, and for how long.
 import shading { vec2 }
 import test_tabs { BrowserTab, css, wait }
-import ./kit/looking { draw, is_red, open_world, picture, story_on }
+import ./kit/landmarks { dunlin }
+import ./kit/picture { is_red, picture }
+import ./kit/tabs { draw, open_world, story_on }
 
 with test_tabs
 
@@ -127,7 +129,7 @@ test "Lantern says that it has recorded too, until the census finishes" {
 test "the newest reply or refusal replaces the last, and only a refusal rings any island" {
   set_time_limit(8m)
   tab = open_world()
-  (sea, around_dunlin) = (picture(tab), vec2(1290 + 46 + 36, 190))
+  (sea, around_dunlin) = (picture(tab), dunlin + vec2(46 + 36, 0))
   tab.click("Count from Fulmar")
   tab.click("Count from Fulmar")
   wait(3s)

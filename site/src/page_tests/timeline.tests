@@ -1,9 +1,12 @@
 // The timeline, read back from the page.
 import test_tabs { BoundingBox, BrowserTab, css, wait }
-import ./kit/looking { dig, draw, is_inside, is_pale, numbers_in, open_world, picture, story_on }
 import ../sea/chart
 import ../sea/route { Route }
 import ../sea/survey { Method }
+import ./kit/landmarks { lantern }
+import ./kit/picture { is_pale, picture }
+import ./kit/pointer { click_at }
+import ./kit/tabs { channels_on, dig, draw, is_inside, middle_of, numbers_in, open_world, story_on }
 
 with test_tabs
 
@@ -19,20 +22,19 @@ fn sum_on(tab: BrowserTab) -> List<Text> { tab.texts(css(".timeline .sum:not(:em
 // A channel's arrow or band.
 fn mark(kind: Str, channel: Str) -> Text { css(".plot {kind}[data-channel='{channel}']") }
 
-fn middle_of(box: BoundingBox) -> (F64, F64) { (box.x + box.width / 2, box.y + box.height / 2) }
-
 // Reads each dot off the axis and the names, and each line's colors off its two ends.
 fn expect_dots_at_the_ledgers_times(tab: BrowserTab) {
   expect tab.texts(css(".names li")) == chart.Isle.all.map(isle => Text(isle.title))
   (ticks, names) = (tab.bounding_boxes(css(".axis *")), tab.bounding_boxes(css(".names li")))
-  zero = middle_of(ticks[0]).0
-  second = (middle_of(ticks[1]).0 - zero) / F64(number(tab.texts(css(".axis *"))[1]))
+  zero = F64(middle_of(ticks[0]).x)
+  second = (F64(middle_of(ticks[1]).x) - zero) / F64(number(tab.texts(css(".axis *"))[1]))
   (golds, greens) = (tab.bounding_boxes(css(".before")), tab.bounding_boxes(css(".after")))
   (dots, rows) = (tab.bounding_boxes(css(".dot")), table_on(tab, "Islands"))
   for island, isle in chart.Isle.all {
-    (x, y) = middle_of(dots[island])
+    dot = middle_of(dots[island])
+    x = F64(dot.x)
     expect second > 0 and is_about(rows[isle.title][0], (x - zero) / second)
-    expect (y - middle_of(names[island]).1).abs() < 1
+    expect (dot.y - middle_of(names[island]).y).abs() < 1
     expect (golds[island].x + golds[island].width - x).abs() < 2
     expect (greens[island].x - x).abs() < 2 and golds[island].x < zero
   }
@@ -211,7 +213,7 @@ test "a channel that's removed after the census stays in its timeline" {
   tab.type("Channel", "Cairn → Fulmar")
   tab.click("Close it")
   open_timeline_after(tab, 20s)
-  expect not tab.texts(css(".controls option")).has("Cairn → Fulmar")
+  expect not channels_on(tab).has("Cairn → Fulmar")
   (sent, received, recorded) = expect_marker(tab, "Cairn → Fulmar", 7.5, 8.4)
   expect received == 0 and sent == recorded > 0
   expect_balanced(tab)
@@ -278,7 +280,7 @@ test "a channel is picked out everywhere, by the keyboard, its row, the picker o
   tab.type("Channel", "Lantern → Kittiwake")
   expect_picked_out(tab, "Lantern → Kittiwake")
   expect is_inside(tab.bounding_box("Lantern → Kittiwake"), tab.bounding_box(css(".ledger")))
-  sea.tap(Route.of(chart.link(:alder, :juniper)).at(0.5))
+  click_at(tab, sea.pixel_of(Route.of(chart.link(:alder, :juniper)).at(0.5)))
   expect_picked_out(tab, "Alder → Juniper")
   expect is_inside(tab.bounding_box("Alder → Juniper"), tab.bounding_box(css(".ledger")))
 }
@@ -440,7 +442,7 @@ test "a laptop has the whole sea and diagram in view, and a phone has all of the
   expect faults_in(tab) == []
 
   // The sea is still usable.
-  picture(tab).tap(chart.atolls[Int(chart.Isle.lantern)].center)
+  click_at(tab, picture(tab).pixel_of(lantern))
   expect story_on(tab).starts_with("A census can't begin from Lantern.")
   tab.resize(320, 640)
   wait(100ms)
