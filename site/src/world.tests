@@ -4,12 +4,7 @@ import ./rules/helpers { sorted_tokens }
 import ./rules/tokens { Token }
 import ./sea/chart { Isle }
 import ./sea/traffic { Notch }
-
-fn run(edit world: World, seconds: Int) {
-  for _ in 0..seconds * 10 { world.step(0.1) }
-}
-
-fn latest(world: World) -> Survey { world.survey else panic("a census has begun") }
+import ./world_helpers { latest, run }
 
 fn expect_exact(world: World) {
   expect latest(world).finished_at is not none

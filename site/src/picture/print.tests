@@ -1,4 +1,5 @@
 import ../world { World }
+import ../world_helpers { latest, run }
 
 fn dots_of(patches: [Patch], ink: Ink) -> Int {
   patches.sum(patch => if patch.ink == ink { patch.count } else { 0 })
@@ -7,8 +8,8 @@ fn dots_of(patches: [Patch], ink: Ink) -> Int {
 test "a print has a dot for each token that was found, doubled or missed" {
   var world = World()
   world.touch(0)
-  for _ in 0..400 { world.step(0.1) }
-  survey = world.survey else panic("a census has begun")
+  run(edit world, 40)
+  survey = latest(world)
   (exact, clerks, figures) =
     (patches_of(survey, :census), patches_of(survey, :naive), survey.naive_audit)
   expect dots_of(exact, found) == 100_000 and exact.all(patch => patch.ink == found)

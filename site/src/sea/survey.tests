@@ -1,15 +1,8 @@
 import ../rules/channel { Link }
 import ../world { World }
+import ../world_helpers { latest, run }
 import ./chart { Isle }
 import ./traffic { Notch }
-
-fn run(edit world: World, seconds: F32, frames_a_second: Int = 10) {
-  for _ in 0..(seconds * F32(frames_a_second)).round().to_int_clamped() {
-    world.step(1 / F32(frames_a_second))
-  }
-}
-
-fn latest(world: World) -> Survey { world.survey else panic("a census has begun") }
 
 fn Survey.passage(self, from: Isle, to: Isle) -> Passage {
   @passages[

@@ -1,10 +1,9 @@
 import ../sea/chart
 import ../sea/traffic
 import ../world { World }
+import ../world_helpers { latest, run }
 
-fn diagram_of(world: World) -> Diagram {
-  Diagram.of(world.survey else panic("a census has begun"), :census)
-}
+fn diagram_of(world: World) -> Diagram { Diagram.of(latest(world), :census) }
 
 fn is_within(at: Vec2) -> Bool { 0 < at.x < 100 and 0 < at.y < 100 }
 
@@ -44,7 +43,7 @@ test "a band is stronger for more tokens, and a finished diagram stays as it is"
       .sorted_by(band => (band.strength * 1e6).to_int_clamped())
       .map(band => band.link)
     == accounts.sorted_by(account => account.recorded else 0).map(account => account.link)
-  for _ in 0..100 { world.step(0.1) }
+  run(edit world, 10)
   expect diagram_of(world) == diagram
 }
 
@@ -58,8 +57,8 @@ test "the axis has round numbers, however long a census takes" {
 test "each of the clerk's bands lies between its two visits, and so crosses the cut" {
   var world = World()
   world.touch(each(0..10))
-  for _ in 0..90 { world.step(0.1) }
-  diagram = Diagram.of(world.survey else panic("a census has begun"), :naive)
+  run(edit world, 9)
+  diagram = Diagram.of(latest(world), :naive)
   expect diagram.bands.size == 21 and diagram.arrows.is_empty()
   for band in diagram.bands {
     (start, end) = (diagram.lines[band.link.from].cut, diagram.lines[band.link.to].cut)
