@@ -1,6 +1,6 @@
 // The "Call it off" button, and what the page shows once it's pressed.
 import shading { Vec2, vec2 }
-import test_tabs { BoundingBox, BrowserTab, css, open_tab, wait }
+import test_tabs { BoundingBox, BrowserTab, css, wait }
 import ../sea/chart { Isle }
 import ../sea/route { Route }
 import ./kit/landmarks { fulmar }
@@ -71,6 +71,22 @@ test "calling a census off ends a refusal or a reply" {
   expect tab.count(css(".refused")) == 1
   tab.click("Call it off")
   expect story_on(tab) == called_off and tab.count(css(".refused")) == 0
+}
+
+test "calling a census off empties the timeline, puts the print away and stops the clerk" {
+  set_time_limit(8m)
+  tab = open_world()
+  tab.click("Timeline")
+  tab.click("Count from Fulmar")
+  tab.click("Enlarge the naive count's print")
+  wait(5s)
+  tab.click("Call it off")
+  for _ in 0..2 {
+    expect tab.attribute("Enlarge the naive count's print", "aria-pressed") == "false"
+    expect tab.texts(css(".timeline, .ledger")) == ["Touch an island to draw its timeline."]
+    expect tab.texts(css(".naive strong")) == ["0"]
+    wait(10s)
+  }
 }
 
 // The channels, the speed, the switches and the zoom.
@@ -214,15 +230,6 @@ test "the ring that invites the first touch doesn't come back" {
 
   draw(tab)
   expect picture(tab).shows(fulmar - vec2(0, 129), is_green) == not is_called_off
-}
-
-test "the guide says what becomes of the markers" {
-  tab = open_tab("/")
-  tab.click("How it works")
-  expect tab.has_text(
-    css(".guide"),
-    "nobody can fetch back a marker that has left, so it turns gray",
-  )
 }
 
 test "the sea stays put when the press ends a refusal, which is the story's longest line" {

@@ -1,13 +1,13 @@
 // What a pinch, a drag or a tap does on the sea, and all that it leaves alone.
 import random
 import shading { Vec2, vec2 }
-import test_tabs { BoundingBox, BrowserTab, css, wait }
+import test_tabs { BoundingBox, BrowserTab, becomes_true, css, wait }
 import ../sea/chart { Atoll, Isle }
 import ../sea/route { Route }
-import ./kit/landmarks { eider, fulmar, juniper, open_water }
-import ./kit/picture { Picture, name_at, zoomed_picture }
-import ./kit/pointer { Stroke, drag_through, finger_down, finger_move, pinch, waters }
-import ./kit/tabs { channels_on, open_world, story_on }
+import ./kit/landmarks { alder, eider, fulmar, iona, iona_to_alder, juniper, mid_chart, open_water }
+import ./kit/picture { Picture, is_gold, is_green, name_at, picture, zoomed_picture }
+import ./kit/pointer { Stroke, click_at, drag_through, finger_down, finger_move, pinch, waters }
+import ./kit/tabs { channels_on, draw, open_world, story_on }
 
 with test_tabs
 
@@ -92,6 +92,19 @@ test "a pinch with a finger on Fulmar's name digs nothing and changes no speed" 
   expect speeds_on(tab) == List.filled(21, "1.00×")
 }
 
+test "a pinch that begins on an island zooms, and doesn't begin a census" {
+  set_time_limit(8m)
+  tab = open_world()
+  sea = picture(tab)
+  at = sea.pixel_of(fulmar)
+  upward = Stroke { from: at - vec2(0, 60), to: at - vec2(0, 120) }
+  pinch(tab, Stroke { from: at, to: at }, upward, lifts_first: 2)
+  expect tab.count(css(".isle small")) == 0
+
+  // Fulmar's name was 155 from its middle.
+  expect 300 < (sea.point_under_name("Fulmar") - fulmar).length() < 320
+}
+
 // It stops at the edge of a phone's screen.
 fn away_from(other: Vec2, from: Vec2, share: F32) -> Stroke {
   Stroke { from, to: (from + (from - other) * share).max(vec2(1, 1)).min(vec2(389, 843)) }
@@ -127,6 +140,24 @@ test "two fingers on any two things only zoom the sea, by as much as they spread
   expect speeds_on(tab) == List.filled(21, "1.00×")
 }
 
+test "zooming and panning move the picture, the names and the touch together" {
+  set_time_limit(8m)
+  tab = open_world()
+  sea = picture(tab)
+  tab.click("Zoom in")
+
+  // Everything is now twice as far from the middle, so this drag begins on open water.
+  (water, shift) = (open_water * 2 - mid_chart, vec2(300, 100))
+  drag_through(tab, sea.pixels_of([water, water + shift]))
+  (moved_juniper, moved_fulmar) = (juniper * 2 - mid_chart + shift, fulmar * 2 - mid_chart + shift)
+  expect (sea.point_under_name("Juniper") - (moved_juniper - vec2(256, 0))).length() < 4
+  click_at(tab, sea.pixel_of(moved_juniper))
+  expect story_on(tab).starts_with("The wave from Juniper")
+  wait(1s)
+  draw(tab)
+  expect sea.shows(moved_juniper, is_green) and sea.shows(moved_fulmar, is_gold)
+}
+
 test "a finger, the mouse or a key on Bracken's name begins a census just once" {
   set_time_limit(8m)
   tab = open_world(width: 390, height: 844, has_touch_screen: true)
@@ -141,6 +172,27 @@ test "a finger, the mouse or a key on Bracken's name begins a census just once" 
     expect story_on(tab).starts_with("The wave from Bracken has reached 1 of 12 islands")
     tab.click("Call it off")
   }
+}
+
+test "a press that wanders begins no census, even on one island, but one that slips a little does" {
+  set_time_limit(8m)
+  tab = open_world()
+  sea = picture(tab)
+  stops = [iona, alder, open_water, iona_to_alder.at(0.5)]
+  for first in stops {
+    for second in stops {
+      if first == second { continue }
+      for last in stops {
+        drag_through(tab, sea.pixels_of([first, second, last]))
+        expect tab.count(css(".isle small")) == 0
+      }
+    }
+  }
+
+  drag_through(tab, sea.pixels_of([iona, iona + vec2(50, 0), iona - vec2(0, 40)]))
+  expect tab.count(css(".isle small")) == 0
+  drag_through(tab, sea.pixels_of([iona, iona + vec2(25, 0), iona - vec2(0, 20)]))
+  expect story_on(tab).starts_with("The wave from Iona")
 }
 
 test "when Fulmar fills the sea, a drag from it looks around, and a slip is still a touch" {
@@ -248,6 +300,17 @@ test "a drag from an island moves the sea just when no other island is in view" 
   }
 
   expect 3 <= moves <= 9
+}
+
+test "a dig that's given up, by dragging back to its island, leaves the last print alone" {
+  set_time_limit(8m)
+  tab = open_world()
+  sea = picture(tab)
+  click_at(tab, sea.pixel_of(fulmar))
+  expect becomes_true(30s, () => story_on(tab).starts_with("The census from Fulmar"))
+  before = story_on(tab)
+  drag_through(tab, sea.pixels_of([iona, open_water, iona]))
+  expect story_on(tab) == before and tab.texts(css(".census strong")) == ["100,000"]
 }
 
 test "a dig that's let go outside the sea is given up, and one that comes back isn't" {

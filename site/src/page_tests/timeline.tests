@@ -347,22 +347,6 @@ test "the clerk's cut has dashes for the visits to come, and no sum until the la
   expect tab.texts(css(".timeline h2")) == ["The census's cut"] and tab.count(css(".dot")) == 1
 }
 
-test "calling a census off empties the timeline, puts the print away and stops the clerk" {
-  set_time_limit(8m)
-  tab = open_world()
-  tab.click("Timeline")
-  tab.click("Count from Fulmar")
-  tab.click("Enlarge the naive count's print")
-  wait(5s)
-  tab.click("Call it off")
-  for _ in 0..2 {
-    expect tab.attribute("Enlarge the naive count's print", "aria-pressed") == "false"
-    expect tab.texts(css(".timeline, .ledger")) == ["Touch an island to draw its timeline."]
-    expect tab.texts(css(".naive strong")) == ["0"]
-    wait(10s)
-  }
-}
-
 // With no pause, the six gray markers are still on their way.
 test "the census after one that was called off has a timeline of its own, however soon it begins" {
   set_time_limit(8m)

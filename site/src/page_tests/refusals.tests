@@ -1,14 +1,29 @@
 // What the story line says of a touch that's refused, and for how long.
 import shading { vec2 }
 import test_tabs { BrowserTab, css, wait }
-import ./kit/landmarks { dunlin }
-import ./kit/picture { is_red, picture }
+import ./kit/landmarks { dunlin, kittiwake, lantern }
+import ./kit/picture { is_gold, is_red, picture }
+import ./kit/pointer { click_at }
 import ./kit/tabs { draw, open_world, story_on }
 
 with test_tabs
 
 fn refuses_lantern(tab: BrowserTab) -> Bool {
   story_on(tab).starts_with("A census can't begin from Lantern.")
+}
+
+test "a touch on Lantern begins nothing, and rings the islands that it can't reach" {
+  set_time_limit(8m)
+  tab = open_world()
+  sea = picture(tab)
+  click_at(tab, sea.pixel_of(lantern))
+  draw(tab)
+  expect story_on(tab)
+    == "A census can't begin from Lantern. Its markers would never reach 10 islands. "
+      + "Drag from it to dig a channel."
+  expect sea.shows(lantern, is_gold)
+  expect sea.shows(dunlin + vec2(46 + 36, 0), is_red)
+  expect not sea.shows(kittiwake - vec2(34 + 36, 0), is_red)
 }
 
 test "in slow motion, a refusal gives way to the news of the wave after seven seconds" {

@@ -1,6 +1,10 @@
-// The key below the sea explains the picture that's there.
+// A print can be enlarged to fill the sea, and the key below explains the picture that's there.
+import shading { vec2 }
 import test_tabs { BrowserTab, css, wait }
-import ./kit/tabs { open_world }
+import ./kit/landmarks { alder, fulmar }
+import ./kit/picture { is_cream, is_green, is_red, picture }
+import ./kit/pointer { click_at }
+import ./kit/tabs { draw, numbers_in, open_world, story_on }
 
 with test_tabs
 
@@ -8,6 +12,26 @@ const traffic_key: List<Text> = ["not yet counted", "marker", "counted", "its fr
 const naive_key: List<Text> = ["found", "doubles", "missed"]
 
 fn key_on(tab: BrowserTab) -> List<Text> { tab.texts(css(".stage .key li")) }
+
+test "the naive count's print can be enlarged, until an island is touched" {
+  set_time_limit(8m)
+  tab = open_world()
+  sea = picture(tab)
+  click_at(tab, sea.pixel_of(fulmar))
+  wait(9s)
+  expect tab.count(css(".isle small")) < 12
+  tab.click("Enlarge the naive count's print")
+  expect tab.count(css(".isle small")) == 12
+  [missed, doubles] = numbers_in(story_on(tab)) else panic("the story is of the naive count")
+  expect tab.texts(css(".naive li"))[1..]
+    == ["{doubles.with_commas()} doubles", "{missed.with_commas()} missed"]
+  draw(tab)
+  expect sea.shows(fulmar + vec2(13, -115), is_red) and sea.shows(alder - vec2(0, 72), is_cream)
+  expect not sea.shows(fulmar, is_green)
+  click_at(tab, sea.pixel_of(alder))
+  draw(tab)
+  expect sea.shows(fulmar, is_green) and not sea.shows(fulmar + vec2(13, -115), is_red)
+}
 
 test "the key explains the naive count's print, until that's put away" {
   set_time_limit(8m)
