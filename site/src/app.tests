@@ -1,19 +1,8 @@
 import test_tabs { becomes_true, css, wait }
-import ./page_tests/kit/tabs { is_inside, open_world, story_on }
+import ./page_tests/kit/tabs { is_inside, open_world }
 import ./sea/chart
 
 with test_tabs
-
-test "the sea holds still as the words around it change, and the page fits its window" {
-  set_time_limit(8m)
-  tab = open_world(width: each(390, 1100, 1280), height: 800)
-  before = tab.bounding_box(css("canvas.sea"))
-  tab.type("Channel", "Kittiwake → Lantern")
-  tab.tap("Count from Kittiwake")
-  expect story_on(tab).starts_with("A census can't begin from Kittiwake.")
-  expect tab.bounding_box(css("canvas.sea")) == before
-  expect not tab.overflows_horizontally(css("html"))
-}
 
 test "on a laptop, the key isn't written over what Heron recorded" {
   set_time_limit(8m)

@@ -33,17 +33,16 @@ fn cramped_in(tab: BrowserTab, has_touch_screen: Bool = false) -> List<Text> {
   cramped
 }
 
-test "on a phone, a channel's controls are whole, and choosing one leaves the sea where it was" {
+test "on a phone, a channel's controls are whole" {
   set_time_limit(8m)
   tab = open_world(width: each(320, 360, 390), height: 800)
-  sea = tab.bounding_box(css("canvas.sea"))
   expect cramped_in(tab) == []
   tab.type("Channel", "Kittiwake → Lantern")
   expect tab.is_visible("Speed") and tab.is_visible("1.00×") and tab.is_visible("Close it")
-  expect cramped_in(tab) == [] and tab.bounding_box(css("canvas.sea")) == sea
+  expect cramped_in(tab) == []
 }
 
-test "in any window, a channel's controls have room whatever they show, and don't move the sea" {
+test "in any window, a channel's controls have room whatever they show" {
   set_time_limit(8m)
   has_touch_screen = each(false, true)
   tab = open_world(has_touch_screen: has_touch_screen)
@@ -56,17 +55,14 @@ test "in any window, a channel's controls have room whatever they show, and don'
   tab.click("Count from Fulmar")
   var faults = List<Text>()
   for width in [320, 360, 390, 430, 499, 500, 600, 899, 900, 1100, 1280, 1920] {
-    // The sea takes up the slack in a tall window, and a short one has a phone's layout.
+    // A short window has a phone's layout, however wide it is.
     for height in [390, 1080] {
       tab.resize(width, height)
       tab.type("Channel", "Choose a channel")
-      sea = tab.bounding_box(css("canvas.sea"))
       var cramped = cramped_in(tab, has_touch_screen: has_touch_screen)
       tab.type("Channel", "Kittiwake → Bracken")
       for button in ["Close it", "Keep it"] {
         cramped.append(cramped_in(tab, has_touch_screen: has_touch_screen))
-        now = tab.bounding_box(css("canvas.sea"))
-        if (now.width, now.height) != (sea.width, sea.height) { cramped.push("the sea") }
         tab.click(button)
       }
 

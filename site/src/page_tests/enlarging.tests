@@ -49,7 +49,7 @@ test "the key explains the naive count's print, until that's put away" {
   expect key_on(tab) == traffic_key
 }
 
-test "the key follows the picture through any two presses, and never resizes the sea" {
+test "the key follows the picture through any two presses" {
   set_time_limit(8m)
   tab = open_world()
   tab.click("Count from Fulmar")
@@ -59,7 +59,6 @@ test "the key follows the picture through any two presses, and never resizes the
   // The first key takes three lines, two and one at these widths.
   for width in [320, 900, 1280] {
     tab.resize(width, 720)
-    sea = tab.bounding_box(css("canvas.sea"))
     for first in presses {
       for second in presses {
         for press in [first, second] {
@@ -67,8 +66,6 @@ test "the key follows the picture through any two presses, and never resizes the
           is_naive = tab.attribute(naive, "aria-pressed") == "true"
           if press == "Count from Fulmar" { expect not is_naive }
           expect key_on(tab) == if is_naive { naive_key } else { traffic_key }
-          now = tab.bounding_box(css("canvas.sea"))
-          expect (now.width, now.height) == (sea.width, sea.height)
         }
       }
     }

@@ -41,6 +41,14 @@ pub fn dig(tab: BrowserTab, from: Str, to: Str) {
   tab.press_in("Dig it", "enter")
 }
 
+pub fn press_until_focused(tab: BrowserTab, keys: Str, target: Str) {
+  for _ in 0..20 {
+    if not tab.is_focused(target) { tab.press(keys) }
+  }
+
+  expect tab.is_focused(target)
+}
+
 pub fn story_on(tab: BrowserTab) -> Text { tab.texts(css(".story")).join("") }
 
 pub fn channels_on(tab: BrowserTab) -> List<Text> { tab.texts(css(".controls option"))[1..] }
