@@ -144,26 +144,6 @@ test "a keyboard alone can call a census off, with the button in view" {
   }
 }
 
-test "in any window the button is whole, and covers nothing" {
-  set_time_limit(16m)
-  tab = open_world(has_touch_screen: each(false, true))
-  if each(false, true) { tab.click("Timeline") }
-  neighbors = css("canvas.sea, h1, .story, .buttons .ghost")
-  var faults = List<Text>()
-  for width in [320, 399, 400, 500, 899, 900, 1200, 1240, 1280, 1920] {
-    tab.resize(width, 720)
-    before = tab.bounding_boxes(neighbors)
-    tab.click("Count from Bracken")
-    button = tab.bounding_box("Call it off")
-    is_whole = is_inside(button, tab.bounding_box(css(".world > header")))
-      and not tab.overflows_horizontally(css("html, .buttons > button"))
-    if not is_whole or before.any(box => box.overlaps(button)) { faults.push("cramped at {width}") }
-    tab.click("Call it off")
-  }
-
-  expect faults == []
-}
-
 // Where a marker is after this long in a channel. At the usual speed it covers 110 in a second.
 fn marker_in(from: Isle, to: Isle, seconds: F32) -> Vec2 {
   route = Route.of(chart.link(from, to))

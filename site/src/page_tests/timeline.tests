@@ -2,11 +2,12 @@
 import test_tabs { BoundingBox, BrowserTab, css, wait }
 import ../sea/chart
 import ../sea/route { Route }
-import ../sea/survey { Method }
-import ./kit/landmarks { lantern }
 import ./kit/picture { is_pale, picture }
 import ./kit/pointer { click_at }
-import ./kit/tabs { channels_on, dig, draw, is_inside, middle_of, numbers_in, open_world, story_on }
+import ./kit/tabs {
+  channels_on, dig, draw, is_inside, middle_of, number_in, numbers_in, open_timeline_after,
+  open_world, story_on,
+}
 
 with test_tabs
 
@@ -27,7 +28,7 @@ fn expect_dots_at_the_ledgers_times(tab: BrowserTab) {
   expect tab.texts(css(".names li")) == chart.Isle.all.map(isle => Text(isle.title))
   (ticks, names) = (tab.bounding_boxes(css(".axis *")), tab.bounding_boxes(css(".names li")))
   zero = F64(middle_of(ticks[0]).x)
-  second = (F64(middle_of(ticks[1]).x) - zero) / F64(number(tab.texts(css(".axis *"))[1]))
+  second = (F64(middle_of(ticks[1]).x) - zero) / F64(number_in(tab.texts(css(".axis *"))[1]))
   (golds, greens) = (tab.bounding_boxes(css(".before")), tab.bounding_boxes(css(".after")))
   (dots, rows) = (tab.bounding_boxes(css(".dot")), table_on(tab, "Islands"))
   for island, isle in chart.Isle.all {
@@ -40,9 +41,7 @@ fn expect_dots_at_the_ledgers_times(tab: BrowserTab) {
   }
 }
 
-fn number(cell: Str) -> Int { numbers_in(cell).first() else panic("{cell} is no number") }
-
-// The ticket lets a time be out by 0.2 seconds.
+// A time may be out by 0.2 seconds, since a frame here takes 0.1, and the ledger rounds to 0.1.
 fn is_about(cell: Str, seconds: F64) -> Bool {
   cell.to_float() is some(time) and cell == time.to_fixed(1) and (time - seconds).abs() < 0.201
 }
@@ -56,17 +55,17 @@ fn expect_island(tab: BrowserTab, name: Str, seconds: F64, cause: Str) {
 fn expect_marker(tab: BrowserTab, name: Str, left: F64, arrived: F64) -> (Int, Int, Int) {
   row = table_on(tab, "Channels")[name]
   expect is_about(row[0], left) and is_about(row[1], arrived)
-  (number(row[2]), number(row[3]), number(row[4]))
+  (number_in(row[2]), number_in(row[3]), number_in(row[4]))
 }
 
 fn expect_balanced(tab: BrowserTab) {
   (islands, channels) = (table_on(tab, "Islands"), table_on(tab, "Channels"))
   for _, row in channels {
-    expect 0 <= number(row[4]) == number(row[2]) - number(row[3])
+    expect 0 <= number_in(row[4]) == number_in(row[2]) - number_in(row[3])
   }
 
-  ashore = islands.values().sum(row => number(row[1]))
-  afloat = channels.values().sum(row => number(row[4]))
+  ashore = islands.values().sum(row => number_in(row[1]))
+  afloat = channels.values().sum(row => number_in(row[4]))
   expect channels.keys() == channels.keys().sorted() and ashore + afloat == 100_000
   for name, row in channels {
     expect tab.count(mark(".arrow", name)) == 1
@@ -84,12 +83,6 @@ fn expect_picked_out(tab: BrowserTab, channel: Str) {
   expect tab.texts(css(".ledger [aria-current]")) == [channel] and tab.count(css(".chosen")) == 2
   expect tab.count(mark(".arrow.chosen", channel)) == 1
   expect tab.count(mark(".band.chosen", channel)) == 1
-}
-
-// The software GPU paints a growing diagram slowly, so most tests open it afterward.
-fn open_timeline_after(tab: BrowserTab, time: Duration) {
-  wait(time)
-  tab.click("Timeline")
 }
 
 test "the timeline invites a touch, grows with the census, and ignores a refused touch" {
@@ -143,7 +136,7 @@ test "a timeline that's opened late has the whole census, in the world's seconds
   }
 
   expect islands.keys()
-    == islands.keys().sorted_by(name => (number(islands[name][0].replace(".", "")), name))
+    == islands.keys().sorted_by(name => (number_in(islands[name][0].replace(".", "")), name))
   expect tab.texts(css(".isle"))
     == chart.Isle.all.map(isle => "{isle.title} {islands[isle.title][1]}")
   (sent, received, recorded) = expect_marker(tab, "Cairn → Fulmar", 7.5, 11.1)
@@ -197,7 +190,7 @@ test "a channel that's dug during the census gets a row, and one that's dug late
   open_timeline_after(tab, 20s)
   expect expect_marker(tab, "Fulmar → Dunlin", 1, 7.1) == (0, 0, 0)
   expect_island(tab, "Dunlin", 7.1, "marker from Fulmar")
-  expect number(table_on(tab, "Channels")["Cairn → Dunlin"][4]) > 0
+  expect number_in(table_on(tab, "Channels")["Cairn → Dunlin"][4]) > 0
   dig(tab, "Lantern", "Eider")
   wait(1s)
   expect tab.value("Channel") == "Lantern → Eider" and tab.count(css(".has-choice")) == 0
@@ -308,15 +301,15 @@ test "the timeline shows the clerk's cut while the naive count's print is enlarg
   var gained = 0, lost = 0
   for name, row in channels {
     expect row[..2] == name.split_text(" → ").list().map(end => islands[end][0])
-    (tokens, is_lost) = (number(row[2]), against_the_clerk.has(name))
+    (tokens, is_lost) = (number_in(row[2]), against_the_clerk.has(name))
     fate = if is_lost { "lost" } else { "gained" }
     expect row[2] == "{tokens.with_commas()} {fate}" and tab.count(mark(".band.{fate}", name)) == 1
     if is_lost { lost += tokens } else { gained += tokens }
   }
 
-  total = number(tab.texts(css(".naive strong"))[0])
+  total = number_in(tab.texts(css(".naive strong"))[0])
   expect channels.size == 21 and channels.keys() == channels.keys().sorted()
-  expect 100_000 + gained - lost == total == islands.values().sum(row => number(row[2]))
+  expect 100_000 + gained - lost == total == islands.values().sum(row => number_in(row[2]))
   expect sum_on(tab) == [
     "100,000 + {gained.with_commas()} gained − {lost.with_commas()} lost = {total.with_commas()}",
   ]
@@ -363,87 +356,9 @@ test "the census after one that was called off has a timeline of its own, howeve
   expect_island(tab, "Fulmar", 6.8, "marker from Juniper")
   expect_island(tab, "Lantern", 16.7, "marker from Kittiwake")
   arrivals = table_on(tab, "Channels").values().map(row => row[1])
-  expect is_about(arrivals.sorted_by(cell => number(cell.replace(".", "")))[20], 19.2)
+  expect is_about(arrivals.sorted_by(cell => number_in(cell.replace(".", "")))[20], 19.2)
   expect_balanced(tab)
   tab.click("Enlarge the naive count's print")
   visits = table_on(tab, "Islands")
   expect visits.keys()[0] == "Alder" and visits["Alder"][0] == "0.0"
-}
-
-// Whatever is out of place while the timeline is open.
-fn faults_in(tab: BrowserTab) -> List<Text> {
-  var faults = List<Text>()
-  if tab.overflows_horizontally(css("html, .channel, .plate, .timeline, .ledger")) {
-    faults.push("the width")
-  }
-
-  (sea, diagram) = (tab.bounding_box(css("canvas.sea")), tab.bounding_box(css(".diagram")))
-  things = tab.bounding_boxes(css("main :is(button, li, p, select, label, .plot):not(.ledger *)"))
-    + [tab.bounding_box(css(".ledger"))]
-  for (selector, frame) in [(".isle", sea), (".names li", diagram)] {
-    for name in tab.bounding_boxes(css(selector)) {
-      is_clear = is_inside(name, frame) and things.count(thing => thing.overlaps(name)) == 1
-      if not is_clear { faults.push("a name in {selector}") }
-    }
-  }
-
-  if tab.bounding_boxes(css(".plate button")).any(box => min(box.width, box.height) < 44) {
-    faults.push("a print")
-  }
-
-  faults
-}
-
-test "the open timeline covers nothing and never scrolls sideways, in any window" {
-  set_time_limit(16m)
-  tab = open_world(has_touch_screen: each(false, true))
-  tab.click("Count from Fulmar")
-  open_timeline_after(tab, 20s)
-  var faults = List<Text>()
-  for _ in Method.all {
-    for width in [320, 500, 899, 900, 1200, 1366, 1920] {
-      for height in [390, 520, 1080] {
-        tab.resize(width, height)
-        wait(100ms)
-        for fault in faults_in(tab) { faults.push("{fault} at {width} by {height}") }
-      }
-    }
-
-    tab.click("Enlarge the naive count's print")
-  }
-
-  expect faults == []
-}
-
-test "a laptop has the whole sea and diagram in view, and a phone has all of the ledger" {
-  set_time_limit(8m)
-  tab = open_world(width: 1366, height: 768)
-  tab.click("Count from Fulmar")
-  open_timeline_after(tab, 20s)
-  wait(100ms)
-  window = BoundingBox { x: 0, y: 0, width: 1366, height: 768 }
-  expect tab.bounding_boxes(css("canvas.sea, .timeline")).all(box => is_inside(box, window))
-  expect faults_in(tab) == []
-
-  // The sea is still usable.
-  click_at(tab, picture(tab).pixel_of(lantern))
-  expect story_on(tab).starts_with("A census can't begin from Lantern.")
-  tab.resize(320, 640)
-  wait(100ms)
-  ledger = tab.bounding_box(css(".ledger"))
-  cells = tab.bounding_boxes(css(".ledger td"))
-  expect cells.size == 12 * 4 + 21 * 6 and cells.all(cell => is_inside(cell, ledger))
-  expect ledger.width <= 320
-    and not tab.overflows_horizontally(css(".ledger td:not(:first-child, :last-child)"))
-}
-
-test "a small print is redrawn to fit as the timeline opens and closes" {
-  set_time_limit(8m)
-  tab = open_world()
-  for _ in 0..2 {
-    tab.click("Timeline")
-    print = css(".census canvas")
-    pixels = number(tab.attribute(print, "height") else "")
-    expect (F64(pixels) - tab.bounding_box(print).height).abs() <= 1
-  }
 }

@@ -49,6 +49,12 @@ pub fn press_until_focused(tab: BrowserTab, keys: Str, target: Str) {
   expect tab.is_focused(target)
 }
 
+// The software GPU paints a growing diagram slowly, so most tests open it afterward.
+pub fn open_timeline_after(tab: BrowserTab, time: Duration) {
+  wait(time)
+  tab.click("Timeline")
+}
+
 pub fn story_on(tab: BrowserTab) -> Text { tab.texts(css(".story")).join("") }
 
 pub fn channels_on(tab: BrowserTab) -> List<Text> { tab.texts(css(".controls option"))[1..] }
@@ -56,6 +62,8 @@ pub fn channels_on(tab: BrowserTab) -> List<Text> { tab.texts(css(".controls opt
 pub fn numbers_in(text: Str) -> List<Int> {
   text.replace(",", "").words().list().filter_map(word => word.to_int())
 }
+
+pub fn number_in(text: Str) -> Int { numbers_in(text).first() else panic("{text} is no number") }
 
 pub fn corner_of(box: BoundingBox) -> Vec2 { vec2(F32(box.x), F32(box.y)) }
 
