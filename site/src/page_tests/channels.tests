@@ -1,27 +1,29 @@
 // Setting a channel's speed, and digging and closing one.
-import test_tabs { becomes_true, css, wait }
+import test_tabs { BrowserTab, becomes_true, css, wait }
 import ../sea/chart
 import ../sea/route { Route }
-import ./kit/landmarks { dunlin, eider, iona, iona_to_alder, lantern }
+import ./kit/landmarks { dunlin, eider, fulmar, iona, iona_to_alder, lantern }
 import ./kit/picture { is_gold, is_green, is_pale, picture }
 import ./kit/pointer { click_at, drag_through, point_at }
-import ./kit/tabs { channels_on, draw, open_world, story_on }
+import ./kit/tabs { channels_on, dig, draw, open_on_a_laptop, open_world, story_on }
 
 with test_tabs
+
+fn speed_on(tab: BrowserTab) -> List<Text> { tab.texts(css("output")) }
 
 test "a drag along a channel sets its speed and marks its banks, and so does the slider" {
   set_time_limit(8m)
   tab = open_world()
   sea = picture(tab)
   drag_through(tab, sea.pixels_of([iona_to_alder.at(0.5), iona_to_alder.at(0.4)]))
-  expect tab.value("Channel") == "Iona → Alder" and tab.texts(css("output")) == ["0.50×"]
+  expect tab.value("Channel") == "Iona → Alder" and speed_on(tab) == ["0.50×"]
   draw(tab)
   expect sea.shows(iona_to_alder.beside(0.5, 23), is_pale)
   expect not sea.shows(Route.of(chart.link(:heron, :iona)).beside(0.5, 23), is_pale)
 
   // At four times the usual speed, the marker crosses in 1.2 seconds.
   tab.type("Speed", "4")
-  expect tab.texts(css("output")) == ["4.00×"]
+  expect speed_on(tab) == ["4.00×"]
   click_at(tab, sea.pixel_of(iona))
   wait(1.1s)
   expect tab.count(css(".isle small")) == 1
@@ -74,4 +76,49 @@ test "a closing channel is a way back from Lantern until it's gone" {
   expect not channels_on(tab).has("Lantern → Eider")
   tab.click("Count from Lantern")
   expect story_on(tab).starts_with("A census can't begin from Lantern.")
+}
+
+fn slow_iona_to_alder(tab: BrowserTab) {
+  tab.type("Channel", "Iona → Alder")
+  tab.type("Speed", "-2")
+  expect speed_on(tab) == ["0.50×"]
+}
+
+test "digging a channel that's already there only chooses it" {
+  set_time_limit(8m)
+  tab = open_on_a_laptop()
+  slow_iona_to_alder(tab)
+  tab.type("Channel", "Choose a channel")
+  expect tab.value("Channel") == ""
+  dig(tab, "Iona", "Alder")
+  expect channels_on(tab).size == 21
+  expect tab.value("Channel") == "Iona → Alder" and speed_on(tab) == ["0.50×"]
+}
+
+test "a channel that's kept while it drains stays, at its own speed" {
+  set_time_limit(8m)
+  tab = open_on_a_laptop()
+  slow_iona_to_alder(tab)
+  tab.click("Close it")
+  expect tab.texts(css(".channel :is(small, output, button)")) == ["It's draining.", "Keep it"]
+  wait(500ms)
+  tab.click("Keep it")
+  expect speed_on(tab) == ["0.50×"]
+  wait(3s)
+  expect channels_on(tab).size == 21
+}
+
+test "a closed channel goes and is let go, and the islands that needed it are refused" {
+  set_time_limit(8m)
+  tab = open_on_a_laptop()
+  tab.type("Channel", "Iona → Alder")
+  tab.click("Close it")
+  wait(2s)
+  expect channels_on(tab).size == 20 and tab.value("Channel") == ""
+  for (name, island, cut_off) in [("Iona", iona, "11 islands"), ("Fulmar", fulmar, "1 island")] {
+    click_at(tab, picture(tab).pixel_of(island))
+    expect story_on(tab)
+      == "A census can't begin from {name}. Its markers would never reach {cut_off}. "
+        + "Drag from it to dig a channel."
+  }
 }

@@ -4,7 +4,7 @@ import test_tabs { BrowserTab, css, wait }
 import ./kit/landmarks { alder, fulmar }
 import ./kit/picture { is_cream, is_green, is_red, picture }
 import ./kit/pointer { click_at }
-import ./kit/tabs { draw, numbers_in, open_world, story_on }
+import ./kit/tabs { draw, number_in, numbers_in, open_on_a_laptop, open_world, story_on }
 
 with test_tabs
 
@@ -12,6 +12,8 @@ const traffic_key: List<Text> = ["not yet counted", "marker", "counted", "its fr
 const naive_key: List<Text> = ["found", "doubles", "missed"]
 
 fn key_on(tab: BrowserTab) -> List<Text> { tab.texts(css(".stage .key li")) }
+
+fn naive_figures_on(tab: BrowserTab) -> List<Int> { tab.texts(css(".naive li")).map(number_in) }
 
 test "the naive count's print can be enlarged, until an island is touched" {
   set_time_limit(8m)
@@ -31,6 +33,26 @@ test "the naive count's print can be enlarged, until an island is touched" {
   click_at(tab, sea.pixel_of(alder))
   draw(tab)
   expect sea.shows(fulmar, is_green) and not sea.shows(fulmar + vec2(13, -115), is_red)
+}
+
+test "the naive count's print can be enlarged while the clerk is still going round" {
+  set_time_limit(8m)
+  tab = open_on_a_laptop()
+  click_at(tab, picture(tab).pixel_of(fulmar))
+  wait(2s)
+  tab.click("Enlarge the naive count's print")
+  expect story_on(tab) == "The clerk is still going from island to island."
+  expect tab.texts(css(".isle:has(small)")).map(label => Text(label.cut(' ').0))
+    == ["Fulmar", "Gannet", "Heron"]
+  [found_yet, doubles_yet] = naive_figures_on(tab) else panic("there are two figures so far")
+  expect tab.texts(css(".naive li"))
+    == ["{found_yet.with_commas()} found", "{doubles_yet.with_commas()} doubles"]
+  wait(7s)
+  [found, doubles, missed] =
+    naive_figures_on(tab).map(figure => figure.with_commas()) else panic("the clerk is done")
+  expect tab.texts(css(".naive li")) == ["{found} found", "{doubles} doubles", "{missed} missed"]
+  expect story_on(tab)
+    == "{missed} tokens slipped behind the clerk, and others ran ahead to make {doubles} doubles."
 }
 
 test "the key explains the naive count's print, until that's put away" {

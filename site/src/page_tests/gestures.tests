@@ -7,7 +7,7 @@ import ../sea/route { Route }
 import ./kit/landmarks { alder, eider, fulmar, iona, iona_to_alder, juniper, mid_chart, open_water }
 import ./kit/picture { Picture, is_gold, is_green, name_at, picture, zoomed_picture }
 import ./kit/pointer { Stroke, click_at, drag_through, finger_down, finger_move, pinch, waters }
-import ./kit/tabs { channels_on, draw, open_world, story_on }
+import ./kit/tabs { channels_on, draw, open_on_a_laptop, open_world, story_on }
 
 with test_tabs
 
@@ -36,7 +36,7 @@ fn phone_with_a_print() -> BrowserTab {
   finish_a_census(open_world(width: 390, height: 844, has_touch_screen: true))
 }
 
-fn laptop_with_a_print() -> BrowserTab { finish_a_census(open_world(width: 1366, height: 768)) }
+fn laptop_with_a_print() -> BrowserTab { finish_a_census(open_on_a_laptop()) }
 
 // All that's written of the latest count.
 fn print_on(tab: BrowserTab) -> List<Text> {
@@ -156,6 +156,26 @@ test "zooming and panning move the picture, the names and the touch together" {
   wait(1s)
   draw(tab)
   expect sea.shows(moved_juniper, is_green) and sea.shows(moved_fulmar, is_gold)
+}
+
+test "a finger outside the sea is no part of a pinch, so one on an island is still a touch" {
+  set_time_limit(8m)
+  tab = open_world(width: 390, height: 844, has_touch_screen: true)
+  finger_down(tab, on_fulmar)
+  tab.finger_down(css("h1"), 10.0, 10.0, finger: 2)
+  for finger in each([1, 2], [2, 1]) { tab.finger_up(finger: finger) }
+  expect story_on(tab).starts_with("The wave from Fulmar")
+}
+
+test "a drag on open water keeps the chosen channel, and a click there lets it go" {
+  set_time_limit(8m)
+  tab = laptop_with_a_print()
+  tab.type("Channel", "Iona → Alder")
+  (story, on_open_water) = (story_on(tab), vec2(380, 268))
+  drag_through(tab, [on_open_water, vec2(420, 268)])
+  expect tab.value("Channel") == "Iona → Alder"
+  click_at(tab, on_open_water)
+  expect tab.value("Channel") == "" and story_on(tab) == story
 }
 
 test "a finger, the mouse or a key on Bracken's name begins a census just once" {
@@ -315,7 +335,7 @@ test "a dig that's given up, by dragging back to its island, leaves the last pri
 
 test "a dig that's let go outside the sea is given up, and one that comes back isn't" {
   set_time_limit(8m)
-  tab = open_world(width: 1366, height: 768)
+  tab = open_on_a_laptop()
   tab.click("Zoom in")
   channels = channels_on(tab)
   (mid_fulmar, mid_juniper, over_the_prints) = (vec2(510, 358), vec2(109, 374), vec2(1217, 669))

@@ -1,7 +1,8 @@
 // What a pointer can do on the sea, a keyboard can do too.
 import test_tabs { BrowserTab, css }
 import ../sea/chart { Isle }
-import ./kit/tabs { channels_on, dig, is_inside, open_world, story_on }
+import ./kit/picture { picture, zoomed_picture }
+import ./kit/tabs { channels_on, dig, is_inside, open_on_a_laptop, open_world, story_on }
 
 with test_tabs
 
@@ -16,6 +17,23 @@ test "a keyboard can dig a way back from Lantern, and count from there" {
   tab.press_in("Count from Lantern", "enter")
   expect story_on(tab)
     == "The wave from Lantern has reached 1 of 12 islands, with 2 markers under way."
+}
+
+test "+ and − double and halve the sea, up to eight times its size, and 0 shows it all" {
+  set_time_limit(8m)
+  tab = open_on_a_laptop()
+  (whole, story) = (picture(tab), story_on(tab))
+  tab.focus(css(".stage"))
+  presses: List<(Str, Int, F32)> = [
+    ("+", 1, 2), ("+", 1, 4), ("-", 1, 2), ("-", 1, 1), ("+", 12, 8), ("0", 1, 1),
+  ]
+  for (key, times, size) in presses {
+    for _ in 0..times { tab.press(key) }
+    expect (zoomed_picture(tab).scale / whole.scale - size).abs() < 0.01
+    expect tab.is_disabled("Zoom in") == (size == 8) and story_on(tab) == story
+  }
+
+  expect (zoomed_picture(tab).corner - whole.corner).length() < 1
 }
 
 test "a keyboard can zoom in and then move to Iona" {

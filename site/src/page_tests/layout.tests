@@ -5,7 +5,9 @@ import ../sea/survey { Method }
 import ./kit/landmarks { lantern }
 import ./kit/picture { picture }
 import ./kit/pointer { click_at }
-import ./kit/tabs { is_inside, number_in, open_timeline_after, open_world, story_on }
+import ./kit/tabs {
+  is_inside, number_in, open_on_a_laptop, open_timeline_after, open_world, story_on,
+}
 
 with test_tabs
 
@@ -181,7 +183,7 @@ test "the open timeline covers nothing and never scrolls sideways, in any window
 
 test "a laptop has the whole sea and diagram in view, and a phone has all of the ledger" {
   set_time_limit(8m)
-  tab = open_world(width: 1366, height: 768)
+  tab = open_on_a_laptop()
   tab.click("Count from Fulmar")
   open_timeline_after(tab, 20s)
   wait(100ms)

@@ -5,8 +5,8 @@ import ../sea/route { Route }
 import ./kit/picture { is_pale, picture }
 import ./kit/pointer { click_at }
 import ./kit/tabs {
-  channels_on, dig, draw, is_inside, middle_of, number_in, numbers_in, open_timeline_after,
-  open_world, story_on,
+  channels_on, dig, draw, is_inside, middle_of, number_in, numbers_in, open_on_a_laptop,
+  open_timeline_after, open_world, story_on,
 }
 
 with test_tabs
@@ -248,7 +248,7 @@ test "the timeline only watches, and is the same however late it's opened" {
 
 test "a channel is picked out everywhere, by the keyboard, its row, the picker or the sea" {
   set_time_limit(8m)
-  tab = open_world(width: 1366, height: 768)
+  tab = open_on_a_laptop()
   tab.click("Count from Fulmar")
   wait(20s)
   tab.press_in("Timeline", "enter")

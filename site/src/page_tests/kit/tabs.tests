@@ -19,6 +19,8 @@ pub fn open_world(
   tab
 }
 
+pub fn open_on_a_laptop() -> BrowserTab { open_world(width: 1366, height: 768) }
+
 pub fn draw(tab: BrowserTab) {
   tab.set_gpu_drawing(true)
   wait(100ms)
