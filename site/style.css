@@ -2,16 +2,24 @@
 
 @palette { color: #62a4ff }
 
-/* src/picture/colors.stet has the same colors, for the pictures. */
 :root {
+  /* src/picture/colors.stet has the same colors, for the pictures. */
   --water: #050b18;
-  --rule: #1a2c45;
   --uncounted: #ffa53c;
   --counted: #3fe6b4;
   --frost: #62a4ff;
   --missed: #ff5546;
   --doubled: #fff3c8;
+
+  /* These are only on the page. */
   --cut: #dba8ff;
+  --rule: #1a2c45;
+  --panel: #0c1729;
+  --panel-edge: #2b4466;
+  --name-text: #c3d3e6;
+  --soft-text: #b4c7de;
+  --faint-text: #8fa5bf;
+
   --font-size: 14px;
   --font-heading: "Iowan Old Style", "Palatino Linotype", Palatino, Georgia, serif;
 }
@@ -32,12 +40,12 @@ h1 { margin: 0; font-size: 26px; font-weight: 400; letter-spacing: 0; }
 
 /* "Call it off" has a cell that's kept while it's away, so that nothing moves as it comes and goes. */
 .buttons { display: grid; grid-template-columns: 4.75rem auto auto; outline: none; }
-.buttons [aria-expanded] { grid-column: -3; }
+.timeline-toggle { grid-column: -3; }
+.timeline-toggle[aria-expanded=true] { background: #16304f; }
 .call-off { padding-inline: 0; margin-right: 4px; white-space: nowrap; }
-.buttons [aria-expanded=true] { background: #16304f; }
 
 /* The story keeps room for the longest that it can be, so that the sea never jumps as it changes. */
-.story { grid-column: 1 / -1; display: grid; margin: 2px 0 0; font-size: 15px; color: #b4c7de; }
+.story { grid-column: 1 / -1; display: grid; margin: 2px 0 0; font-size: 15px; color: var(--soft-text); }
 .story span, .story::after { grid-area: 1 / 1; }
 .story::after { content: attr(data-longest); visibility: hidden; }
 .story.refused { color: #ff8b80; }
@@ -61,7 +69,7 @@ h1 { margin: 0; font-size: 26px; font-weight: 400; letter-spacing: 0; }
   translate: -50% -50%;
   font: italic 15px/1.1 var(--font-heading);
   white-space: nowrap;
-  color: #c3d3e6;
+  color: var(--name-text);
   text-shadow: 0 0 4px var(--water), 0 0 8px var(--water);
 }
 
@@ -76,9 +84,9 @@ h1 { margin: 0; font-size: 26px; font-weight: 400; letter-spacing: 0; }
 .plate header { display: flex; justify-content: space-between; align-items: baseline; }
 .plate h2 { margin: 0; font: 20px var(--font-heading); }
 .plate strong { font-size: 26px; font-weight: 300; line-height: 1.2; }
-.plate p { margin: 0; font-size: 12px; color: #8fa5bf; }
+.plate p { margin: 0; font-size: 12px; color: var(--faint-text); }
 .plate .fate { color: white; }
-.plate button { position: relative; width: 100%; opacity: 1; background: none; color: #8fa5bf; }
+.plate button { position: relative; width: 100%; opacity: 1; background: none; color: var(--faint-text); }
 .plate button:is(:hover, [aria-pressed=true]) { color: white; }
 .plate button svg { position: absolute; right: 0; bottom: 0; }
 .plate button:disabled svg { display: none; }
@@ -87,7 +95,7 @@ h1 { margin: 0; font-size: 26px; font-weight: 400; letter-spacing: 0; }
 .key { display: flex; flex-wrap: wrap; gap: 2px 12px; margin: 0; padding: 0; list-style: none; font-size: 12px; }
 .key li { margin: 0; }
 .key li::before { content: "●" / ""; margin-right: 4px; color: var(--swatch); }
-.key .nil { color: #8fa5bf; }
+.key .nil { color: var(--faint-text); }
 .uncounted { --swatch: var(--uncounted); }
 .counted { --swatch: var(--counted); }
 .key .marker::before { content: "❯" / ""; color: white; }
@@ -106,33 +114,33 @@ h1 { margin: 0; font-size: 26px; font-weight: 400; letter-spacing: 0; }
 }
 
 .controls .row { --gap: 14px; }
-.controls select { flex: none; width: auto; min-width: 12.5em; background-color: #0c1729; border-color: #2b4466; }
+.controls select { flex: none; width: auto; min-width: 12.5em; background-color: var(--panel); border-color: var(--panel-edge); }
 .controls [type=range] { flex: 1; width: auto; min-width: 120px; }
 
 /* This has one size whatever is in it, so that choosing a channel doesn't move the sea. */
 .controls .channel { flex: 0 1 460px; flex-wrap: nowrap; gap: 8px; min-width: 0; }
 
-.hint { line-height: 1.15; color: #8fa5bf; }
+.hint { line-height: 1.15; color: var(--faint-text); }
 .waters.pointing { cursor: pointer; }
 
 /* The key and the buttons have a strip of their own, so that they never cover an island's count. */
 .legend { display: flex; align-items: center; gap: 8px; padding: 4px 8px 4px 22px; }
 .legend > div { position: static; }
 .keys { flex: 1; display: grid; align-items: center; }
-.legend .key { grid-area: 1 / 1; color: #b4c7de; }
+.legend .key { grid-area: 1 / 1; color: var(--soft-text); }
 .key.unseen { visibility: hidden; }
 
 .timeline { display: grid; gap: 6px; padding: 10px 16px; border-top: 1px solid var(--rule); }
 .timeline h2 { margin: 0; font: 20px var(--font-heading); }
 .timeline header { display: flex; flex-wrap: wrap; justify-content: space-between; align-items: baseline; gap: 2px 16px; }
-.timeline .key { color: #b4c7de; }
-.timeline .empty { padding-block: min(10vw, 28dvh); font: italic 18px var(--font-heading); color: #b4c7de; }
+.timeline .key { color: var(--soft-text); }
+.timeline .empty { padding-block: min(10vw, 28dvh); font: italic 18px var(--font-heading); color: var(--soft-text); }
 .timeline .sum { min-height: 1lh; margin: 0; text-align: center; font-size: 16px; font-weight: 300; }
 
-.diagram { display: grid; grid-template: clamp(204px, 38dvh, 460px) 1lh / auto minmax(0, 1fr); column-gap: 8px; color: #8fa5bf; }
-.names { display: grid; grid-auto-rows: 1fr; margin: 0; padding: 0; list-style: none; font: italic 13px/1 var(--font-heading); color: #c3d3e6; }
+.diagram { display: grid; grid-template: clamp(204px, 38dvh, 460px) 1lh / auto minmax(0, 1fr); column-gap: 8px; color: var(--faint-text); }
+.names { display: grid; grid-auto-rows: 1fr; margin: 0; padding: 0; list-style: none; font: italic 13px/1 var(--font-heading); color: var(--name-text); }
 .names li { margin: 0; place-self: center end; }
-.names .waiting { color: #8fa5bf; }
+.names .waiting { color: var(--faint-text); }
 .unit { text-align: right; }
 .axis { position: relative; }
 .axis small { position: absolute; translate: -50%; }
@@ -164,7 +172,7 @@ h1 { margin: 0; font-size: 26px; font-weight: 400; letter-spacing: 0; }
 .ledger > :last-child { flex: 4 1 350px; }
 .ledger table { font-size: 12px; background: none; }
 .ledger :is(th, td) { height: auto; padding: 3px; font-size: inherit; line-height: 16px; text-align: right; border-color: var(--rule); }
-.ledger th { padding-top: 8px; font-size: 11px; color: #8fa5bf; background: var(--water); }
+.ledger th { padding-top: 8px; font-size: 11px; color: var(--faint-text); background: var(--water); }
 .ledger tr { --row-background: var(--water); }
 .ledger td { color: #dbe6f3; }
 .ledger :is(th, td):first-child { text-align: left; }
@@ -173,7 +181,7 @@ h1 { margin: 0; font-size: 26px; font-weight: 400; letter-spacing: 0; }
 .ledger tbody tr:has(.row-link[aria-current]) { --row-background: #1b4178; }
 .ledger td:first-child { font: italic 13px/16px var(--font-heading); }
 
-dialog { background: #0c1729; border: 1px solid #2b4466; }
+dialog { background: var(--panel); border: 1px solid var(--panel-edge); }
 .guide { width: min(40rem, 92vw); }
 .guide p { color: inherit; }
 .digging { width: min(20rem, 92vw); }

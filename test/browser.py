@@ -197,7 +197,7 @@ def a_fingertip_just_outside_the_sea_does_nothing(tab):
 
 def a_scrollbar_or_a_wide_font_never_moves_the_sea(tab):
     faults = []
-    tab.press(".buttons [aria-expanded]")  # With the timeline open, a census makes the page scroll.
+    tab.press(".timeline-toggle")  # With the timeline open, a census makes the page scroll.
     for spacing in ["0", "0.1em"]:
         tab.run(f"one('.story').style.letterSpacing = '{spacing}'")
         for window in [(320, 1500), (380, 700), (507, 1366), (850, 1600), (900, 520), (1640, 800)]:

@@ -11,7 +11,11 @@ import ./state
 pub var is_open = false
 
 pub view Toggle() {
-  <button class="ghost small" aria-expanded={@is_open} on.click={@is_open = not @is_open}>
+  <button
+    class="ghost small timeline-toggle"
+    aria-expanded={@is_open}
+    on.click={@is_open = not @is_open}
+  >
     "Timeline"
   </button>
 }
