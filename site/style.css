@@ -24,6 +24,10 @@
   --font-heading: "Iowan Old Style", "Palatino Linotype", Palatino, Georgia, serif;
 }
 
+/* ## The page and its header
+
+   These rules are for a large window. All that depends on the window's size is at the end. */
+
 body, .world { background: var(--water); font-variant-numeric: tabular-nums; }
 
 .world { display: grid; height: 100dvh; grid-template: auto minmax(0, 1fr) auto / minmax(0, 1fr) max(370px, 26vw); }
@@ -50,10 +54,13 @@ h1 { margin: 0; font-size: 26px; font-weight: 400; letter-spacing: 0; }
 .story::after { content: attr(data-longest); visibility: hidden; }
 .story.refused { color: #ff8b80; }
 
+/* ## The sea */
+
 .stage { display: grid; grid-template: minmax(0, 1fr) auto / minmax(0, 1fr); user-select: none; }
 .stage:focus-visible { position: relative; outline: none; }
 .stage:focus-visible::after { content: ""; position: absolute; inset: 0; border: 2px solid var(--frost); pointer-events: none; }
 .waters { position: relative; overflow: clip; touch-action: none; }
+.waters.pointing { cursor: pointer; }
 
 .sea { position: absolute; width: 100%; height: 100%; }
 
@@ -76,11 +83,21 @@ h1 { margin: 0; font-size: 26px; font-weight: 400; letter-spacing: 0; }
 .isle:hover { color: white; }
 .isle small { font: 11px/1.2 var(--font-sans); color: #8dbcff; }
 
-.counts { grid-area: 1 / 2 / -1; display: grid; grid-template: minmax(0, 1fr) / minmax(0, 1fr); border-left: 1px solid var(--rule); }
-.plates { display: grid; grid-auto-rows: minmax(0, 1fr); }
+/* The key and the buttons have a strip of their own, so that they never cover an island's count. */
+.legend { display: flex; align-items: center; gap: 8px; padding: 4px 8px 4px 22px; }
+.legend > div { position: static; }
+.keys { flex: 1; display: grid; align-items: center; }
+.legend .key { grid-area: 1 / 1; color: var(--soft-text); }
+.key.unseen { visibility: hidden; }
 
-.plate { display: grid; grid-template: auto auto minmax(0, 1fr) auto / minmax(0, 1fr); padding: 14px 16px; }
-.plate + .plate { border-top: 1px solid var(--rule); }
+/* ## The two prints, which are side by side unless they have a column to themselves */
+
+.counts { grid-area: 1 / 2 / -1; display: grid; grid-template: minmax(0, 1fr) / minmax(0, 1fr); border-left: 1px solid var(--rule); }
+.plates { display: grid; grid-template: auto / repeat(2, minmax(0, 1fr)); }
+
+/* Each kind of window has its own grid for a plate's header, line of words, print and figures. */
+.plate { display: grid; }
+.plate + .plate { border-left: 1px solid var(--rule); }
 .plate header { display: flex; justify-content: space-between; align-items: baseline; }
 .plate h2 { margin: 0; font: 20px var(--font-heading); }
 .plate strong { font-size: 26px; font-weight: 300; line-height: 1.2; }
@@ -91,6 +108,9 @@ h1 { margin: 0; font-size: 26px; font-weight: 400; letter-spacing: 0; }
 .plate button svg { position: absolute; right: 0; bottom: 0; }
 .plate button:disabled svg { display: none; }
 .plate canvas { position: absolute; inset: 0; width: 100%; height: 100%; object-fit: contain; }
+.plate .key { flex-flow: column; }
+
+/* ## The keys to the colors */
 
 .key { display: flex; flex-wrap: wrap; gap: 2px 12px; margin: 0; padding: 0; list-style: none; font-size: 12px; }
 .key li { margin: 0; }
@@ -103,6 +123,8 @@ h1 { margin: 0; font-size: 26px; font-weight: 400; letter-spacing: 0; }
 .doubled { --swatch: var(--doubled); }
 .missed { --swatch: var(--missed); }
 .cutting { --swatch: var(--cut); }
+
+/* ## The controls */
 
 .controls {
   display: flex;
@@ -121,14 +143,8 @@ h1 { margin: 0; font-size: 26px; font-weight: 400; letter-spacing: 0; }
 .controls .channel { flex: 0 1 460px; flex-wrap: nowrap; gap: 8px; min-width: 0; }
 
 .hint { line-height: 1.15; color: var(--faint-text); }
-.waters.pointing { cursor: pointer; }
 
-/* The key and the buttons have a strip of their own, so that they never cover an island's count. */
-.legend { display: flex; align-items: center; gap: 8px; padding: 4px 8px 4px 22px; }
-.legend > div { position: static; }
-.keys { flex: 1; display: grid; align-items: center; }
-.legend .key { grid-area: 1 / 1; color: var(--soft-text); }
-.key.unseen { visibility: hidden; }
+/* ## The timeline */
 
 .timeline { display: grid; gap: 6px; padding: 10px 16px; border-top: 1px solid var(--rule); }
 .timeline h2 { margin: 0; font: 20px var(--font-heading); }
@@ -181,32 +197,44 @@ h1 { margin: 0; font-size: 26px; font-weight: 400; letter-spacing: 0; }
 .ledger tbody tr:has(.row-link[aria-current]) { --row-background: #1b4178; }
 .ledger td:first-child { font: italic 13px/16px var(--font-heading); }
 
+/* ## Dialogs */
+
 dialog { background: var(--panel); border: 1px solid var(--panel-edge); }
 .guide { width: min(40rem, 92vw); }
 .guide p { color: inherit; }
 .digging { width: min(20rem, 92vw); }
 dialog h2 { font: 21px var(--font-heading); outline: none; }
 
+/* ## Windows of each size
+
+   A window is large if it's at least 900 by 520, and otherwise small. If you add a width here, add
+   it to `widths` in src/page_tests/frame.tests too. */
+
 @media (width < 1240px) {
   .story { min-height: 2lh; font-size: 14px; line-height: 1.3; }
 }
 
-/* The timeline takes half of a large window, and the two prints shrink to a strip above it. */
 @media (width >= 900px) and (height >= 520px) {
+  /* Without the timeline, the prints have a column beside the sea, one above the other. */
+  .world:not(.with-timeline) .plates { grid-template: repeat(2, minmax(0, 1fr)) / auto; }
+  .world:not(.with-timeline) .plate { grid-template: auto auto minmax(0, 1fr) auto / minmax(0, 1fr); padding: 14px 16px; }
+  .world:not(.with-timeline) .plate + .plate { border-left: 0; border-top: 1px solid var(--rule); }
+  .world:not(.with-timeline) .plate .key { flex-flow: row wrap; }
+
+  /* The timeline takes half of the window, and the prints shrink to a strip above it. */
   .with-timeline { grid-template-columns: minmax(520px, 1fr) minmax(0, 1fr); }
   .with-timeline .counts { grid-template-rows: auto auto minmax(110px, 1fr); overflow-y: auto; }
-  .with-timeline .plates { grid-template: auto / repeat(2, minmax(0, 1fr)); }
   .with-timeline .plate { grid-template: auto 54px auto / auto minmax(0, 1fr); column-gap: 12px; padding: 6px 16px; }
   .with-timeline .plate header { grid-area: 1 / 1; gap: 0 10px; }
   .with-timeline .plate :is(h2, strong) { font-size: 17px; line-height: 26px; }
-  .with-timeline .plate .key { grid-area: 2 / 1; flex-flow: column; gap: 0; }
+  .with-timeline .plate .key { grid-area: 2 / 1; gap: 0; }
   .with-timeline .plate button { grid-area: 1 / 2 / 3; }
   .with-timeline .plate .fate { grid-area: 3 / 1 / auto / -1; }
-  .with-timeline .plate + .plate { border-top: 0; border-left: 1px solid var(--rule); }
   .with-timeline .plate p:not(.fate) { display: none; }
   .ledger { overflow-y: auto; overflow-anchor: none; scrollbar-width: thin; }
 }
 
+/* Half of a window that's only just large needs smaller type, and a plate's header above its print. */
 @media (900px <= width < 1280px) and (height >= 520px) {
   .with-timeline h1 { font-size: 19px; }
 }
@@ -223,44 +251,39 @@ dialog h2 { font: 21px var(--font-heading); outline: none; }
   /* A scrollbar that came and went would change the sea's width. */
   html { overflow-y: scroll; }
 
-  /* The sea's height comes from the window alone, since all that's below it can grow. In a tall one
-     it takes about what the prints and the words leave to spare, unless the timeline needs that. */
+  /* The sea's height comes from the window alone, since all that's below it can grow. A tall window
+     gives it what the rest of a fresh page leaves to spare, unless the timeline needs that. */
   .world {
-    --words: 330px;
-    --spare: calc(100dvh - 32vw - var(--words));
+    --print-height: 32vw;
+    --words: calc(var(--header-height) + var(--plate-words-height) + var(--controls-height));
+    --spare: calc(100dvh - var(--print-height) - var(--words));
     height: auto;
     min-height: 100dvh;
     grid-template: auto max(min(92vw, 88dvh), var(--spare)) 1fr / minmax(0, 1fr);
   }
 
   .world.with-timeline { --spare: 0px; }
-  .world > header, .controls, .plate, .timeline { padding: 10px 12px; }
-  .ledger { padding-inline: 10px; }
-  .timeline h2 { font-size: 16px; }
-  .timeline .sum { font-size: 12px; }
-  .timeline .key { font-size: 11px; }
-  h1 { font-size: 19px; }
-  .story { font-size: 13px; }
-  .isle { font-size: 11px; }
-  .isle small { font-size: 9px; }
-  .legend { padding-left: 12px; }
-  .legend .key { font-size: 11px; }
+
   .counts { display: contents; }
-  .plates { order: 1; }
+  .plates { order: 1; border-top: 1px solid var(--rule); }
   .controls { order: 2; }
-  .ledger { order: 3; }
-  .plates { grid-template: auto / repeat(2, minmax(0, 1fr)); border-top: 1px solid var(--rule); }
-  .plate { grid-template-rows: auto minmax(2.3rem, auto) 32vw 54px; align-content: start; }
-  .plate .key { flex-flow: column; }
-  .plate + .plate { border-top: 0; border-left: 1px solid var(--rule); }
-  .plate h2, .plate strong { font-size: 16px; }
-  .plate p, .plate .key { font-size: 11px; }
+  .ledger { order: 3; padding-inline: 10px; }
+  .plate { grid-template: auto minmax(2.3rem, auto) var(--print-height) 54px / minmax(0, 1fr); align-content: start; }
+
+  .world > header, .controls, .plate, .timeline { padding: 10px 12px; }
+  .legend { padding-left: 12px; }
   .controls .row { --gap: 9px; }
+
+  h1 { font-size: 19px; }
+  .plate h2, .plate strong, .timeline h2 { font-size: 16px; }
+  .story { font-size: 13px; }
+  .timeline .sum { font-size: 12px; }
+  .isle, .plate p, .plate .key, .legend .key, .timeline .key { font-size: 11px; }
+  .isle small { font-size: 9px; }
 }
 
 /* On a phone the picker has a line to itself. The next is as tall, whatever is in it. */
 @media (width < 500px) {
-  .world { --words: 380px; }
   .controls .channel { flex-basis: 100%; display: grid; grid-template: 1fr 1fr / minmax(0, 1fr) auto auto; }
   .controls select { grid-column: 1 / -1; }
   .controls .hint { grid-column: span 2; }
@@ -271,11 +294,31 @@ dialog h2 { font: 21px var(--font-heading); outline: none; }
 
 /* The title leaves no room for three buttons in a row, so "Call it off" goes above the others. */
 @media (width < 400px) {
-  .world { --words: 457px; }
   .buttons { grid-template: 1fr 1fr / auto auto; }
   .buttons > .ghost { grid-row: 2; }
   .call-off { grid-column: 2; }
 }
 
+/* ## The room that a small window keeps for words
+
+   These are about how tall the header, the controls, and a plate without its print are on a fresh
+   page, as measured in Chromium with a touch screen. They set nothing's height but the sea's. Measure
+   them again if one of those parts gains or loses a line, or its type or padding changes. If they're
+   too low, a tall window scrolls, and if they're too high, there's a gap under the prints. */
+
+.world { --header-height: 100px; --plate-words-height: 131px; --controls-height: 99px; }
+
+/* The picker has a line to itself. */
+@media (width < 500px) {
+  .world { --controls-height: 149px; }
+}
+
+/* "Call it off" has a line to itself, and the story and the switches wrap. */
+@media (width < 400px) {
+  .world { --header-height: 146px; --controls-height: 180px; }
+}
+
 /* The buttons and fields are lower without a touch screen. */
-@media (width < 400px) and (pointer: fine) { .world { --words: 390px; } }
+@media (width < 400px) and (pointer: fine) {
+  .world { --header-height: 109px; --controls-height: 150px; }
+}
