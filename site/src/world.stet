@@ -30,15 +30,15 @@ pub type World {
   // An island is only said to have recorded while that census is under way.
   claim if @rebuff is some(rebuff) and rebuff.reason is :already_recorded { @is_surveying() }
 
-spec fn World.is_surveying(self) -> Bool { @survey is some(latest) and latest.finished_at is none }
+spec fn World.is_surveying(self) -> Bool {
+  @survey is some(latest) and latest.census.finished_at is none
+}
 
 spec fn World.has_survey_of(self, before: World) -> Bool {
   if before.survey is some(was) {
     @survey is some(now)
       and now.origin == was.origin
-      and if was.finished_at is not none {
-        now.finished_at is not none and now.census == was.census
-      }
+      and if was.census.finished_at is not none { identical(now.census, was.census) }
   }
 }
 

@@ -7,9 +7,9 @@ import ./sea/traffic { Notch }
 import ./world_helpers { latest, run }
 
 fn expect_exact(world: World) {
-  expect latest(world).finished_at is not none
-  expect latest(world).census_audit == Audit { total: 100_000, missed: 0, doubles: 0 }
-  expect sorted_tokens(latest(world).census) == tokens.numbered(0, 100_000)
+  expect latest(world).census.finished_at is not none
+  expect latest(world).census.audit == Audit { total: 100_000, missed: 0, doubles: 0 }
+  expect sorted_tokens(latest(world).census.entries) == tokens.numbered(0, 100_000)
 }
 
 test "a census from any of the ten main islands is exact, and the naive count isn't" {
@@ -17,7 +17,7 @@ test "a census from any of the ten main islands is exact, and the naive count is
   world.touch(each(0..10))
   run(edit world, 40)
   expect_exact(world)
-  (naive, figures) = (latest(world).naive, latest(world).naive_audit)
+  (naive, figures) = (latest(world).clerk.count, latest(world).clerk.audit)
   expect figures.missed > 1000 and figures.missed == sorted_tokens(naive.misses).size
   expect figures.doubles > 1000 and figures.doubles == sorted_tokens(naive.doubles).size
 }
@@ -27,7 +27,8 @@ test "the census has one sighting of a token that the clerk missed, or saw again
   world.touch(Int(Isle.fulmar))
   run(edit world, 40)
   done = latest(world)
-  (missed, doubled) = (sorted_tokens(done.naive.misses)[0], sorted_tokens(done.naive.doubles)[0])
+  (missed, doubled) =
+    (sorted_tokens(done.clerk.count.misses)[0], sorted_tokens(done.clerk.count.doubles)[0])
   expect done.sightings(:naive, missed).size == 0 and done.sightings(:census, missed).size == 1
   expect done.sightings(:naive, doubled).size > 1 and done.sightings(:census, doubled).size == 1
 }
@@ -42,8 +43,8 @@ test "a census is exact when speeds change under it" (changes: [(u8, Notch); 12]
     run(edit world, 1)
   }
 
-  while latest(world).finished_at is none { run(edit world, 1) }
-  expect latest(world).census_audit == Audit { total: 100_000, missed: 0, doubles: 0 }
+  while latest(world).census.finished_at is none { run(edit world, 1) }
+  expect latest(world).census.audit == Audit { total: 100_000, missed: 0, doubles: 0 }
 }
 
 // Iona's only channel is 524 long, and at its slowest a marker covers 13.75 in a second. Slow
@@ -59,7 +60,9 @@ test "at the page's own pace, a marker crosses the slowest channel on time, and 
   }
 
   expect world.traffic.network.channels.any(each => each.parcels.size > 2000)
-  expect 37.8 < (latest(world).recorded_at[Int(Isle.alder)] else panic("it has crossed")) < 38.5
+  expect 37.8
+    < (latest(world).census.recorded_at[Int(Isle.alder)] else panic("it has crossed"))
+    < 38.5
   run(edit world, 30)
   expect_exact(world)
 }
@@ -114,12 +117,12 @@ test "a touch on Lantern is rebuffed for a while, and leaves the last census as 
   var world = World()
   world.touch(Int(Isle.cairn))
   run(edit world, 40)
-  before = latest(world).census
+  before = latest(world).census.entries
   world.touch(Int(Isle.lantern))
   expect world.rebuff?.island == Int(Isle.lantern) and world.traffic.network.origin is none
   run(edit world, 8)
   world.age_rebuff(8s)
-  expect world.rebuff is none and latest(world).census == before
+  expect world.rebuff is none and latest(world).census.entries == before
 }
 
 test "a census's finish ends a reply that an island has recorded, but not a refusal" {
@@ -127,7 +130,7 @@ test "a census's finish ends a reply that an island has recorded, but not a refu
   world.touch(Int(Isle.fulmar))
   touched = each(Isle.fulmar, Isle.lantern)
   world.touch(Int(touched))
-  while latest(world).finished_at is none {
+  while latest(world).census.finished_at is none {
     expect world.rebuff?.island == Int(touched)
     world.step(0.1)
   }
@@ -183,8 +186,8 @@ test "a census is exact when channels are dug and closed under it" (works: [(Isl
     run(edit world, 1)
   }
 
-  while latest(world).finished_at is none { run(edit world, 1) }
-  expect latest(world).census_audit == Audit { total: 100_000, missed: 0, doubles: 0 }
+  while latest(world).census.finished_at is none { run(edit world, 1) }
+  expect latest(world).census.audit == Audit { total: 100_000, missed: 0, doubles: 0 }
 }
 
 // The channel of each gray marker.
@@ -322,8 +325,8 @@ test "calling off censuses moves no token, and the next is exact" (deeds: [(Deed
   counted.call_off()
   expect whereabouts(counted) == whereabouts(left_alone)
   counted.touch(Int(Isle.fulmar))
-  while latest(counted).finished_at is none { run(edit counted, 1) }
-  expect latest(counted).census_audit == Audit { total: 100_000, missed: 0, doubles: 0 }
+  while latest(counted).census.finished_at is none { run(edit counted, 1) }
+  expect latest(counted).census.audit == Audit { total: 100_000, missed: 0, doubles: 0 }
 }
 
 // Fulmar can reach all the others without any of these.

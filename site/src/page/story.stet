@@ -20,7 +20,7 @@ pub fn tell(world: World, enlarged: Method?) -> Text {
 
   latest = world.survey else return "100,000 tokens are on the move. Touch an island to count them."
   if enlarged == Method.naive { return of_naive_count(latest) }
-  if latest.finished_at is none { return of_wave(latest, world.traffic.network) }
+  if latest.census.finished_at is none { return of_wave(latest, world.traffic.network) }
   of_finish(latest)
 }
 
@@ -44,14 +44,14 @@ fn of_wave(latest: Survey, network: Network) -> Text {
 }
 
 fn of_finish(latest: Survey) -> Text {
-  (ashore, afloat) = latest.ashore_and_afloat()
+  (ashore, afloat) = latest.census.ashore_and_afloat()
   "The census from {name_of(latest.origin)} found {ashore.with_commas()} tokens on islands "
     + "and {afloat.with_commas()} in channels."
 }
 
 fn of_naive_count(latest: Survey) -> Text {
   if not latest.is_finished(:naive) { return "The clerk is still going from island to island." }
-  (missed, doubles) = (latest.naive_audit.missed, latest.naive_audit.doubles)
+  (missed, doubles) = (latest.clerk.audit.missed, latest.clerk.audit.doubles)
   "{missed.with_commas()} tokens slipped behind the clerk, and others ran ahead to make "
     + "{doubles.with_commas()} doubles."
 }

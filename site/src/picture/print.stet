@@ -35,7 +35,7 @@ pub data Patch { place: Place, ink: Ink, count: Size, inner: Size = 0, total: Si
 pub fn patches_of(survey: Survey, method: Method) -> List<Patch> {
   match method {
     :census => of_census(survey)
-    :naive => of_naive_count(survey.naive)
+    :naive => of_naive_count(survey.clerk.count)
   }
 }
 
@@ -58,7 +58,7 @@ fn add_layer(edit patches: List<Patch>, edit totals: Map<Place, Size>, entries: 
 }
 
 fn of_census(survey: Survey) -> List<Patch> {
-  survey.census.map(entry => {
+  survey.census.entries.map(entry => {
     (place, count) = (entry.place, entry.tokens.size)
     Patch { place, ink: found, count, total: count, bloom: bloom_at(survey, place) }
   })

@@ -11,7 +11,7 @@ test "a print has a dot for each token that was found, doubled or missed" {
   run(edit world, 40)
   survey = latest(world)
   (exact, clerks, figures) =
-    (patches_of(survey, :census), patches_of(survey, :naive), survey.naive_audit)
+    (patches_of(survey, :census), patches_of(survey, :naive), survey.clerk.audit)
   expect dots_of(exact, found) == 100_000 and exact.all(patch => patch.ink == found)
   expect dots_of(clerks, found) == 100_000 - figures.missed
   expect dots_of(clerks, doubled) == figures.doubles and dots_of(clerks, missed) == figures.missed

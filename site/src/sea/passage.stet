@@ -1,5 +1,6 @@
-// When a channel's marker left and arrived, and the first token that it recorded. The times are in
-// seconds since the census began.
+// One channel's history in a census: its account, when its marker left and arrived, and the first
+// token that it recorded. The times are in seconds since the census began.
+import ../rules/account { Account }
 import ../rules/channel { Channel }
 
 pub data Trip { left_at: F32, arrived_at: F32 }
@@ -9,17 +10,19 @@ pub data Trip { left_at: F32, arrived_at: F32 }
 pub type Passage {
   since: F32,
   first_reading: Int,
+  pub readonly account: Account,
   pub readonly left_at: F32? = none,
   pub readonly arrived_at: F32? = none,
   pub readonly progress: F32 = 0,
   pub readonly first_token: Trip? = none,
 }
 
-pub fn Passage.new(stream: Channel, now: F32) -> Passage {
-  Passage { since: now, first_reading: stream.odometer }
+pub fn Passage.new(stream: Channel, account: Account, now: F32) -> Passage {
+  Passage { since: now, first_reading: stream.odometer, account }
 }
 
-pub fn Passage.watch(edit self, stream: Channel, now: F32) {
+pub fn Passage.watch(edit self, stream: Channel, account: Account, now: F32) {
+  @account = account
   if @first_token is none and not stream.record.is_empty() {
     @first_token = Trip { left_at: now - @crossing_seconds(stream, now), arrived_at: now }
   }

@@ -1,13 +1,15 @@
+import ../rules/account { Account }
 import ../rules/channel { Link }
+import ../rules/island { Cause }
 import ../world { World }
 import ../world_helpers { latest, run }
 import ./chart { Isle }
+import ./passage { Passage }
 import ./traffic { Notch }
 
 fn Survey.passage(self, from: Isle, to: Isle) -> Passage {
-  @passages[
-    @accounts.find_where(each => each.link == chart.link(from, to)) else panic("it's there")
-  ]
+  link = chart.link(from, to)
+  @census.passages.first_where(each => each.account.link == link) else panic("it's there")
 }
 
 fn is_about(time: F32?, wanted: F32) -> Bool {
@@ -41,14 +43,13 @@ test "a channel that's dug during a census is in its survey at once, and a later
   world.open(chart.link(:fulmar, :dunlin))
   expect latest(world).passage(:fulmar, :dunlin).left_at == latest(world).age
   world.close(chart.link(:cairn, :fulmar))
-  while latest(world).finished_at is none { world.step(0.1) }
+  while latest(world).census.finished_at is none { world.step(0.1) }
   done = latest(world)
   run(edit world, 2)
   world.open(chart.link(:lantern, :eider))
   world.open(chart.link(:cairn, :fulmar))
   run(edit world, 2)
-  expect done.accounts.size == 22 and latest(world).accounts == done.accounts
-  expect latest(world).passages == done.passages
+  expect done.census.passages.size == 22 and latest(world).census.passages == done.census.passages
 }
 
 type IslandIndex = Int where 0 <= it < 12
@@ -77,33 +78,32 @@ test "a finished census's accounts balance, and an island's first marker closes 
     run(edit world, 0.7)
   }
 
-  while latest(world).finished_at is none { run(edit world, 1) }
+  while latest(world).census.finished_at is none { run(edit world, 1) }
   done = latest(world)
-  for index, account in done.accounts {
+  for passage in done.census.passages {
     Account { link, sent: some(sent), received: some(received), recorded } =
-      account else panic("all is known")
+      passage.account else panic("all is known")
     expect 0 <= received <= sent and recorded == sent - received
     expect recorded == done.count_at(:census, :channel(link))
-    passage = done.passages[index]
     expect passage.arrived_at is not none and (passage.first_token is none) == (recorded == 0)
-    if chart.first_links.has(link) { expect passage.left_at == done.recorded_at[link.from] }
-    if done.causes[link.to] == Cause.marker(link.from) {
-      expect recorded == 0 and passage.arrived_at == done.recorded_at[link.to]
+    if chart.first_links.has(link) { expect passage.left_at == done.census.recorded_at[link.from] }
+    if done.census.causes[link.to] == Cause.marker(link.from) {
+      expect recorded == 0 and passage.arrived_at == done.census.recorded_at[link.to]
     }
   }
 }
 
 fn expect_the_clerks_sum(done: Survey) {
   var gained = 0, lost = 0
-  for link in done.naive.links {
-    crossing = done.naive.crossing(link) else panic("the round is over")
+  for link in done.clerk.count.links {
+    crossing = done.clerk.count.crossing(link) else panic("the round is over")
     expect crossing.tokens >= 0
     if crossing.is_gained { gained += crossing.tokens } else { lost += crossing.tokens }
   }
 
-  expect done.naive.gained_and_lost() == (gained, lost)
-  expect 100_000 + gained - lost == done.naive_audit.total
-  expect done.naive.stops.sum(stop => stop?.count else 0) == done.naive_audit.total
+  expect done.clerk.count.gained_and_lost() == (gained, lost)
+  expect 100_000 + gained - lost == done.clerk.audit.total
+  expect done.clerk.count.stops.sum(stop => stop?.count else 0) == done.clerk.audit.total
 }
 
 // Channels are only removed once the census is over, which at these speeds is halfway through the
@@ -120,7 +120,7 @@ test "the clerk's sum has a channel's last tokens, though it's removed in the sa
   (closed, fleeting, late) =
     (chart.link(:juniper, :fulmar), chart.link(:dunlin, :iona), chart.link(:lantern, :eider))
   world.close(chart.link(:eider, :cairn))
-  while latest(world).finished_at is none { world.step(0.1) }
+  while latest(world).census.finished_at is none { world.step(0.1) }
   world.close(closed)
   world.close(chart.link(:cairn, :fulmar))
   world.open(fleeting)
@@ -130,7 +130,7 @@ test "the clerk's sum has a channel's last tokens, though it's removed in the sa
   world.open(chart.link(:cairn, :fulmar))
   run(edit world, 4)
   world.open(late)
-  expect latest(world).naive.links == Set.of(chart.first_links + [fleeting])
+  expect latest(world).clerk.count.links == Set.of(chart.first_links + [fleeting])
   expect_the_clerks_sum(latest(world))
 }
 
@@ -145,7 +145,7 @@ test "the clerk's crossings match the tokens' moves, as channels are dug, closed
   var moves = Map<Link, Int>(), step = 0
   while not latest(world).is_finished(:naive) {
     if step % 4 == 0 and works[step / 4] is not :touch(_) { works[step / 4].do(edit world) }
-    (before, visited) = (world.traffic.network, latest(world).visited_at)
+    (before, visited) = (world.traffic.network, latest(world).clerk.visited_at)
     world.step(0.1)
     step += 1
     for was in before.channels {
@@ -158,7 +158,7 @@ test "the clerk's crossings match the tokens' moves, as channels are dug, closed
   }
 
   done = latest(world)
-  expect done.naive.links == Set.of(moves.keys())
-  for link, tokens in moves { expect done.naive.crossing(link)?.tokens == tokens }
+  expect done.clerk.count.links == Set.of(moves.keys())
+  for link, tokens in moves { expect done.clerk.count.crossing(link)?.tokens == tokens }
   expect_the_clerks_sum(done)
 }

@@ -4,8 +4,9 @@ import shading { Vec2, mix, vec2 }
 import ../rules/channel { Link }
 import ../rules/island { Cause }
 import ../sea/chart { Isle }
+import ../sea/clerk { seconds_per_visit }
 import ../sea/passage { Passage }
-import ../sea/survey { Method, Survey, seconds_per_visit }
+import ../sea/survey { Method, Survey }
 
 // Time begins a little way in, so that even the first island's line has a part before the cut.
 const first_x: F32 = 5
@@ -50,15 +51,16 @@ pub fn Diagram.of(survey: Survey, method: Method) -> Diagram {
 }
 
 fn of_census(survey: Survey) -> Diagram {
+  census = survey.census
   scale = Scale {
-    now: survey.finished_at else survey.age,
-    span: survey.finished_at else max(survey.age, least_span),
+    now: census.finished_at else survey.age,
+    span: census.finished_at else max(survey.age, least_span),
   }
 
-  var diagram = scale.lines_cut_at(survey.recorded_at)
-  for index, passage in survey.passages {
-    link = survey.accounts[index].link
-    marker = scale.arrow(link, passage, survey.causes[link.to] == Cause.marker(link.from))
+  var diagram = scale.lines_cut_at(census.recorded_at)
+  for passage in census.passages {
+    link = passage.account.link
+    marker = scale.arrow(passage, census.causes[link.to] == Cause.marker(link.from))
     if marker is some(arrow) { diagram.arrows.push(arrow) }
     first = passage.first_token else continue
 
@@ -82,12 +84,12 @@ fn of_census(survey: Survey) -> Diagram {
 // to the other's at the moment that it comes out, and the bands are upright. Each stands midway
 // between its two visits and widens toward its end, since cream and red muddy where they overlap.
 fn of_naive_count(survey: Survey) -> Diagram {
-  last_visit = survey.visited_at.filter_map(time => time).max() else 0
+  last_visit = survey.clerk.visited_at.filter_map(time => time).max() else 0
   now = if survey.is_finished(:naive) { last_visit } else { survey.age }
   scale = Scale { now, span: max(now, F32(Isle.all.size - 1) * seconds_per_visit) }
-  var diagram = scale.lines_cut_at(survey.visited_at)
-  for link in survey.naive.links {
-    crossing = survey.naive.crossing(link) else continue
+  var diagram = scale.lines_cut_at(survey.clerk.visited_at)
+  for link in survey.clerk.count.links {
+    crossing = survey.clerk.count.crossing(link) else continue
     if crossing.tokens == 0 { continue }
     (start, end) = (diagram.lines[link.from].cut, diagram.lines[link.to].cut)
     (middle, strength) = ((start.x + end.x) / 2, strength_of(crossing.tokens))
@@ -122,7 +124,8 @@ fn Scale.lines_cut_at(self, times: [F32?]) -> Diagram {
   Diagram { now: @x(@now), ticks: @ticks(), lines, arrows: [], bands: [] }
 }
 
-fn Scale.arrow(self, link: Link, passage: Passage, is_first: Bool) -> Arrow? {
+fn Scale.arrow(self, passage: Passage, is_first: Bool) -> Arrow? {
+  link = passage.account.link
   tail = @at(try passage.left_at, link.from)
   end = @at(passage.arrived_at else @now, link.to)
   tip = vec2(end.x, mix(tail.y, end.y, passage.progress))

@@ -36,9 +36,11 @@ test "in every frame, arrows run rightward from the cut and fit, and bands cross
 test "a band is stronger for more tokens, and a finished diagram stays as it is" {
   var world = World()
   world.touch(Int(Isle.fulmar))
-  while world.survey?.finished_at is none { world.step(0.1) }
+  while world.survey?.census.finished_at is none { world.step(0.1) }
   diagram = diagram_of(world)
-  accounts = (world.survey?.accounts else []).filter(account => account.recorded != 0)
+  accounts = latest(world).census.passages
+    .map(passage => passage.account)
+    .filter(account => account.recorded != 0)
   expect diagram.bands
       .sorted_by(band => (band.strength * 1e6).to_int_clamped())
       .map(band => band.link)

@@ -26,13 +26,14 @@ pub fn Ledger.of(survey: Survey, method: Method) -> Ledger {
 }
 
 fn of_census(survey: Survey) -> Ledger {
-  islands = in_order_of(survey.recorded_at).map(island => {
-    (time, count) = (survey.recorded_at[island], survey.count_at(:census, :island(island)))
-    Row { cells: [name_of(island), seconds(time), figure(count), words_for(survey.causes[island])] }
+  census = survey.census
+  islands = in_order_of(census.recorded_at).map(island => {
+    (time, count) = (census.recorded_at[island], survey.count_at(:census, :island(island)))
+    Row { cells: [name_of(island), seconds(time), figure(count), words_for(census.causes[island])] }
   })
 
-  channels = List.filled_by(survey.accounts.size, index => {
-    (account, passage) = (survey.accounts[index], survey.passages[index])
+  channels = census.passages.map(passage => {
+    account = passage.account
     times = [passage.left_at, passage.arrived_at].map(seconds)
     counts = [account.sent, account.received, account.recorded].map(figure)
     Row { cells: [title_of(account.link)] + times + counts, link: account.link }
@@ -50,19 +51,20 @@ fn of_census(survey: Survey) -> Ledger {
 
 fn sum_of_census(survey: Survey) -> Text? {
   if not survey.is_finished(:census) { return none }
-  (ashore, afloat) = survey.ashore_and_afloat()
+  (ashore, afloat) = survey.census.ashore_and_afloat()
   "{figure(ashore)} on islands + {figure(afloat)} in channels = {figure(ashore + afloat)}"
 }
 
 fn of_naive_count(survey: Survey) -> Ledger {
-  islands = in_order_of(survey.visited_at).map(island => {
-    counts = [survey.count_at(:naive, :island(island)), survey.naive.stops[island]?.count]
-    Row { cells: [name_of(island), seconds(survey.visited_at[island])] + counts.map(figure) }
+  clerk = survey.clerk
+  islands = in_order_of(clerk.visited_at).map(island => {
+    counts = [survey.count_at(:naive, :island(island)), clerk.count.stops[island]?.count]
+    Row { cells: [name_of(island), seconds(clerk.visited_at[island])] + counts.map(figure) }
   })
 
-  channels = survey.naive.links.keys().map(link => {
-    times = [survey.visited_at[link.from], survey.visited_at[link.to]].map(seconds)
-    Row { cells: [title_of(link)] + times + [outcome(survey.naive.crossing(link))], link }
+  channels = clerk.count.links.keys().map(link => {
+    times = [clerk.visited_at[link.from], clerk.visited_at[link.to]].map(seconds)
+    Row { cells: [title_of(link)] + times + [outcome(clerk.count.crossing(link))], link }
   })
 
   Ledger {
@@ -85,8 +87,8 @@ fn outcome(crossing: Crossing?) -> Text {
 
 fn sum_of_naive_count(survey: Survey) -> Text? {
   (gained, lost) = try survey.gained_and_lost()
-  "{figure(Int(survey.token_count))} + {figure(gained)} gained − {figure(lost)} lost = "
-    + figure(survey.naive_audit.total)
+  "{figure(Int(survey.census.token_count))} + {figure(gained)} gained − {figure(lost)} lost = "
+    + figure(survey.clerk.audit.total)
 }
 
 // The islands by their times, as those are written, and then by name. Those with none come last.
