@@ -2,17 +2,13 @@
 import browser
 import shading { Vec2, vec2 }
 import extra/gestures
-import extra/zoomable/zoom { Extent, Zoom }
-import ../picture/lens { Lens }
 import ../rules/channel { Link }
 import ../rules/network { Place }
-import ../sea/chart
 import ../sea/route { Route }
 import ../sea/traffic { Notch }
 import ./pointing { Sight }
 import ./state
-
-pub const closest_zoom = 8.0
+import ./viewport
 
 // How many pixels a press on an island or its name may slip, and still be a touch.
 const touch_slack: F32 = 16
@@ -31,25 +27,12 @@ pub var hovered: Place? = none
 // The channel that's being dragged out from an island.
 pub var draft: Route? = none
 
-// The canvas's size in CSS pixels, which the pointer and the labels are measured in.
-var size = vec2(1, 1)
-pub var zoom = Zoom()
-pub live lens = Lens.fitting(@size, zoom: @zoom)
-
-pub fn resize(size: Vec2) { @size = size }
-
 fn pixel_of(event: PointerEvent) -> Vec2 { vec2(F32(event.x), F32(event.y)) }
 
-fn point_of(event: PointerEvent) -> Vec2 { @lens.point_under(pixel_of(event)) }
+fn point_of(event: PointerEvent) -> Vec2 { viewport.lens.point_under(pixel_of(event)) }
 
-// In a small window, some of the sea's frame may be scrolled out of view.
 fn sight_of(event: PointerEvent) -> Sight {
-  (width, height) = Window.size()
-  window_corner = pixel_of(event) - vec2(F32(event.client_x), F32(event.client_y))
-  Sight {
-    top_left: @lens.point_under(window_corner.max(Vec2.zero())),
-    bottom_right: @lens.point_under((window_corner + vec2(F32(width), F32(height))).min(@size)),
-  }
+  viewport.sight(pixel_of(event) - vec2(F32(event.client_x), F32(event.client_y)))
 }
 
 // The sea also hears a drag that has left it, and a wide finger that's just outside it.
@@ -88,24 +71,33 @@ pub fn move(event: PointerEvent) {
   @hovered = if name_under(event) is none { place_under(event) } else { none }
   motion = @pointers.move(event) else return
   match @grip {
-    :island(_, pressed_at) if is_near(event, pressed_at) => {}
-    :island(from, _) if sight_of(event).shows_any_but(from) => dig(from, event)
-    :island(_, pressed_at) => {
-      @grip = :sea
-      slip = (pixel_of(event) - pressed_at).to_f64()
-      steer(gestures.Motion { ..motion, dx: slip.x, dy: slip.y })
+    :island(island, pressed_at) => if not is_near(event, pressed_at) {
+      begin_drag(island, pressed_at, event, motion)
     }
     :dig(from) => dig(from, event)
     :channel(link, at, notch) => {
       state.choose(link)
       state.set_speed(link, pointing.dragged_speed(link, notch, at, point_of(event)))
     }
-    :sea => steer(motion)
+    :sea => viewport.steer(motion)
   }
 }
 
 fn is_near(event: PointerEvent, pressed_at: Vec2) -> Bool {
   (pixel_of(event) - pressed_at).length() <= touch_slack
+}
+
+// A drag from an island digs, unless there's no other in view to dig to. Then it moves the sea.
+fn begin_drag(island: Size, pressed_at: Vec2, event: PointerEvent, motion: gestures.Motion) {
+  if sight_of(event).shows_any_but(island) {
+    dig(island, event)
+  } else {
+    // The sea held still while this might have been a touch, and `motion` has only the latest step.
+    // So it catches up by the whole way, which brings what was pressed back under the pointer.
+    whole_way = (pixel_of(event) - pressed_at).to_f64()
+    @grip = :sea
+    viewport.steer(gestures.Motion { ..motion, dx: whole_way.x, dy: whole_way.y })
+  }
 }
 
 fn dig(from: Size, event: PointerEvent) {
@@ -147,28 +139,13 @@ fn let_go() { (@grip, @draft) = (:sea, none) }
 
 pub fn leave() { @hovered = none }
 
-pub fn turn_wheel(event: PointerEvent) { steer(gestures.wheel(event, always_zooms: true)) }
+pub fn turn_wheel(event: PointerEvent) { viewport.steer(gestures.wheel(event, always_zooms: true)) }
 
 // The sea's buttons have no use for the arrows, so those move it while a button has the focus too.
 pub fn press_key(event: KeyEvent) {
   on_sea = KeyEvent { ..event, target_is_self: true }
-  steer(gestures.key(on_sea, F64(@size.x), F64(@size.y)) else return)
+  viewport.steer(gestures.key(on_sea, F64(viewport.size.x), F64(viewport.size.y)) else return)
 
   // While the whole sea is in view, the arrows are left to scroll the page.
-  if @zoom.scale > 1 { event.prevent_default() }
-}
-
-// A factor of 0 goes all the way out.
-pub fn zoom_by(factor: F64) {
-  middle = (@size / 2).to_f64()
-  if factor == 0 {
-    @zoom = Zoom()
-  } else {
-    steer(gestures.Motion { x: middle.x, y: middle.y, scale: factor })
-  }
-}
-
-fn steer(motion: gestures.Motion) {
-  (frame, whole) = (@size.to_f64(), (chart.size / Lens.fitting(@size).pixel).to_f64())
-  @zoom.follow(motion, Extent(frame.x, whole.x), Extent(frame.y, whole.y), closest_zoom)
+  if viewport.is_zoomed_in { event.prevent_default() }
 }

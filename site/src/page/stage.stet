@@ -9,6 +9,7 @@ import ./digging
 import ./guide
 import ./hand
 import ./state
+import ./viewport
 
 var screen: HTMLCanvasElement? = none
 
@@ -19,9 +20,9 @@ fn mount(canvas: HTMLCanvasElement) {
 
 pub fn draw() {
   canvas = @screen else return
-  hand.resize(vec2(F32(canvas.client_width), F32(canvas.client_height)))
+  viewport.resize(vec2(F32(canvas.client_width), F32(canvas.client_height)))
   scene.draw(canvas, state.world, Viewpoint {
-    zoom: hand.zoom,
+    zoom: viewport.zoom,
     enlarged: state.enlarged,
     followed: state.followed,
     chosen: state.chosen,
@@ -43,9 +44,9 @@ pub view Stage() {
       <guide.Key is_naive={state.enlarged == Method.naive}/>
       <digging.Dig/>
       <Buttons
-        can_zoom_in={hand.zoom.scale < hand.closest_zoom}
-        can_zoom_out={hand.zoom.scale > 1}
-        on.zoom={hand.zoom_by(value)}
+        can_zoom_in={viewport.can_zoom_in}
+        can_zoom_out={viewport.is_zoomed_in}
+        on.zoom={viewport.zoom_by(value)}
       />
     </div>
   </div>
@@ -75,7 +76,7 @@ view Sea() {
 
 // An island's name, and how many tokens were counted on it.
 view Label(isle: Isle) {
-  live at = hand.lens.pixel_of(isle.label_position())
+  live at = viewport.lens.pixel_of(isle.label_position())
   live recorded = state.world.survey?.count_at(state.enlarged else :census, :island(Int(isle)))
 
   <button
