@@ -36,7 +36,7 @@ view Page() {
       </div>
       <p
         class="story"
-        class.refused={state.world.rebuff is not none}
+        class.refused={state.world.notice is not none}
         role="status"
         data-longest={story.longest}
       >

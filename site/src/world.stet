@@ -6,10 +6,10 @@ import ./sea/survey { Survey }
 import ./sea/traffic { Notch, Traffic }
 
 // These are the viewer's seconds, which slow motion doesn't stretch.
-const rebuff_seconds: F32 = 7
+const notice_seconds: F32 = 7
 
-// A touch on an island was refused. It's shown for a while.
-pub data Rebuff { island: Size, reason: Refusal, seconds_left: F32 = rebuff_seconds }
+// Tells for a while of a touch that was refused, for either reason.
+pub data Notice { island: Size, refusal: Refusal, seconds_left: F32 = notice_seconds }
 
 // `survey` is the latest census, which may be finished. If that was called off there's no survey,
 // and `called_off` is the island where it began.
@@ -17,7 +17,7 @@ pub type World {
   pub readonly traffic: Traffic,
   pub readonly survey: Survey? = none,
   pub readonly called_off: Size? = none,
-  pub readonly rebuff: Rebuff? = none,
+  pub readonly notice: Notice? = none,
 }
   // No census goes unwatched, or is collected before its survey has seen it finish.
   claim @is_surveying() == (@traffic.network.origin is not none)
@@ -28,7 +28,7 @@ pub type World {
   claim @called_off is none or @survey is none
   claim every method except [touch, call_off] { @called_off == old @called_off }
   // An island is only said to have recorded while that census is under way.
-  claim if @rebuff is some(rebuff) and rebuff.reason is :already_recorded { @is_surveying() }
+  claim if @notice is some(notice) and notice.refusal is :already_recorded { @is_surveying() }
 
 spec fn World.is_surveying(self) -> Bool {
   @survey is some(latest) and latest.census.finished_at is none
@@ -51,29 +51,29 @@ pub fn World.touch(edit self, island: Size) {
 
   // A refused touch leaves the traffic and the last census as they were.
   claim if can_reach_all and not before.islands[island].has_recorded() {
-    @rebuff is none and (before.origin is not none or @survey?.origin == island)
+    @notice is none and (before.origin is not none or @survey?.origin == island)
   } else {
-    identical(self, World { ..old self, rebuff: @rebuff })
+    identical(self, World { ..old self, notice: @notice })
   }
 
-  // No touch goes unanswered. A refused one gets a rebuff of its own, with all its time to run.
+  // No touch goes unanswered. A refused one gets a notice of its own, with all its time to run.
   claim if not can_reach_all or before.islands[island].has_recorded() {
-    @rebuff is some(rebuff)
-      and rebuff.island == island
-      and rebuff.seconds_left == 7
-      and (rebuff.reason is :already_recorded) == before.islands[island].has_recorded()
+    @notice is some(notice)
+      and notice.island == island
+      and notice.seconds_left == 7
+      and (notice.refusal is :already_recorded) == before.islands[island].has_recorded()
   }
 
   // A second source joins the census that's under way, and doesn't begin another.
   claim if before.origin is not none { @has_survey_of(old self) }
 
   is_first = @traffic.network.origin is none
-  @traffic.touch(island) catch reason {
-    @rebuff = Rebuff { island, reason }
+  @traffic.touch(island) catch refusal {
+    @notice = Notice { island, refusal }
     return
   }
 
-  @rebuff = none
+  @notice = none
   if is_first {
     (@survey, @called_off) = (Survey(@traffic.network, island), none)
   }
@@ -90,21 +90,21 @@ pub fn World.can_call_off(self) -> Bool {
 // The clerk's round ends too, since it's part of the survey.
 pub fn World.call_off(edit self) {
   claim if (old self).is_surveying() {
-    @survey is none and @rebuff is none and @called_off == old @survey?.origin
+    @survey is none and @notice is none and @called_off == old @survey?.origin
   } else {
     identical(self, old self)
   }
 
   if not @can_call_off() { return }
   @called_off = @survey?.origin
-  (@survey, @rebuff) = (none, none)
+  (@survey, @notice) = (none, none)
   @traffic.call_off()
 }
 
-// A new channel may be just what a rebuffed island lacked, so the rebuff goes.
+// A new channel may be just what a refused island lacked, so the notice goes.
 pub fn World.open(edit self, link: Link) {
   @traffic.open(link)
-  @rebuff = none
+  @notice = none
   @watch(0)
 }
 
@@ -121,15 +121,15 @@ pub fn World.step(edit self, seconds: F32) {
   @watch(seconds)
 }
 
-// A rebuff always answers the latest touch, so it's as old as that is.
-pub fn World.age_rebuff(edit self, since_touch: Duration) {
-  claim identical(self, World { ..old self, rebuff: @rebuff })
+// A notice always answers the latest touch, so it's as old as that is.
+pub fn World.age_notice(edit self, since_touch: Duration) {
+  claim identical(self, World { ..old self, notice: @notice })
 
-  if edit @rebuff is some(rebuff) {
-    rebuff.seconds_left = rebuff_seconds - F32(since_touch.float_seconds())
+  if edit @notice is some(notice) {
+    notice.seconds_left = notice_seconds - F32(since_touch.float_seconds())
   }
 
-  if @rebuff is some(rebuff) and rebuff.seconds_left <= 0 { @rebuff = none }
+  if @notice is some(notice) and notice.seconds_left <= 0 { @notice = none }
 }
 
 // The survey has to see a finished census before the network forgets it.
@@ -137,5 +137,5 @@ fn World.watch(edit self, seconds: F32) {
   if edit @survey is some(latest) { latest.watch(@traffic.network, seconds) }
   @traffic.clear_finished_census()
   is_over = @traffic.network.origin is none
-  if is_over and @rebuff?.reason == Refusal.already_recorded { @rebuff = none }
+  if is_over and @notice?.refusal == Refusal.already_recorded { @notice = none }
 }

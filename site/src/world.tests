@@ -113,29 +113,29 @@ test "a second touch joins the census that's under way" {
   expect_exact(world)
 }
 
-test "a touch on Lantern is rebuffed for a while, and leaves the last census as it was" {
+test "a touch on Lantern gets a notice for a while, and leaves the last census as it was" {
   var world = World()
   world.touch(Int(Isle.cairn))
   run(edit world, 40)
   before = latest(world).census.entries
   world.touch(Int(Isle.lantern))
-  expect world.rebuff?.island == Int(Isle.lantern) and world.traffic.network.origin is none
+  expect world.notice?.island == Int(Isle.lantern) and world.traffic.network.origin is none
   run(edit world, 8)
-  world.age_rebuff(8s)
-  expect world.rebuff is none and latest(world).census.entries == before
+  world.age_notice(8s)
+  expect world.notice is none and latest(world).census.entries == before
 }
 
-test "a census's finish ends a reply that an island has recorded, but not a refusal" {
+test "a census's finish ends a notice that an island has recorded, but not that one is cut off" {
   var world = World()
   world.touch(Int(Isle.fulmar))
   touched = each(Isle.fulmar, Isle.lantern)
   world.touch(Int(touched))
   while latest(world).census.finished_at is none {
-    expect world.rebuff?.island == Int(touched)
+    expect world.notice?.island == Int(touched)
     world.step(0.1)
   }
 
-  expect (world.rebuff is none) == (touched == :fulmar)
+  expect (world.notice is none) == (touched == :fulmar)
 }
 
 test "a census can begin from Lantern once a channel leads back, and not once that's closed" {
@@ -148,7 +148,7 @@ test "a census can begin from Lantern once a channel leads back, and not once th
   world.close(way_back)
   run(edit world, 2)
   world.touch(Int(Isle.lantern))
-  expect world.rebuff is not none
+  expect world.notice is not none
 }
 
 test "a channel that's closed during a census stays until its marker has got through" {

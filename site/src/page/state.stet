@@ -46,7 +46,7 @@ pub fn chosen_on_the_sea() -> Link? {
 pub fn step(seconds: F32) {
   was_on_the_sea = chosen_on_the_sea() is not none
   @world.step(if @is_slow { seconds * slow_motion } else { seconds })
-  @world.age_rebuff(Clock.monotonic() - @touched_at)
+  @world.age_notice(Clock.monotonic() - @touched_at)
   if was_on_the_sea and chosen_on_the_sea() is none { @chosen = none }
 }
 

@@ -4,16 +4,16 @@ import ../rules/network { Network, Place }
 import ../rules/tokens { Token }
 import ../sea/chart { Isle, name_of }
 import ../sea/survey { Method, Survey }
-import ../world { Rebuff, World }
+import ../world { Notice, World }
 
 // Nothing that `tell` says is longer than this.
-pub const longest = of_rebuff(Rebuff {
+pub const longest = of_notice(Notice {
   island: Int(Isle.kittiwake),
-  reason: :cannot_reach_all(Isle.all.map(isle => isle == :kittiwake)),
+  refusal: :cannot_reach_all(Isle.all.map(isle => isle == :kittiwake)),
 })
 
 pub fn tell(world: World, enlarged: Method?) -> Text {
-  if world.rebuff is some(rebuff) { return of_rebuff(rebuff) }
+  if world.notice is some(notice) { return of_notice(notice) }
   if world.called_off is some(origin) {
     return "The census from {name_of(origin)} was called off. Touch an island to count again."
   }
@@ -24,9 +24,9 @@ pub fn tell(world: World, enlarged: Method?) -> Text {
   of_finish(latest)
 }
 
-fn of_rebuff(rebuff: Rebuff) -> Text {
-  name = name_of(rebuff.island)
-  match rebuff.reason {
+fn of_notice(notice: Notice) -> Text {
+  name = name_of(notice.island)
+  match notice.refusal {
     :already_recorded => "{name} has already recorded. It records only once in a census."
     :cannot_reach_all(reached) => {
       cut_off = reached.count(is_reached => not is_reached).with_noun("island", "islands")

@@ -65,7 +65,7 @@ test "the story names the first of two sources, and gives way to a refusal for s
   expect story_on(tab) == called_off
 }
 
-test "calling a census off ends a refusal or a reply" {
+test "calling a census off ends a refusal of either kind" {
   set_time_limit(8m)
   tab = open_world()
   tab.click("Count from Fulmar")

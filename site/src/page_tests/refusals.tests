@@ -105,16 +105,16 @@ fn figures_on(tab: BrowserTab) -> List<Text> {
   tab.texts(css(".story, .isle, .plate :is(strong, li)"))
 }
 
-test "a second touch on Fulmar gets a reply for a while, and changes no figure" {
+test "a second touch on Fulmar is refused for a while, and changes no figure" {
   set_time_limit(8m)
   tab = open_world()
   tab.click("Count from Fulmar")
   wait(1s)
   tab.click("Count from Fulmar")
-  reply = "Fulmar has already recorded. It records only once in a census."
-  expect story_on(tab) == reply
+  refusal = "Fulmar has already recorded. It records only once in a census."
+  expect story_on(tab) == refusal
   wait(6.8s)
-  expect tab.texts(css(".story.refused")) == [reply]
+  expect tab.texts(css(".story.refused")) == [refusal]
   wait(1.2s)
   expect story_on(tab).starts_with("The wave from Fulmar")
   wait(9s)
@@ -133,15 +133,15 @@ test "Lantern says that it has recorded too, until the census finishes" {
   tab.click("Count from Fulmar")
   wait(14s)
   tab.click("Count from Lantern")
-  reply = "Lantern has already recorded. It records only once in a census."
-  expect story_on(tab) == reply
+  refusal = "Lantern has already recorded. It records only once in a census."
+  expect story_on(tab) == refusal
   wait(2s)
-  expect story_on(tab) == reply
+  expect story_on(tab) == refusal
   wait(1s)
   expect story_on(tab).starts_with("The census from Fulmar found")
 }
 
-test "the newest reply or refusal replaces the last, and only a refusal rings any island" {
+test "the newest refusal replaces the last, and rings islands only if they can't be reached" {
   set_time_limit(8m)
   tab = open_world()
   (sea, around_dunlin) = (picture(tab), dunlin + vec2(46 + 36, 0))

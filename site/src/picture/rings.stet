@@ -4,7 +4,7 @@ import graphics { RenderPass }
 import shading { Quad, Rgba, Vec2, abs, fract, saturate, smoothstep, sqrt }
 import ../sea/chart
 import ../sea/survey { Survey }
-import ../world { Rebuff }
+import ../world { Notice }
 import ./colors
 import ./lens { Lens }
 
@@ -47,12 +47,12 @@ pub fn around_token(center: Vec2) -> List<Ring> {
   [Ring { center, radius: 1.5, color }, Ring { center, radius: 13, color }]
 }
 
-pub fn warnings(rebuff: Rebuff) -> List<Ring> {
-  :cannot_reach_all(reached) = rebuff.reason else return []
+pub fn warnings(notice: Notice) -> List<Ring> {
+  :cannot_reach_all(reached) = notice.refusal else return []
   var rings = List<Ring>()
   for island, is_reached in reached {
     if not is_reached {
-      rings.push(around(island, 36, colors.missed.with_alpha(saturate(rebuff.seconds_left))))
+      rings.push(around(island, 36, colors.missed.with_alpha(saturate(notice.seconds_left))))
     }
   }
 

@@ -86,7 +86,7 @@ fn rings_in(world: World, viewpoint: Viewpoint) -> List<Ring> {
     all.push(rings.invitation(F32(world.traffic.time)))
   }
 
-  if world.rebuff is some(rebuff) { all.append(rings.warnings(rebuff)) }
+  if world.notice is some(notice) { all.append(rings.warnings(notice)) }
   if viewpoint.followed is some(token) {
     all.append(rings.around_token(swarm.position_of(world.traffic, token)))
   }

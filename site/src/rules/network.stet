@@ -309,6 +309,7 @@ pub fn Network.reached_from(self, island: Size) -> List<Bool> {
   reach.reached_from(island, @islands.size, @links())
 }
 
+// Why a touch was refused. `reached` says which islands its markers would have got to.
 pub type Refusal = already_recorded | cannot_reach_all(reached: List<Bool>)
 
 // Has an island record its holdings and send markers. That begins a census, or joins the one
