@@ -1,8 +1,8 @@
 // The controls below the sea.
 import ../rules/channel { Link }
+import ../sea/chart { title_of }
 import ../sea/traffic { Current, fastest, slowest }
 import ./state
-import ./story { title_of }
 
 pub view Controls() {
   live links = state.world.traffic.network.links()

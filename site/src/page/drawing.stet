@@ -2,8 +2,8 @@
 // picture that's stretched to match, so it fits any box.
 import shading { Vec2, vec2 }
 import ../rules/channel { Link }
+import ../sea/chart { title_of }
 import ../timeline/diagram { Arrow, Diagram, Line }
-import ./story { title_of }
 
 pub view Drawing(diagram: Diagram, chosen: Link?) {
   <div class="diagram" class.has-choice={chosen is not none}>

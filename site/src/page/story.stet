@@ -2,7 +2,7 @@
 import ../rules/channel { Link }
 import ../rules/network { Network, Place }
 import ../rules/tokens { Token }
-import ../sea/chart { Isle, name_of }
+import ../sea/chart { Isle, name_of, title_of }
 import ../sea/survey { Method, Survey }
 import ../world { Notice, World }
 
@@ -74,8 +74,6 @@ fn whereabouts(place: Place) -> Text {
     :channel(link) => "in {title_of(link)}"
   }
 }
-
-pub fn title_of(link: Link) -> Text { "{name_of(link.from)} → {name_of(link.to)}" }
 
 expect of_token(1234, [], true) == "Token 1,234 was missed."
 expect of_token(7, [:island(2)], true) == "Token 7 was counted on Cairn."

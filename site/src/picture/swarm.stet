@@ -43,12 +43,12 @@ fn draw_lagoons(edit pass: RenderPass, lens: Lens, traffic: Traffic, uncounted: 
 }
 
 fn draw_stream(edit pass: RenderPass, lens: Lens, stream: Channel, uncounted: Rgb) {
-  (course, ahead) = (Route.of(stream.link), u32(count_ahead_of_wave(stream)))
+  (route, ahead) = (Route.of(stream.link), u32(count_ahead_of_wave(stream)))
   (afloat, progress) = line_up(stream)
   dots.draw(edit pass, lens, afloat.size, :add, turn => {
     token = afloat.items()[turn]
     color = if turn < ahead { uncounted } else { colors.counted }
-    speck(token, in_stream(course, token, progress.items()[turn]), color)
+    speck(token, in_stream(route, token, progress.items()[turn]), color)
   })
 }
 
@@ -61,10 +61,10 @@ pub fn position_of(traffic: Traffic, token: Token) -> Vec2 {
 
   for stream in traffic.network.channels {
     for index, parcel in stream.parcels {
-      if parcel.cargo is :tokens(load) and load.find(token) is some(turn) {
-        course = Route.of(stream.link)
-        (front, gap) = spacing(stream, course.length(), index, load.size)
-        return in_stream(course, token, front - gap * F32(turn))
+      if parcel.cargo is :tokens(tokens) and tokens.find(token) is some(turn) {
+        route = Route.of(stream.link)
+        (front, gap) = spacing(stream, route.length(), index, tokens.size)
+        return in_stream(route, token, front - gap * F32(turn))
       }
     }
   }
@@ -84,14 +84,14 @@ fn line_up(stream: Channel) -> (gpu.Buffer<Token>, gpu.Buffer<F32>) {
   (count, length) = (stream.load, Route.of(stream.link).length())
   var afloat = List.filled(count, Token(0)), progress = List.filled(count, F32(0)), done = 0
   for index, parcel in stream.parcels {
-    :tokens(load) = parcel.cargo else continue
-    (front, gap) = spacing(stream, length, index, load.size)
-    for turn, token in load {
+    :tokens(tokens) = parcel.cargo else continue
+    (front, gap) = spacing(stream, length, index, tokens.size)
+    for turn, token in tokens {
       afloat[done + turn] = token
       progress[done + turn] = front - gap * F32(turn)
     }
 
-    done += load.size
+    done += tokens.size
   }
 
   (gpu.Buffer.of(afloat), gpu.Buffer.of(progress))
@@ -114,9 +114,9 @@ fn in_lagoon(atoll: Atoll, token: Token, wait: F32, bearing: F32) -> Vec2 {
   atoll.center + direction(bearing + twist) * radius
 }
 
-fn in_stream(course: Route, token: Token, progress: F32) -> Vec2 {
+fn in_stream(route: Route, token: Token, progress: F32) -> Vec2 {
   width = smoothstep(-0.08, 0.42, progress) * mix(1, narrowing, smoothstep(0.7, 1, progress))
-  course.beside(progress, lane(token, progress) * width * stream_radius)
+  route.beside(progress, lane(token, progress) * width * stream_radius)
 }
 
 // Where a token is across a stream, from about -1 to 1. It keeps to one of three braided strands.

@@ -36,6 +36,8 @@ pub const atolls: List<Atoll> =
 
 pub fn name_of(island: Size) -> Str { Isle.all[island].title }
 
+pub fn title_of(link: Link) -> Text { "{name_of(link.from)} → {name_of(link.to)}" }
+
 // `group` has a Bool for each island, which says whether it's a member.
 pub fn first_tokens_of(group: [Bool]) -> Int {
   Isle.all.sum(isle => if group.get(Int(isle)) == true { Int(isle.first_tokens) } else { 0 })

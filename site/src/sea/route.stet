@@ -1,4 +1,4 @@
-// The course that a channel takes across the chart. It springs from the middle of one lagoon, and
+// The path that a channel takes across the chart. It springs from the middle of one lagoon, and
 // joins the rim of another in the direction that its tokens circle, which is clockwise.
 import shading { Vec2, direction }
 import ../rules/channel { Link }

@@ -191,9 +191,9 @@ pub fn Traffic.spin(self) -> F32 {
 pub fn Traffic.step(edit self, seconds: F32) {
   @time += seconds
   for index in 0..@currents.size {
-    if not @currents[index].is_closing { @load(index, seconds) }
+    if not @currents[index].is_closing { @dispatch(index, seconds) }
     @carry(index, seconds)
-    @unload(index)
+    @deliver(index)
   }
 
   @remove_closed_channels()
@@ -201,7 +201,7 @@ pub fn Traffic.step(edit self, seconds: F32) {
 
 fn Traffic.link(self, index: Size) -> Link { @network.channels[index].link }
 
-fn Traffic.load(edit self, index: Size, seconds: F32) {
+fn Traffic.dispatch(edit self, index: Size, seconds: F32) {
   room = @room_beyond(@link(index))
   due = @currents[index].owed + @tokens_per_second(index) * throttle(room) * seconds
   count = due.floor().to_int_clamped(0, chart.token_count)
@@ -223,7 +223,7 @@ fn Traffic.speed(self, index: Size) -> F32 {
   usual_speed * speed_at(clamp(F32(@currents[index].notch) + squall, slowest, fastest))
 }
 
-fn Traffic.unload(edit self, index: Size) {
+fn Traffic.deliver(edit self, index: Size) {
   link = @link(index)
   entrance = Route.of(link).end - chart.atolls[link.to].center
   bearing = entrance.y.atan2(entrance.x) - @spin()

@@ -1,10 +1,9 @@
 // The timeline's ledger, as words and figures.
 import fields
-import ../page/story { title_of }
 import ../rules/channel { Link }
 import ../rules/island { Cause }
 import ../rules/naive { Crossing }
-import ../sea/chart { name_of }
+import ../sea/chart { name_of, title_of }
 import ../sea/survey { Method, Survey }
 
 const unknown = "–"
