@@ -63,26 +63,28 @@ pub type Network {
   }
   claim every method except [add_island] { @token_count == old @token_count }
   // Only a touch begins a census, and only collecting it or calling it off ends one.
-  claim every method except [touch, record, collect, call_off] { @origin == old @origin }
+  claim every method except [touch, record, collect, call_off, end_census] {
+    @origin == old @origin
+  }
   // Only a touch or a delivery makes an island record, and only a census's end makes it forget.
-  claim every method except [touch, record, deliver, collect, call_off] {
+  claim every method except [touch, record, deliver, collect, call_off, end_census] {
     every index, island in old @islands {
       @islands[index].record == island.record and @islands[index].cause == island.cause
     }
   }
   // Only a delivery adds to a channel's record.
-  claim every method except [deliver, collect, call_off, remove_channel] {
+  claim every method except [deliver, collect, call_off, end_census, remove_channel] {
     every index, before in old @channels { @channels[index].record == before.record }
   }
   // Only tokens that go in or come out change what a census has as sent and received.
-  claim every method except [dispatch, deliver, collect, call_off, remove_channel] {
+  claim every method except [dispatch, deliver, collect, call_off, end_census, remove_channel] {
     every index, before in old @channels {
       @channels[index].sent == before.sent and @channels[index].received == before.received
     }
   }
   // A channel keeps its order. Parcels join it at the back, and only a delivery takes one off.
   // The methods that this claim and the next two leave out say what they do instead.
-  claim every method except [deliver, call_off, remove_channel] {
+  claim every method except [deliver, call_off, end_census, remove_channel] {
     @channels.size >= old @channels.size and every index, before in old @channels {
       @channels[index].link == before.link and @channels[index].is_led_by(before.parcels)
     }
@@ -431,13 +433,11 @@ pub fn Network.collect(edit self) -> List<Entry>? {
 
   if not @is_finished() { return none }
   entries = @census()
-
-  // Every marker has arrived, so this turns none gray.
-  @call_off()
+  @end_census()
   entries
 }
 
-// Ends the census, however far it has got, and forgets all that was recorded.
+// Gives up the census, however far it has got.
 pub fn Network.call_off(edit self) {
   claim @origin is none and not @is_finished()
   claim every channel in @channels { channel.marker == :unsent and channel.record.is_empty() }
@@ -448,6 +448,12 @@ pub fn Network.call_off(edit self) {
     @channels[index].link == before.link and @channels[index].has_grayed(before.parcels)
   }
 
+  @end_census()
+}
+
+// Forgets all that was recorded. Any marker that's still under way turns gray, and a finished
+// census has none.
+fn Network.end_census(edit self) {
   @origin = none
   for edit island in @islands { island.forget() }
   for edit channel in @channels { channel.forget() }
