@@ -9,10 +9,24 @@ import ../world { World }
 import ../world_helpers { latest, run }
 import ./kit/landmarks { alder, dunlin, fulmar, lantern }
 import ./kit/picture { is_cream, is_frost, is_red, is_white, picture }
-import ./kit/pointer { drag_through }
-import ./kit/tabs { channels_on, draw, draw_plates, numbers_in, open_world, story_on }
+import ./kit/pointer { click_at, drag_through }
+import ./kit/tabs { channels_on, draw, draw_plates, number_in, numbers_in, open_world, story_on }
 
 with test_tabs
+
+test "README.md's first census goes as it says, whenever Fulmar is touched" {
+  set_time_limit(8m)
+  tab = open_world()
+  wait(each(0s, 4.3s, 30s))
+  click_at(tab, picture(tab).pixel_of(fulmar))
+  expect story_on(tab)
+    == "The wave from Fulmar has reached 1 of 12 islands, with 3 markers under way."
+  wait(17s)
+  expect tab.texts(css(".census li")) == ["100,000 found", "0 doubles", "0 missed"]
+  expect numbers_in(story_on(tab)).sum() == 100_000
+  [_, doubles, missed] = tab.texts(css(".naive li")).map(number_in) else panic("the clerk is done")
+  expect doubles > 2000 and missed > 2000
+}
 
 test "the page tells of a census, and each island's label has what it recorded" {
   set_time_limit(8m)
