@@ -1,6 +1,6 @@
-// A browser may have no GPU, or take it away for a while.
+// A browser may take its GPU away for a while.
 import shading { vec2 }
-import test_tabs { BrowserTab, becomes_true, css, open_tab, wait }
+import test_tabs { BrowserTab, becomes_true, css, wait }
 import ../sea/chart
 import ../sea/route { Route }
 import ./kit/landmarks { fulmar, juniper, open_water }
@@ -9,12 +9,6 @@ import ./kit/pointer { finger_down, point_at }
 import ./kit/tabs { draw_plates, open_world, story_on }
 
 with test_tabs
-
-test "a browser with no GPU is told so" {
-  tab = open_tab("/")
-  wait(100ms)
-  expect tab.is_visible("This page needs WebGPU.")
-}
 
 test "a census is exact through a storm and the loss of the GPU, and its print comes back" {
   set_time_limit(8m)

@@ -1,0 +1,10 @@
+// The tests of what the page does once it has a GPU are in page_tests/, by subject.
+import test_tabs { open_tab, wait }
+
+with test_tabs
+
+test "a browser with no GPU is told so" {
+  tab = open_tab("/")
+  wait(100ms)
+  expect tab.is_visible("This page needs WebGPU.")
+}
