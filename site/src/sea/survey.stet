@@ -30,6 +30,7 @@ pub fn Survey.new(network: Network, origin: Size) -> Survey {
 
 pub fn Survey.watch(edit self, network: Network, seconds: F32) {
   require network.token_count == @census.token_count
+  claim @is_finished(:census) == (old @is_finished(:census) or network.is_finished())
 
   @age += seconds
   @census.watch(network, @age)
